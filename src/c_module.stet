@@ -1,0 +1,25 @@
+// The C module that packs and reads maps, which is in c/. c_module.c answers the port.
+
+// A map as C has it. `cells` has a code for each cell, row by row.
+pub data RawMap {
+  part: Text,
+  cavity: Text,
+  batch: Text,
+  quarter_turns: u8,
+  is_mirrored: Bool,
+  width: u8,
+  height: u8,
+  cells: List<u8>,
+}
+
+// `size` is the number of bytes that the map took up.
+pub data RawReading { map: RawMap, size: Size }
+
+pub data Refusal { reason: Text }
+
+pub port CModule {
+  pack(map: RawMap) readonly -> List<u8> fails Refusal
+
+  // Reads the map that `bytes` start with.
+  read(bytes: [u8]) readonly -> RawReading fails Refusal
+}
