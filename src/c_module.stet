@@ -1,4 +1,5 @@
 // The C module that packs and reads maps, which is in c/. c_module.c answers the port.
+import ./grid { Inspection, View }
 
 // A map as C has it. `cells` has a code for each cell, row by row.
 pub data RawMap {
@@ -22,4 +23,18 @@ pub port CModule {
 
   // Reads the map that `bytes` start with.
   read(bytes: [u8]) readonly -> RawReading fails Refusal
+}
+
+pub fn RawMap.of(inspection: Inspection) -> RawMap {
+  View { grid, pose } = inspection.view
+  RawMap {
+    part: inspection.part,
+    cavity: inspection.cavity,
+    batch: inspection.batch,
+    quarter_turns: u8(pose.quarter_turns),
+    is_mirrored: pose.is_mirrored,
+    width: u8(grid.width),
+    height: u8(grid.height),
+    cells: grid.codes(),
+  }
 }
