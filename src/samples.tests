@@ -1,0 +1,34 @@
+// Helpers that make grids for the tests.
+import ./grid { Grid, Kind, Mark, Position }
+
+// The grids are small, and two kinds are common, so that generated marks often touch.
+pub type SmallSide = Int where 1 <= it <= 7
+pub data Tap { x: u8, y: u8, kind: Kind, is_any_kind: Bool }
+pub data Drawing { width: SmallSide, height: SmallSide, taps: List<Tap> }
+
+// A later tap on a cell replaces an earlier one.
+pub fn Drawing.grid(self) -> Grid {
+  var cells = Map<(Position, Position), Kind>()
+  for tap in @taps {
+    kind = if tap.is_any_kind { tap.kind } else { Kind.all[Int(tap.kind) % 2] }
+    cells[(tap.x % @width, tap.y % @height)] = kind
+  }
+
+  marks = cells.map((cell, kind) => Mark { x: cell.0, y: cell.1, kind })
+  Grid { width: @width, height: @height, marks }
+}
+
+// Reads rows of letters with a space between them, such as "SS. ..K".
+pub fn grid_of(picture: Str) -> Grid {
+  rows = picture.words().list()
+  var marks = List<Mark>()
+  for y, row in rows {
+    for x, byte in row.bytes {
+      if Kind.all.first_where(each => each.letter == Char(byte)) is some(kind) {
+        marks.push(Mark { x, y, kind })
+      }
+    }
+  }
+
+  Grid { width: rows[0].size, height: rows.size, marks }
+}
