@@ -16,6 +16,8 @@ pub table Kind | code: u8 | letter: Char | title: Str {
   other        | 12       | 'O'          | "other flaw"
 }
 
+pub fn Kind.from_code(code: u8) -> Kind? { Kind.all.first_where(kind => kind.code == code) }
+
 // The packed format has one byte for each side.
 pub type Side = Int where 1 <= it <= 255
 pub type Position = Int where 0 <= it < 255

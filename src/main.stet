@@ -3,17 +3,27 @@ import cli
 import io
 import system
 import ./c_module { CModule, RawMap }
+import ./grid { Inspection, Pose }
+import ./packed
 import ./sheet
 
 // Traces recurring flaws on molded parts to a mold cavity or a material batch.
 type Command =
   | pack(sheet: cli.FileOrDash, PackOptions)  // pack maps that are typed as text
+  | show(maps: Files, ShowOptions)            // print packed maps as text
+
+type Files = List<cli.FileOrDash> where it.size > 0
 
 data PackOptions {
   out: cli.File,  // the file of packed maps to write
 }
 
+data ShowOptions {
+  upright: Bool,  // undo each part's turns and mirroring
+}
+
 Command is cli.Cli
+ShowOptions is cli.Cli
 PackOptions is cli.Cli { out as "-o --out FILE" }
 
 // The input is wrong, and the message says where and how.
@@ -50,9 +60,44 @@ fn pack(file: cli.FileOrDash, out: Path) {
   }))
 }
 
+// A map's place in its file, for messages. `number` counts from 1, and `offset` from 0.
+data Place { file: Str, number: Int, offset: Int }
+
+fn Place.bad(self, reason: Str) -> BadInput {
+  BadInput { message: "{@file}: map {@number}, at byte {@offset}: {reason}" }
+}
+
+// Passes `read` the bytes that each map starts, and skips as many as it says that the map took up.
+fn each_packed(files: Files, read: fn([u8], Place) -> Size fails BadInput | io.Error) {
+  for file in files {
+    var input = io.reader_or_stdin(file.path()), number = 1
+    while input.fill(packed.max_map_size) > 0 {
+      size = read(input.buffered(), Place { file: file.text(), number, offset: input.position() })
+      input.skip(size)
+      number += 1
+    }
+  }
+}
+
+fn each_inspection(files: Files, visit: fn(Inspection, Place) fails BadInput | io.Error) {
+  each_packed(files, (bytes, place) => {
+    reading = packed.read(bytes) catch damage { fail place.bad(damage.message) }
+    visit(reading.inspection, place)
+    reading.size
+  })
+}
+
+fn show(files: Files, is_upright: Bool) {
+  each_inspection(files, (inspection, _) => {
+    view = if is_upright { inspection.view.upright().held(Pose {}) } else { inspection.view }
+    Console.print(sheet.format(Inspection { ..inspection, view }))
+  })
+}
+
 fn run(command: Command) {
   match command {
     :pack(file, options) => pack(file, options.out.path())
+    :show(files, options) => show(files, options.upright)
   }
 }
 

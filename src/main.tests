@@ -1,5 +1,5 @@
 // These tests run the real main on a simulated machine, with the real C module.
-import server/scenarios { CommandResult, read_file, read_file_bytes, run_command }
+import server/scenarios { CommandResult, read_file, read_file_bytes, run_command, write_file }
 
 const two_parts = """
   part P1 cavity 1 batch B7
@@ -58,5 +58,28 @@ test "a pack that's refused changes no file" with scenarios {
     expect run_command("pack missing -o maps")
       == CommandResult { exit_code: 2, stderr: "defectmap: \"missing\": no such file or folder\n" }
     expect bytes_of("maps") == before and read_file("sheet") == two_parts
+  })
+}
+
+test "show prints the maps as they were held, or upright" with scenarios {
+  with_tool(() => {
+    expect run_command("pack sheet -o maps") == CommandResult {}
+    expect run_command("show maps") == CommandResult { stdout: two_parts + "\n" }
+    expect run_command("show - --upright", input: bytes_of("maps")) == CommandResult {
+      stdout: "part P1 cavity 1 batch B7\nSS.\n..K\n\npart P2 cavity 2 batch B7\nSS.\n..K\n\n",
+    }
+  })
+}
+
+test "show stops at a damaged map, and says where it is" with scenarios {
+  with_tool(() => {
+    expect run_command("pack sheet -o maps") == CommandResult {}
+    write_file("cut", bytes_of("maps")[..40])
+    expect run_command("show cut") == CommandResult {
+      ..refused("cut: map 2, at byte 21: it's cut short"),
+      stdout: "part P1 cavity 1 batch B7\nSS.\n..K\n\n",
+    }
+
+    expect run_command("show sheet") == refused("sheet: map 1, at byte 0: it isn't a defect map")
   })
 }

@@ -66,7 +66,7 @@ fn read_grid(cells: [u8], width: Side, height: Side) -> Grid {
       if code == 0 { continue }
       index = 2 * at + half
       if index >= width * height { fail Damage.bad_cell }  // It's the spare half byte.
-      kind = Kind.all.first_where(each => each.code == code) else fail Damage.bad_cell
+      kind = Kind.from_code(code) else fail Damage.bad_cell
       marks.push(Mark { x: index % width, y: index / width, kind })
     }
   }

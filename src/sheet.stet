@@ -3,6 +3,7 @@
 //     part P-001 cavity 3 batch B17 mirrored turned 90
 //     ..S.
 //     ....
+import printf
 import unicode
 import ./grid { Grid, Inspection, Kind, Mark, Pose, Position, QuarterTurns, Side, View }
 
@@ -108,4 +109,23 @@ fn Draft.add_row(edit self, row: Str) {
   if @width is some(above) and above != width { fail Problem.uneven_rows }
   @width = width
   @height += 1
+}
+
+// Returns a map as the parser reads it.
+pub fn format(inspection: Inspection) -> Text {
+  View { grid, pose } = inspection.view
+  var heading = "part {inspection.part} cavity {inspection.cavity} batch {inspection.batch}"
+  if pose.is_mirrored { heading.add(" mirrored") }
+  if pose.quarter_turns > 0 { heading.add(" turned {90 * pose.quarter_turns}") }
+
+  var text = printf.replace_control_chars(heading) + "\n"
+  for row in grid.codes().chunks(grid.width) {
+    for code in row {
+      text.push_char(if Kind.from_code(code) is some(kind) { kind.letter } else { '.' })
+    }
+
+    text.push('\n')
+  }
+
+  text
 }

@@ -1,3 +1,5 @@
+import ./samples { Drawing }
+
 fn parse(text: Str) -> List<Entry> {
   var parser = Parser.new(), entries = List<Entry>()
   for line in text.lines() {
@@ -50,4 +52,17 @@ test "255 rows and columns are allowed, and no more" {
   expect grid.width == 255 and grid.height == 255
   expect parse("{heading}\n{cell.repeat(256)}") fails Error { line: 2, problem: :too_large }
   expect parse(heading + "\n{cell}".repeat(256)) fails Error { line: 257, problem: :too_large }
+}
+
+test "a map that's formatted is read back" (drawing: Drawing, pose: Pose) {
+  grid = drawing.grid()
+  in_order = Grid { ..grid, marks: grid.marks.sorted_by(mark => (mark.y, mark.x)) }
+  inspection = Inspection {
+    part: "a",
+    cavity: "1",
+    batch: "樹脂",
+    view: View { grid: in_order, pose },
+  }
+
+  expect parse(format(inspection)) == [Entry { line: 1, inspection }]
 }
