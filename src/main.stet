@@ -6,11 +6,13 @@ import ./c_module { CModule, RawMap }
 import ./grid { Inspection, Pose }
 import ./packed
 import ./sheet
+import ./verify
 
 // Traces recurring flaws on molded parts to a mold cavity or a material batch.
 type Command =
   | pack(sheet: cli.FileOrDash, PackOptions)  // pack maps that are typed as text
-  | show(maps: Files, ShowOptions)            // print packed maps as text
+  | show(maps: Files, ShowOptions)  // print packed maps as text
+  | verify(maps: Files)  // check that the new reader and the C reader agree on every cell
 
 type Files = List<cli.FileOrDash> where it.size > 0
 
@@ -94,10 +96,29 @@ fn show(files: Files, is_upright: Bool) {
   })
 }
 
+fn compare_readers(files: Files) {
+  var maps = 0, cells = 0
+  each_packed(files, (bytes, place) => {
+    // The C reader is sent a copy, so it gets no more than one map could need.
+    reading = verify.read_both(bytes.first_items(packed.max_map_size)) catch mismatch {
+      fail place.bad(mismatch.reason)
+    }
+
+    maps += 1
+    cells += reading.map.cells.size
+    reading.size
+  })
+
+  Console.print(
+    "Both readers agree on {cells.with_noun("cell", "cells")} in {maps.with_noun("map", "maps")}."
+  )
+}
+
 fn run(command: Command) {
   match command {
     :pack(file, options) => pack(file, options.out.path())
     :show(files, options) => show(files, options.upright)
+    :verify(files) => compare_readers(files)
   }
 }
 

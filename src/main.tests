@@ -83,3 +83,16 @@ test "show stops at a damaged map, and says where it is" with scenarios {
     expect run_command("show sheet") == refused("sheet: map 1, at byte 0: it isn't a defect map")
   })
 }
+
+test "verify compares the readers on each map of each file" with scenarios {
+  with_tool(() => {
+    expect run_command("pack sheet -o maps") == CommandResult {}
+    expect run_command("verify maps maps")
+      == CommandResult { stdout: "Both readers agree on 24 cells in 4 maps.\n" }
+
+    var damaged = bytes_of("maps")
+    damaged[35] ^= 0x10
+    expect run_command("verify maps -", input: damaged)
+      == refused("-: map 2, at byte 21: its checksum is wrong")
+  })
+}

@@ -5,3 +5,5 @@ set -eu
 printf 'part P1 cavity 3 batch B mirrored turned 90\nS.O\n' > sheet
 "$PROGRAM" pack sheet -o maps
 test "$(od -An -v -tx1 maps | tr -d ' \n')" = 444d010503010201015031334210c0945dc0c6
+test "$("$PROGRAM" show maps)" = "$(cat sheet)"
+test "$(cat maps maps | "$PROGRAM" verify -)" = 'Both readers agree on 6 cells in 2 maps.'
