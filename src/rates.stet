@@ -68,3 +68,29 @@ pub fn by_cavity_and_batch(outcomes: [Outcome]) -> Map<(Size, Size), Rate> {
 
   rates
 }
+
+// All the rates of one flaw.
+pub data Tally {
+  overall: Rate,
+  cavities: List<Rate>,
+  batches: List<Rate>,
+  pairs: Map<(Size, Size), Rate>,
+}
+
+pub fn Tally.of(outcomes: [Outcome], cavity_count: Size, batch_count: Size) -> Tally {
+  Tally {
+    overall: overall(outcomes),
+    cavities: by_group(outcomes, :cavity, cavity_count),
+    batches: by_group(outcomes, :batch, batch_count),
+    pairs: by_cavity_and_batch(outcomes),
+  }
+}
+
+pub fn Tally.rates(self, factor: Factor) -> [Rate] {
+  match factor {
+    :cavity => @cavities
+    :batch => @batches
+  }
+}
+
+pub fn Tally.rate(self, group: Group) -> Rate { @rates(group.factor)[group.number] }

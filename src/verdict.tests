@@ -1,0 +1,108 @@
+import random
+import ./rates { Outcome }
+
+fn tally_of(outcomes: [Outcome]) -> Tally {
+  cavities = Set.of(outcomes.map(each => each.cavity)).size
+  Tally.of(outcomes, cavities, Set.of(outcomes.map(each => each.batch)).size)
+}
+
+// Takes a row for each batch, with a comma between rows, and affected/inspected for each cavity.
+fn verdict_on(rows: Str, min_sample: MinSample) -> Verdict {
+  var outcomes = List<Outcome>()
+  for batch, row in rows.split(',').list() {
+    for cavity, cell in row.words().list() {
+      [affected, inspected] = cell.split('/').filter_map(text => text.to_int()) else panic("a typo")
+      for at in 0..inspected {
+        outcomes.push(Outcome { cavity, batch, is_affected: at < affected })
+      }
+    }
+  }
+
+  judge(tally_of(outcomes), min_sample)
+}
+
+fn cavity(number: Size) -> Group { Group { factor: :cavity, number } }
+
+fn batch(number: Size) -> Group { Group { factor: :batch, number } }
+
+test "a flaw follows a cavity, a batch, both or every part" {
+  expect verdict_on("0/20 15/20 1/20, 1/20 17/20 0/20", 30) == :follows([cavity(1)])
+  expect verdict_on("0/20 1/20 1/20, 12/20 14/20 9/20", 30) == :follows([batch(1)])
+  expect verdict_on("0/20 0/20 0/20, 0/20 0/20 18/20", 30) == :follows([cavity(2), batch(1)])
+  expect verdict_on("30/30 0/30 30/30 0/30", 30) == :follows([cavity(0), cavity(2)])
+  expect verdict_on("20/20 20/20 20/20, 20/20 20/20 20/20", 30) == :every_part
+  expect verdict_on("4/20 6/20 3/20, 5/20 2/20 7/20", 30) == :every_part
+}
+
+test "a cavity is blamed at the minimum sample, and not one part below it" {
+  expect verdict_on("30/30 0/30", 30) == :follows([cavity(0)])
+  expect verdict_on("29/29 0/500", 30) == :too_few([cavity(0)])
+  expect verdict_on("500/500 0/29", 30) == :too_few([cavity(0)])
+
+  // Only 10 of its 110 parts were molded beside another cavity's.
+  expect verdict_on("10/10 0/100, 100/100 0/0", 30) == :too_few([cavity(0)])
+}
+
+test "a batch isn't blamed on too few parts either" {
+  expect verdict_on("0/50 0/50, 10/10 10/10", 30) == :too_few([batch(1)])
+}
+
+test "a cavity that ran more parts isn't blamed for having more flaws" {
+  expect verdict_on("100/1000 3/30 3/30, 100/1000 3/30 3/30", 30) == :every_part
+}
+
+test "a cavity that ran most of a bad batch isn't blamed, nor the reverse" {
+  expect verdict_on("72/90 8/10, 0/10 0/90", 30) == :follows([batch(0)])
+  expect verdict_on("72/90 0/10, 8/10 0/90", 30) == :follows([cavity(0)])
+}
+
+test "a cavity and a batch that only ran together can't be told apart" {
+  expect verdict_on("40/40 0/0 0/0, 0/0 0/40 0/40", 30) == :entangled([cavity(0), batch(0)])
+}
+
+test "a small difference, a few flaws or a single one blame nothing" {
+  expect verdict_on("1900/5000 1000/5000, 1900/5000 1000/5000", 30) == :every_part
+  expect verdict_on("2000/5000 1000/5000, 2000/5000 1000/5000", 30) == :follows([cavity(0)])
+  expect verdict_on("2/20 0/20, 1/20 0/20", 30) == :no_pattern
+  expect verdict_on("1/1 0/1000, 0/0 0/1000", 1) == :no_pattern
+}
+
+test "every part isn't said if some were spared, or if there's nothing to compare" {
+  expect verdict_on("20/20 20/20 20/20 1/20, 20/20 20/20 20/20 0/20", 30) == :no_pattern
+  expect verdict_on("20/20 20/20, 20/20 20/20, 20/20 20/20, 0/20 0/20", 30) == :no_pattern
+  expect verdict_on("2/20 1/20 0/20, 1/20 2/20 0/20", 30) == :no_pattern
+  expect verdict_on("2/20 1/20, 0/20 0/20", 30) == :no_pattern
+  expect verdict_on("40/40 40/40", 30) == :too_narrow(:batch)
+  expect verdict_on("40/40 40/40, 15/15 14/14", 30) == :too_narrow(:batch)
+  expect verdict_on("40/40 40/40, 15/15 15/15", 30) == :every_part
+  expect verdict_on("40/40, 40/40", 30) == :too_narrow(:cavity)
+}
+
+// Cavity 0 runs most of batch 0. `percent` gives a part's chance of the flaw.
+fn blames_in_200_surveys(percent: fn(Size, Size) -> Int) -> List<Group> {
+  var rng = random.new(1), blamed = List<Group>()
+  for _ in 0..200 {
+    var outcomes = List<Outcome>()
+    for at in 0..400 {
+      cavity_number = at % 4
+      batch_number = if cavity_number == 0 and at % 3 > 0 { 0 } else { at % 5 }
+      is_affected = rng.below(100) < percent(cavity_number, batch_number)
+      outcomes.push(Outcome { cavity: cavity_number, batch: batch_number, is_affected })
+    }
+
+    if judge(tally_of(outcomes), 30) is :follows(groups) { blamed.extend(groups) }
+  }
+
+  blamed
+}
+
+// Cavities and batches may each raise a false alarm in 1% of surveys, which makes 4 in 200.
+test "in simulated surveys, the cause is found and the innocent are seldom blamed" {
+  expect blames_in_200_surveys((_, _) => 10).size <= 4
+
+  bad_batch = blames_in_200_surveys((_, number) => if number == 0 { 60 } else { 5 })
+  expect bad_batch.count(group => group == batch(0)) == 200 and bad_batch.size <= 204
+
+  bad_cavity = blames_in_200_surveys((number, _) => if number == 0 { 60 } else { 5 })
+  expect bad_cavity.count(group => group == cavity(0)) == 200 and bad_cavity.size <= 204
+}
