@@ -1,0 +1,90 @@
+// Combines the marks of many parts, and finds the spots where they recur.
+//
+// Nothing here may depend on the order in which cells are visited, or turning the parts would
+// change the spots.
+import ./chance
+import ./grid { Mark }
+import ./survey { Shape }
+
+// A combined map. `counts` has the number of parts that are marked in each cell, row by row.
+pub type Heat { pub readonly shape: Shape, pub readonly counts: List<Int> }
+
+// The cells of a spot, as positions in `Heat.counts`.
+pub type Spot = List<Size>
+
+pub fn Heat.new(shape: Shape) -> Heat {
+  Heat { shape, counts: List.filled(shape.width * shape.height, 0) }
+}
+
+pub fn Heat.cell(self, mark: Mark) -> Size { mark.y * @shape.width + mark.x }
+
+pub fn Heat.add(edit self, marks: [Mark]) {
+  for mark in marks { @counts[@cell(mark)] += 1 }
+}
+
+// A spot is a peak that's above the background, with the touching cells that are too and that reach
+// a quarter of its height. The quarter keeps a faint trail from joining two peaks into one spot.
+pub fn Heat.spots(self) -> List<Spot> {
+  floor = @floor()
+  var peaks = List<Size>()
+  for cell, count in @counts {
+    if count >= floor { peaks.push(cell) }
+  }
+
+  // Each cell goes to the highest peak that reaches it.
+  peaks.sort_by_int(cell => -@counts[cell])
+  var owners: List<Size?> = List.filled(@counts.size, none), spots = List<Spot>()
+  for peak in peaks {
+    if owners[peak] is not none { continue }
+    if @spread(peak, max(floor, @counts[peak].ceil_div(4)), edit owners) is some(spot) {
+      spots.push(spot)
+    }
+  }
+
+  spots
+}
+
+// Gives `peak` the free cells that it can reach without dropping below `level`. Returns none if
+// they touch the cells of a higher peak, since they're then only its slope.
+fn Heat.spread(self, peak: Size, level: Int, edit owners: [Size?]) -> Spot? {
+  var cells: Spot = [peak], next = 0, is_slope = false
+  owners[peak] = peak
+  while next < cells.size {
+    for cell in @neighbors(cells[next]) {
+      if owners[cell] is some(owner) {
+        if owner != peak { is_slope = true }
+      } else if @counts[cell] >= level {
+        owners[cell] = peak
+        cells.push(cell)
+      }
+    }
+
+    next += 1
+  }
+
+  if is_slope { none } else { cells }
+}
+
+// Returns the cell itself and those that touch it.
+fn Heat.neighbors(self, cell: Size) -> List<Size> {
+  Shape { width, height } = @shape
+  var cells = List<Size>()
+  for y in max(cell / width - 1, 0)..min(cell / width + 2, height) {
+    for x in max(cell % width - 1, 0)..min(cell % width + 2, width) { cells.push(y * width + x) }
+  }
+
+  cells
+}
+
+// Returns the least count that's more than stray marks explain, which is never less than 2. The
+// strays' level is the mean of the cells that are below the floor, so that a strong spot can't hide
+// a weak one. The two depend on each other, so the floor rises from the median until it settles.
+fn Heat.floor(self) -> Int {
+  var floor = max(2, @counts.sorted()[(@counts.size - 1) / 2] + 1)
+  loop {
+    background = @counts.filter(count => count < floor)
+    needed = chance.unlikely_count(F64(background.sum()) / F64(background.size), @counts.size)
+    if needed <= floor { return floor }
+    floor = needed
+  }
+}

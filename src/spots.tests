@@ -1,0 +1,79 @@
+import random
+
+fn heat_of(width: Int, counts: [Int]) -> Heat {
+  Heat { shape: Shape { width, height: counts.size / width }, counts: copy counts }
+}
+
+// Puts the counts at the start of a long, clean row, and returns each spot's columns.
+fn spots_in_row(counts: [Int]) -> List<List<Size>> {
+  heat_of(50, copy counts + List.filled(50 - counts.size, 0)).spots().map(spot => spot.sorted())
+}
+
+test spots_in_row {
+  [0]                      => []
+  [1]                      => []
+  [2]                      => [[0]]
+  [9, 0, 9]                => [[0], [2]]
+  [9, 10, 11, 10]          => [[0, 1, 2, 3]]
+  [1000, 0, 0, 3]          => [[0], [3]]
+  [100, 25, 24, 5]         => [[0, 1]]
+  [100, 10, 10, 90]        => [[0], [3]]
+  [100, 10, 20]            => [[0]]
+  [2, 0, 1, 1, 1, 1, 1, 1] => []
+}
+
+test "cells touch at a corner, and not around the edge" {
+  expect heat_of(4, [9, 0, 0, 0, 0, 9, 0, 0, 0, 0, 0, 0]).spots().size == 1
+  expect heat_of(4, [0, 0, 0, 9, 9, 0, 0, 0, 0, 0, 0, 0]).spots().size == 2
+}
+
+test "stray marks make no spot, and don't hide one" {
+  strays = each(30, 400, 40_000)
+  var rng = random.new(1), counts = List.filled(400, 0)
+  for _ in 0..strays { counts[rng.below(400)] += 1 }
+  expect heat_of(20, counts).spots() == []
+
+  counts[45] += 90
+  expect heat_of(20, counts).spots() == [[45]]
+}
+
+table Height | count: Int {
+  clean      | 0
+  stray      | 1
+  low        | 8
+  middle     | 31
+  high       | 32
+  top        | 125
+}
+
+type Bumps = List<(u8, Height)> where it.size <= 24
+
+// The cells that are reached from `start` without dropping below `level`, in a grid that's 8 wide.
+fn reached(counts: [Int], start: Size, level: Int) -> List<Size> {
+  var cells: List<Size> = [start]
+  for _ in 0..24 {
+    for cell, count in counts {
+      is_near = cells.any(had => (had % 8 - cell % 8).abs() < 2 and (had / 8 - cell / 8).abs() < 2)
+      if count >= level and is_near { _ = cells.push_unique(cell) }
+    }
+  }
+
+  cells.sorted()
+}
+
+// The model looks at each cell by itself, so it has no order to depend on.
+test "spots are those of a plain model" (bumps: Bumps) {
+  var counts = List.filled(48, 0)
+  for (cell, height) in bumps { counts[cell % 48] = height.count }
+  heat = heat_of(8, counts)
+  floor = heat.floor()
+
+  var expected = Set<List<Size>>()
+  for peak, count in counts {
+    if count < floor { continue }
+    cells = reached(counts, peak, max(floor, (count + 3) / 4))
+    if cells.all(cell => counts[cell] <= count) { _ = expected.add(cells) }
+  }
+
+  expect heat.spots().map(spot => spot.sorted()).sorted() == expected.keys().sorted()
+}
