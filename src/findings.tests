@@ -1,0 +1,76 @@
+import ./grid { Grid, Inspection, Mark, Pose }
+import ./rates { Rate }
+import ./samples { Drawing, Tap, grid_of }
+
+// Part n comes from cavity n % 4 and from batch n / 4 % 3.
+fn survey_of(part_count: Int, grid_for: fn(Int) -> Grid) -> Survey {
+  var survey = Survey.new()
+  for n in 0..part_count {
+    view = grid_for(n).held(Pose { is_mirrored: n % 2 == 1, quarter_turns: n / 5 % 4 })
+    survey.add(Inspection { part: "{n}", cavity: "{n % 4}", batch: "{n / 4 % 3}", view })
+  }
+
+  survey
+}
+
+fn follows(factor: rates.Factor, number: Size) -> Verdict { :follows([Group { factor, number }]) }
+
+test "two spots of one kind are judged apart" {
+  survey = survey_of(120, n => grid_of(if n % 4 == 2 { "KK... ....K" } else { "KK... ....." }))
+  findings = find(survey, 30)
+  expect findings.map(each => each.cluster.spot?.sorted() else []) == [[0, 1], [9]]
+  expect findings.map(each => each.verdict) == [:every_part, follows(:cavity, 2)]
+  expect findings[0].cluster.sightings.size == 120  // Each pair of marks is one flaw.
+  expect findings[1].tally.overall == Rate { affected: 30, inspected: 120 }
+  expect find(survey, 31)[1].verdict == :too_few([Group { factor: :cavity, number: 2 }])
+}
+
+test "a flaw that's never in the same place can still follow a batch" {
+  survey = survey_of(120, n => {
+    speck = Mark { x: n % 11, y: n / 11, kind: :black_speck }
+    Grid { width: 11, height: 11, marks: if n / 4 % 3 == 1 { [speck] } else { [] } }
+  })
+
+  [finding] = find(survey, 30) else panic("there's one finding")
+  expect finding.cluster.spot is none and finding.verdict == follows(:batch, 1)
+}
+
+test "a part with two flaws at a spot is one affected part" {
+  survey = survey_of(12, n => grid_of(if n < 6 { "SSS.... ......." } else { "S.S.... ......." }))
+  [finding] = find(survey, 3) else panic("there's one finding")
+  expect finding.cluster.sightings.size == 18 and finding.tally.overall.affected == 12
+}
+
+test "clean parts, or none, give no findings" {
+  expect find(survey_of(each(0, 9), _ => grid_of("..")), 1) == []
+}
+
+// What's found, apart from where it is.
+fn conclusions(survey: Survey) -> Set<Text> {
+  Set.of(find(survey, 3).map(each => {
+    Cluster { kind, spot, sightings } = each.cluster
+    "{kind} {spot?.size else 0} {sightings} {each.tally.cavities} {each.verdict}"
+  }))
+}
+
+// Here the turn isn't recorded, so the analysis really sees other cells, in another order.
+test "turning all the parts changes no conclusion" (
+  common: Drawing,
+  in_one_cavity: List<Tap>,
+  strays: List<Tap>,
+  pose: Pose,
+) {
+  grids = List.filled_by(24, n => {
+    var taps = if n % 3 == 0 { [] } else { copy common.taps }
+    if n % 4 == 1 { taps.extend(in_one_cavity) }
+    if strays.get(n) is some(stray) { taps.push(stray) }
+    Drawing { ..common, taps }.grid()
+  })
+
+  survey = survey_of(24, n => grids[n])
+  expect conclusions(survey_of(24, n => grids[n].held(pose).grid)) == conclusions(survey)
+
+  // No flaw is left out of the findings.
+  sighted = Set.of(find(survey, 3).flat_map(each => each.cluster.sightings))
+  expect sighted.size == survey.parts.sum(part => part.flaws.size)
+}
