@@ -15,6 +15,8 @@ pub data Cluster { kind: Kind, spot: Spot?, sightings: List<Sighting> }
 
 pub data Finding { cluster: Cluster, tally: Tally, verdict: Verdict }
 
+pub fn Finding.is_recurring(self) -> Bool { @tally.overall.affected >= 2 }
+
 pub fn Sighting.flaw_in(self, survey: Survey) -> read Flaw { survey.parts[@part].flaws[@flaw] }
 
 spec fn parts_in(survey: Survey, group: Group) -> Int {

@@ -3,18 +3,27 @@ import cli
 import io
 import system
 import ./c_module { CModule, RawMap }
+import ./findings
 import ./grid { Inspection, Pose }
 import ./packed
+import ./report
 import ./sheet
+import ./survey { Survey }
+import ./verdict { MinSample }
 import ./verify
 
 // Traces recurring flaws on molded parts to a mold cavity or a material batch.
 type Command =
+  | report(maps: Files, ReportOptions)  // say what each recurring flaw follows
   | pack(sheet: cli.FileOrDash, PackOptions)  // pack maps that are typed as text
   | show(maps: Files, ShowOptions)  // print packed maps as text
   | verify(maps: Files)  // check that the new reader and the C reader agree on every cell
 
 type Files = List<cli.FileOrDash> where it.size > 0
+
+data ReportOptions {
+  min_sample: MinSample,  // blame no cavity or batch on fewer parts than this
+}
 
 data PackOptions {
   out: cli.File,  // the file of packed maps to write
@@ -25,6 +34,7 @@ data ShowOptions {
 }
 
 Command is cli.Cli
+ReportOptions is cli.Cli { min_sample as "-n --min-sample N" }
 ShowOptions is cli.Cli
 PackOptions is cli.Cli { out as "-o --out FILE" }
 
@@ -114,8 +124,32 @@ fn compare_readers(files: Files) {
   )
 }
 
+fn read_survey(files: Files) -> Survey {
+  var survey = Survey.new()
+  each_inspection(files, (inspection, place) => {
+    survey.add(inspection) catch refusal {
+      fail place.bad(match refusal {
+        :repeated_part => "part {inspection.part} was already counted"
+        :other_shape(expected, found) => {
+          "upright, part {inspection.part} is {found.text()}, but the first was {expected.text()}"
+        }
+      })
+    }
+  })
+
+  if survey.parts.is_empty() { fail BadInput { message: "there are no maps to report on" } }
+  survey
+}
+
+fn print_report(files: Files, options: ReportOptions) {
+  survey = read_survey(files)
+  found = findings.find(survey, options.min_sample)
+  io.with_stdout(add => add(report.summary(survey, found, options.min_sample)))
+}
+
 fn run(command: Command) {
   match command {
+    :report(files, options) => print_report(files, options)
     :pack(file, options) => pack(file, options.out.path())
     :show(files, options) => show(files, options.upright)
     :verify(files) => compare_readers(files)

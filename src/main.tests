@@ -96,3 +96,37 @@ test "verify compares the readers on each map of each file" with scenarios {
       == refused("-: map 2, at byte 21: its checksum is wrong")
   })
 }
+
+test "report finds one flaw on parts that were held in different ways" with scenarios {
+  with_tool(() => {
+    expect run_command("pack sheet -o maps") == CommandResult {}
+    expect run_command("report maps -n 1").stdout.starts_with("""
+      2 parts (0 clean) from 2 cavities and 1 batch. Minimum sample: 1.
+
+      1. short shot at columns 1-2, row 1: undecided, too few parts from a second batch
+         2 flaws on 2 of 2 parts (100.0%)
+      2. sink mark at column 3, row 2: undecided, too few parts from a second batch
+         2 flaws on 2 of 2 parts (100.0%)
+
+      """)
+  })
+}
+
+test "report prints nothing if any of its input is wrong" with scenarios {
+  with_tool(() => {
+    expect run_command("pack sheet -o maps") == CommandResult {}
+    expect run_command("pack - -o tall", input: "part P3 cavity 1 batch B7\n..\n..\n..")
+      == CommandResult {}
+    expect run_command("report maps maps -n 1")
+      == refused("maps: map 1, at byte 0: part P1 was already counted")
+    expect run_command("report maps tall -n 1") == refused(
+      "tall: map 1, at byte 0: upright, part P3 is 2 wide by 3 high, but the first was 3 wide by 2 high"
+    )
+    expect run_command("report - -n 1", input: bytes_of("maps")[..40])
+      == refused("-: map 2, at byte 21: it's cut short")
+    expect run_command("report - -n 1") == refused("there are no maps to report on")
+    for arguments in ["report maps", "report maps -n 0", "report -n 1"] {
+      expect run_command(arguments) is CommandResult { exit_code: 2, stdout: "", .. }
+    }
+  })
+}

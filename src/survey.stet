@@ -2,11 +2,14 @@
 import unicode
 import ./flaws { Flaw }
 import ./grid { Inspection, Side }
+import ./rates { Factor }
 
 // `cavity` and `batch` are positions in the survey's lists of names.
 pub data Part { cavity: Size, batch: Size, flaws: List<Flaw> }
 
 pub data Shape { width: Side, height: Side }
+
+pub fn Shape.text(self) -> Text { "{@width} wide by {@height} high" }
 
 pub type Refusal = repeated_part | other_shape(expected: Shape, found: Shape)
 
@@ -34,6 +37,13 @@ fn normal_name(name: Str) -> Text {
 }
 
 pub fn Survey.new() -> Survey { Survey {} }
+
+pub fn Survey.names(self, factor: Factor) -> [Text] {
+  match factor {
+    :cavity => @cavities.list
+    :batch => @batches.list
+  }
+}
 
 pub fn Survey.add(edit self, inspection: Inspection) {
   // Each part is added once, whether or not it has marks, and only its upright grid matters.

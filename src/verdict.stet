@@ -13,6 +13,14 @@ pub type Verdict =
   | too_narrow(Factor)      // Nearly all the parts are from one cavity, or from one batch.
   | no_pattern
 
+// Returns the cavities and batches that the verdict names.
+pub fn Verdict.groups(self) -> [Group] {
+  match self {
+    :follows(groups) | :too_few(groups) | :entangled(groups) => groups
+    :every_part | :too_narrow(_) | :no_pattern => []
+  }
+}
+
 // A group has to have at least this many times the others' rate. In a large survey, even a trivial
 // difference would be more than chance.
 const min_ratio = 2.0

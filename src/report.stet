@@ -1,0 +1,84 @@
+// Puts the findings into words.
+import printf
+import ./findings { Cluster, Finding }
+import ./rates { Factor, Group, Rate }
+import ./survey { Shape, Survey }
+import ./verdict { MinSample, Verdict }
+
+pub fn summary(survey: Survey, findings: [Finding], min_sample: MinSample) -> Text {
+  parts = survey.parts.size.with_noun("part", "parts")
+  cavities = survey.cavities.list.size.with_noun("cavity", "cavities")
+  batches = survey.batches.list.size.with_noun("batch", "batches")
+  clean = survey.parts.count(part => part.flaws.is_empty())
+  var text =
+    "{parts} ({clean} clean) from {cavities} and {batches}. Minimum sample: {min_sample}.\n\n"
+
+  recurring = findings.filter(finding => finding.is_recurring())
+  if recurring.is_empty() { text.add("No flaw recurs.\n") }
+  for at, finding in recurring { text.add("{at + 1}. {describe(survey, finding)}") }
+
+  one_offs =
+    findings.filter(finding => not finding.is_recurring()).map(each => each.cluster.kind.title)
+  if not one_offs.is_empty() {
+    text.add("Strays that don't recur: {one_offs.join(", ")}.\n")
+  }
+
+  text
+}
+
+fn describe(survey: Survey, finding: Finding) -> Text {
+  Finding { cluster, tally, verdict } = finding
+  flaws = cluster.sightings.size.with_noun("flaw", "flaws")
+  var text = "{title(survey, cluster)}: {conclusion(survey, verdict)}\n"
+  text.add("   {flaws} on {parts_text(tally.overall)}\n")
+  for group in verdict.groups() {
+    rate = tally.rate(group)
+    others = tally.overall.without(rate)
+    text.add("   {name(survey, group)}: {parts_text(rate)}; the rest: {parts_text(others)}\n")
+  }
+
+  text
+}
+
+pub fn title(survey: Survey, cluster: Cluster) -> Text {
+  spot = cluster.spot else return "{cluster.kind.title} in no one spot"
+  Shape { width, .. } = survey.shape else panic("a survey with a flaw has a shape")
+  columns = span("column", spot.map(cell => cell % width))
+  rows = span("row", spot.map(cell => cell / width))
+  "{cluster.kind.title} at {columns}, {rows}"
+}
+
+// People count columns and rows from 1.
+pub fn span(noun: Str, positions: [Int]) -> Text {
+  first = positions.min() else panic("there's at least one position")
+  last = positions.max() else panic("there's at least one position")
+  if first == last { "{noun} {first + 1}" } else { "{noun}s {first + 1}-{last + 1}" }
+}
+
+fn conclusion(survey: Survey, verdict: Verdict) -> Text {
+  names = verdict.groups().map(group => name(survey, group)).join(" and ")
+  match verdict {
+    :follows(_) => "follows {names}"
+    :every_part => "follows every part, whatever its cavity or batch"
+    :too_few(_) => "undecided, too few parts to compare {names} with the rest"
+    :entangled(_) => "undecided, can't tell cavity from batch for {names}"
+    :too_narrow(factor) => "undecided, too few parts from a second {factor.name}"
+    :no_pattern => "no clear pattern"
+  }
+}
+
+pub fn name(survey: Survey, group: Group) -> Text {
+  printf.replace_control_chars("{group.factor.name} {survey.names(group.factor)[group.number]}")
+}
+
+fn parts_text(rate: Rate) -> Text {
+  "{rate.affected} of {rate.inspected.with_noun("part", "parts")} ({percent(rate)})"
+}
+
+// Only a rate of none reads as 0.0%, and only a rate of all as 100.0%.
+pub fn percent(rate: Rate) -> Text {
+  tenths = (2000 * rate.affected + rate.inspected) / (2 * rate.inspected)
+  if tenths == 0 and rate.affected > 0 { return "<0.1%" }
+  if tenths == 1000 and rate.affected < rate.inspected { return ">99.9%" }
+  "{tenths / 10}.{tenths % 10}%"
+}
