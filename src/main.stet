@@ -3,6 +3,7 @@ import cli
 import io
 import system
 import ./c_module { CModule, RawMap }
+import ./drawing
 import ./findings
 import ./grid { Inspection, Pose }
 import ./packed
@@ -23,6 +24,7 @@ type Files = List<cli.FileOrDash> where it.size > 0
 
 data ReportOptions {
   min_sample: MinSample,  // blame no cavity or batch on fewer parts than this
+  all: Bool,              // draw every cavity and batch, however many there are
 }
 
 data PackOptions {
@@ -144,7 +146,14 @@ fn read_survey(files: Files) -> Survey {
 fn print_report(files: Files, options: ReportOptions) {
   survey = read_survey(files)
   found = findings.find(survey, options.min_sample)
-  io.with_stdout(add => add(report.summary(survey, found, options.min_sample)))
+  io.with_stdout(add => {
+    add(report.summary(survey, found, options.min_sample))
+    for at, finding in found.filter(each => each.is_recurring()) {
+      if at == 0 { add("\n{drawing.legend}") }
+      add("\n== {at + 1}. {report.headline(survey, finding)}\n")
+      add(drawing.draw(survey, finding, options.all))
+    }
+  })
 }
 
 fn run(command: Command) {

@@ -2,7 +2,7 @@
 import printf
 import ./findings { Cluster, Finding }
 import ./rates { Factor, Group, Rate }
-import ./survey { Shape, Survey }
+import ./survey { Survey }
 import ./verdict { MinSample, Verdict }
 
 pub fn summary(survey: Survey, findings: [Finding], min_sample: MinSample) -> Text {
@@ -29,7 +29,7 @@ pub fn summary(survey: Survey, findings: [Finding], min_sample: MinSample) -> Te
 fn describe(survey: Survey, finding: Finding) -> Text {
   Finding { cluster, tally, verdict } = finding
   flaws = cluster.sightings.size.with_noun("flaw", "flaws")
-  var text = "{title(survey, cluster)}: {conclusion(survey, verdict)}\n"
+  var text = "{headline(survey, finding)}\n"
   text.add("   {flaws} on {parts_text(tally.overall)}\n")
   for group in verdict.groups() {
     rate = tally.rate(group)
@@ -40,9 +40,13 @@ fn describe(survey: Survey, finding: Finding) -> Text {
   text
 }
 
-pub fn title(survey: Survey, cluster: Cluster) -> Text {
+pub fn headline(survey: Survey, finding: Finding) -> Text {
+  "{title(survey, finding.cluster)}: {conclusion(survey, finding.verdict)}"
+}
+
+fn title(survey: Survey, cluster: Cluster) -> Text {
   spot = cluster.spot else return "{cluster.kind.title} in no one spot"
-  Shape { width, .. } = survey.shape else panic("a survey with a flaw has a shape")
+  width = survey.grid_shape().width
   columns = span("column", spot.map(cell => cell % width))
   rows = span("row", spot.map(cell => cell / width))
   "{cluster.kind.title} at {columns}, {rows}"

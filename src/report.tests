@@ -43,17 +43,17 @@ test "a summary has the verdict, the rates behind it and the strays" {
     """
 }
 
-fn headline(runs: [(Str, Str, Int, Str)]) -> Text { summary_of(runs).lines()[2] }
+fn first_finding(runs: [(Str, Str, Int, Str)]) -> Text { summary_of(runs).lines()[2] }
 
 test "a verdict that blames nothing says why" {
-  expect headline([("1", "A", 3, "...")]) == "No flaw recurs."
-  expect headline([("1", "A", 9, "F.."), ("2", "A", 20, "...")])
+  expect first_finding([("1", "A", 3, "...")]) == "No flaw recurs."
+  expect first_finding([("1", "A", 9, "F.."), ("2", "A", 20, "...")])
     == "1. flash at column 1, row 1: undecided, too few parts to compare cavity 1 with the rest"
-  expect headline([("1", "A", 20, "F.."), ("2", "B", 20, "...")])
+  expect first_finding([("1", "A", 20, "F.."), ("2", "B", 20, "...")])
     == "1. flash at column 1, row 1: undecided, can't tell cavity from batch for cavity 1 and batch A"
-  expect headline([("1", "A", 20, "F.."), ("2", "A", 20, "F..")])
+  expect first_finding([("1", "A", 20, "F.."), ("2", "A", 20, "F..")])
     == "1. flash at column 1, row 1: undecided, too few parts from a second batch"
-  expect headline([
+  expect first_finding([
     ("1", "A", 1, "F.."),
     ("1", "A", 1, "..F"),
     ("2", "B", 10, "..."),
@@ -62,6 +62,6 @@ test "a verdict that blames nothing says why" {
 }
 
 test "a name can't send controls to the terminal" {
-  expect headline([("\u{9b}2J", "A", 10, "F.."), ("2", "A", 10, "...")])
+  expect first_finding([("\u{9b}2J", "A", 10, "F.."), ("2", "A", 10, "...")])
     .ends_with("follows cavity \u{fffd}2J")
 }

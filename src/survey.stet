@@ -38,6 +38,8 @@ fn normal_name(name: Str) -> Text {
 
 pub fn Survey.new() -> Survey { Survey {} }
 
+pub fn Survey.grid_shape(self) -> Shape { @shape else panic("a survey with a part has a shape") }
+
 pub fn Survey.names(self, factor: Factor) -> [Text] {
   match factor {
     :cavity => @cavities.list

@@ -1,0 +1,161 @@
+// Draws a finding's combined maps: one for all the parts, and one for each cavity and batch.
+import unicode
+import ./findings { Finding, Sighting }
+import ./rates { Factor, Group, Rate }
+import ./report
+import ./spots { Heat }
+import ./survey { Survey }
+
+pub const legend = """
+  The maps are upright. Each cell shows the share of the map's parts that have the flaw there:
+  . none   + under 10%   1-9 at least that many tenths   # all
+
+  """
+
+const page_width = 100
+const gap = "    "
+
+// With more cavities or batches than this, the ones with the lowest rates share a map.
+const max_maps = 8
+
+// A longer side is cropped to the flaw's marks and this margin.
+const max_uncropped_side = 32
+const margin = 2
+
+// The columns or the rows that are drawn.
+data Range { first: Int, last: Int }
+data Window { columns: Range, rows: Range }
+
+// The lines of one map, with its caption.
+type Panel = List<Text>
+
+pub fn draw(survey: Survey, finding: Finding, draws_all: Bool) -> Text {
+  shape = survey.grid_shape()
+  sightings = finding.cluster.sightings
+  marks = sightings.flat_map(sighting => sighting.flaw_in(survey).marks)
+  window = Window {
+    columns: range(marks.map(mark => Int(mark.x)), shape.width),
+    rows: range(marks.map(mark => Int(mark.y)), shape.height),
+  }
+
+  columns = report.span("column", [window.columns.first, window.columns.last])
+  rows = report.span("row", [window.rows.first, window.rows.last])
+  var text = "Showing {columns}, {rows}.\n"
+  text.add(side_by_side([panel("all parts", finding.tally.overall, sightings, survey, window)]))
+  for factor in Factor.all {
+    text.add(side_by_side(panels(survey, finding, factor, window, draws_all)))
+  }
+
+  text
+}
+
+fn range(marked: [Int], side: Int) -> Range {
+  if side <= max_uncropped_side { return Range { first: 0, last: side - 1 } }
+  first = marked.min() else panic("a finding has marks")
+  last = marked.max() else panic("a finding has marks")
+  Range { first: max(first - margin, 0), last: min(last + margin, side - 1) }
+}
+
+fn panels(
+  survey: Survey,
+  finding: Finding,
+  factor: Factor,
+  window: Window,
+  draws_all: Bool,
+) -> List<Panel> {
+  var sightings = List.filled(survey.names(factor).size, List<Sighting>())
+  for sighting in finding.cluster.sightings {
+    part = survey.parts[sighting.part]
+    sightings[if factor is :cavity { part.cavity } else { part.batch }].push(sighting)
+  }
+
+  (drawn, pooled) = choose_groups(survey, finding, factor, draws_all)
+  var row = drawn.map(group => {
+    panel(
+      report.name(survey, group),
+      finding.tally.rate(group),
+      sightings[group.number],
+      survey,
+      window,
+    )
+  })
+
+  if not pooled.is_empty() {
+    var rest = finding.tally.overall
+    for group in drawn { rest = rest.without(finding.tally.rate(group)) }
+    caption = "{pooled.size} other {if factor is :cavity { "cavities" } else { "batches" }}"
+    row.push(
+      panel(caption, rest, pooled.flat_map(group => sightings[group.number]), survey, window)
+    )
+  }
+
+  row
+}
+
+// Returns the groups that get their own maps, and those that share one. A group that the verdict
+// names always gets its own.
+fn choose_groups(
+  survey: Survey,
+  finding: Finding,
+  factor: Factor,
+  draws_all: Bool,
+) -> (List<Group>, List<Group>) {
+  names = survey.names(factor)
+  var groups = List.filled_by(names.size, number => Group { factor, number })
+
+  // Shorter names come first, so that 2 is before 10.
+  groups.sort_by(group => (names[group.number].size, names[group.number][..]))
+  if draws_all or groups.size <= max_maps { return (groups, []) }
+
+  named = Set.of(finding.verdict.groups().filter(group => group.factor == factor))
+  if named.size >= groups.size - 1 { return (groups, []) }
+  groups.sort_by(group => {
+    rate = finding.tally.rate(group)
+    (not named.has(group), -F64(rate.affected) / F64(rate.inspected))
+  })
+
+  pooled = groups.split_off(max(max_maps - 1, named.size))
+  (groups, pooled)
+}
+
+fn panel(caption: Str, rate: Rate, sightings: [Sighting], survey: Survey, window: Window) -> Panel {
+  var heat = Heat.new(survey.grid_shape())
+  for sighting in sightings { heat.add(sighting.flaw_in(survey).marks) }
+
+  var lines: Panel = [copy caption, "{rate.affected}/{rate.inspected} {report.percent(rate)}"]
+  for y in window.rows.first..=window.rows.last {
+    var line = ""
+    for x in window.columns.first..=window.columns.last {
+      if not line.is_empty() { line.push(' ') }
+      line.add(shade(heat.counts[y * heat.shape.width + x], rate.inspected))
+    }
+
+    lines.push(line)
+  }
+
+  lines
+}
+
+fn shade(marked: Int, inspected: Int) -> Text {
+  if marked == 0 { return "." }
+  match 10 * marked / inspected {
+    0 => "+"
+    10 => "#"
+    tenths => "{tenths}"
+  }
+}
+
+fn side_by_side(row: [Panel]) -> Text {
+  widths = row.flat_map(lines => lines.map(line => unicode.display_width(line)))
+  width = widths.max() else panic("there's at least one map")
+  var text = ""
+  for across in row.chunks(max(1, (page_width + gap.size) / (width + gap.size))) {
+    text.add("\n")
+    for at in 0..across[0].size {
+      line = across.map(lines => unicode.pad_end(lines[at], width)).join(gap)
+      text.add("{line.trim_end()}\n")
+    }
+  }
+
+  text
+}

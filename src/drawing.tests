@@ -1,0 +1,73 @@
+import ./grid { Inspection, Pose }
+import ./samples { grid_of }
+
+test shade {
+  0, 50  => "."
+  4, 50  => "+"
+  5, 50  => "1"
+  49, 50 => "9"
+  50, 50 => "#"
+}
+
+// Each run is a cavity, a batch, a number of parts, and the marks that each of them has.
+fn maps_of(runs: [(Text, Text, Int, Text)], draws_all: Bool = false) -> Text {
+  var survey = Survey.new()
+  for (cavity, batch, count, picture) in runs {
+    for _ in 0..count {
+      view = grid_of(picture).held(Pose { is_mirrored: true, quarter_turns: survey.parts.size % 4 })
+      survey.add(Inspection { part: "{survey.parts.size}", cavity, batch, view })
+    }
+  }
+
+  draw(survey, findings.find(survey, 10)[0], draws_all)
+}
+
+test "each map is shaded by its own parts, clean ones included, and shows only this flaw" {
+  text = maps_of([
+    ("10", "A", 6, "SS.... ......"),
+    ("10", "樹脂", 2, "S..... ......"),
+    ("10", "樹脂", 2, "...... ......"),
+    ("2", "A", 4, "...... .....F"),
+    ("2", "樹脂", 6, "...... ......"),
+  ])
+  expect text == """
+    Showing columns 1-6, rows 1-2.
+
+    all parts
+    8/20 40.0%
+    4 3 . . . .
+    . . . . . .
+
+    cavity 2       cavity 10
+    0/10 0.0%      8/10 80.0%
+    . . . . . .    8 6 . . . .
+    . . . . . .    . . . . . .
+
+    batch A        batch 樹脂
+    6/10 60.0%     2/10 20.0%
+    6 6 . . . .    2 . . . . .
+    . . . . . .    . . . . . .
+
+    """
+}
+
+test "a long side is cropped to the flaw" {
+  text = maps_of([("1", "A", 2, "{".".repeat(38)}S.")])
+  expect text.starts_with("Showing columns 37-40, row 1.\n\nall parts\n2/2 100.0%\n. . # .\n")
+}
+
+test "many batches share a map, but never one that's blamed" {
+  var runs: List<(Text, Text, Int, Text)> = List.filled_by(12, n => ("1", "B{n}", 20, "..."))
+  runs.push(("1", "B11", 20, "S.."))
+
+  // These have higher rates than B11, on one part each.
+  for n in 0..8 { runs.push(("1", "T{n}", 1, "S..")) }
+
+  text = maps_of(runs)
+  expect text.contains("batch B11") and text.contains("batch T5") and not text.contains("batch T6")
+  expect text.contains("13 other batches") and text.contains("2/222 0.9%")
+  expect text.lines().all(line => line.size <= page_width)
+
+  every_map = maps_of(runs, draws_all: true)
+  expect every_map.count("batch ") == 20 and not every_map.contains("other")
+}
