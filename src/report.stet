@@ -9,7 +9,7 @@ pub fn summary(survey: Survey, findings: [Finding], min_sample: MinSample) -> Te
   parts = survey.parts.size.with_noun("part", "parts")
   cavities = survey.cavities.list.size.with_noun("cavity", "cavities")
   batches = survey.batches.list.size.with_noun("batch", "batches")
-  clean = survey.parts.count(part => part.flaws.is_empty())
+  clean = survey.parts.count(part => part.flaws.is_empty()).with_commas()
   var text =
     "{parts} ({clean} clean) from {cavities} and {batches}. Minimum sample: {min_sample}.\n\n"
 
@@ -76,7 +76,7 @@ pub fn name(survey: Survey, group: Group) -> Text {
 }
 
 fn parts_text(rate: Rate) -> Text {
-  "{rate.affected} of {rate.inspected.with_noun("part", "parts")} ({percent(rate)})"
+  "{rate.affected.with_commas()} of {rate.inspected.with_noun("part", "parts")} ({percent(rate)})"
 }
 
 // Only a rate of none reads as 0.0%, and only a rate of all as 100.0%.

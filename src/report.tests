@@ -12,6 +12,8 @@ test percent_of {
   4999, 5000 => ">99.9%"
 }
 
+expect parts_text(Rate { affected: 1500, inspected: 3000 }) == "1,500 of 3,000 parts (50.0%)"
+
 // Each run is a cavity, a batch, a number of parts, and the marks that each of them has.
 fn summary_of(runs: [(Str, Str, Int, Str)]) -> Text {
   var survey = Survey.new()
