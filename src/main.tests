@@ -1,5 +1,7 @@
 // These tests run the real main on a simulated machine, with the real C module.
-import server/scenarios { CommandResult, read_file, read_file_bytes, run_command, write_file }
+import server/scenarios {
+  CommandResult, check_all_or_nothing, read_file, read_file_bytes, run_command, write_file,
+}
 
 const two_parts = """
   part P1 cavity 1 batch B7
@@ -128,5 +130,12 @@ test "report prints nothing if any of its input is wrong" with scenarios {
     for arguments in ["report maps", "report maps -n 0", "report -n 1"] {
       expect run_command(arguments) is CommandResult { exit_code: 2, stdout: "", .. }
     }
+  })
+}
+
+test "a pack that's interrupted leaves the old maps or the new ones" with scenarios {
+  with_tool(() => {
+    expect run_command("pack - -o maps", input: "part a cavity 1 batch 1\n.") == CommandResult {}
+    check_all_or_nothing("pack sheet -o maps", reads: ["show maps"])
   })
 }

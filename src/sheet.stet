@@ -66,6 +66,8 @@ pub fn Parser.add_line(edit self, bytes: [u8]) -> Entry? {
 pub fn Parser.finish(edit self) -> Entry? {
   Draft { line, part, cavity, batch, pose, width, height, marks } = try @draft.take()
   row_size = width else fail Error { line, problem: :no_rows }
+
+  // allow(slow-guard): it looks at each mark once, when its map is finished.
   view = View { grid: Grid { width: row_size, height, marks }, pose }
   Entry { line, inspection: Inspection { part, cavity, batch, view } }
 }
