@@ -65,13 +65,22 @@ fn pack(file: cli.FileOrDash, out: Path) {
     fail BadInput { message: "{file.text()}: --out would overwrite the sheet" }
   }
 
-  io.save_or_print(out, add => each_entry(file, entry => {
-    packed = CModule.pack(RawMap.of(entry.inspection)) catch refusal {
-      fail bad_line(file, entry.line, refusal.reason)
-    }
+  io.save_or_print(out, add => {
+    var is_empty = true
+    each_entry(file, entry => {
+      bytes = CModule.pack(RawMap.of(entry.inspection)) catch refusal {
+        fail bad_line(file, entry.line, refusal.reason)
+      }
 
-    add(packed)
-  }))
+      add(bytes)
+      is_empty = false
+    })
+
+    // A pipe whose writer failed looks like an empty sheet, which mustn't wipe out saved maps.
+    if is_empty {
+      fail BadInput { message: "{file.text()}: there are no maps to pack" }
+    }
+  })
 }
 
 // A map's place in its file, for messages. `number` counts from 1, and `offset` from 0.

@@ -56,6 +56,7 @@ test "a pack that's refused changes no file" with scenarios {
       == refused(
         "-: line 1: a name has to be 1 to 255 bytes of UTF-8, with no space or control character"
       )
+    expect run_command("pack - -o maps") == refused("-: there are no maps to pack")
     expect run_command("pack sheet -o ./sheet") == refused("sheet: --out would overwrite the sheet")
     expect run_command("pack missing -o maps")
       == CommandResult { exit_code: 2, stderr: "defectmap: \"missing\": no such file or folder\n" }
