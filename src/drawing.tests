@@ -71,3 +71,14 @@ test "many batches share a map, but never one that's blamed" {
   every_map = maps_of(runs, draws_all: true)
   expect every_map.count("batch ") == 20 and not every_map.contains("other")
 }
+
+test "many cavities share a map too, but a last one isn't pooled by itself" {
+  one_bad: List<(Text, Text, Int, Text)> =
+    List.filled_by(16, n => ("{n + 1}", "A", 10, if n == 15 { "S.." } else { "..." }))
+  expect maps_of(one_bad).contains("cavity 16") and maps_of(one_bad).contains("9 other cavities")
+
+  // Eight small cavities each stand out from one large, clean one.
+  var runs: List<(Text, Text, Int, Text)> = List.filled_by(8, n => ("{n + 1}", "A", 10, "S.."))
+  runs.push(("9", "A", 500, "..."))
+  expect maps_of(runs).count("cavity ") == 9
+}

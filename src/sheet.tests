@@ -31,6 +31,8 @@ test "full-width typing reads as ASCII does" {
   expect parse("part　ａ cavity １ batch ｘ　turned ９０\n．Ｓ") == parse("{heading} turned 90\n.S")
 }
 
+expect parse("{heading} turned 0\n.S") == parse("{heading}\n.S")
+
 test "a mistake is reported with its line" {
   expect parse("\n..") fails Error { line: 2, problem: :no_heading }
   expect parse("part a cavity 1") fails Error { line: 1, problem: :bad_heading }
