@@ -14,3 +14,19 @@
 4. No cavity is blamed on fewer parts than my minimum sample.
 5. A cavity isn't blamed for what a bad batch did, nor a batch for a bad cavity.
 6. The new reader sees the same cells as the C reader, and a damaged map is refused and never counted.
+
+## Other rules
+- One run covers one design of part. Maps whose upright sizes differ are refused, and so is a part's name that appears twice.
+- A cell holds one kind of mark. A name has up to 255 bytes and no spaces.
+- Full-width and half-width forms of a name are the same name. Upper and lower case differ.
+- `report` prints nothing if any map is damaged. `show` prints the maps before it. `pack` and `report` refuse input that has no maps.
+- Columns and rows count from 1, at the top left of the upright part.
+- A spot is a peak in one kind's combined map that's on two or more parts and more than stray marks explain, with the touching cells that are too and that reach a quarter of its height.
+- A flaw counts at each spot that it covers a cell of. A kind's other flaws are judged together, as "in no one spot", or listed as strays if only one part has them.
+- A rate counts parts, so a part with two flaws at a spot counts once.
+- A cavity is compared with the other cavities in the batches that they shared, and a batch with the other batches in each cavity. Both sides of that comparison need the minimum sample.
+- To be blamed, it needs at least twice the others' rate, with a chance of at most 1% (divided among the cavities, or among the batches) that luck did it. Several can be blamed for one flaw.
+- If nothing is blamed, one that stands out on too few parts is named as undecided. So is one that stands out overall but not in that comparison, as when a cavity had a batch to itself.
+- "Every part" means that no cavity or batch stands out as high or low, and not that the rate is 100%. The flaw has to show in each cavity that has the minimum sample, and in two or more cavities and two or more batches that made most of the parts. Otherwise there's "no clear pattern".
+- Both of those need the minimum sample outside the largest cavity, and outside the largest batch. Without that, the flaw is undecided.
+- A side of more than 32 cells is drawn only as far as 2 cells beyond the flaw's marks.
