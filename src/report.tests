@@ -1,5 +1,5 @@
 import ./grid { Inspection, Pose }
-import ./samples { grid_of }
+import ./samples { counts_of, grid_of }
 
 fn percent_of(affected: Size, inspected: Size) -> Text { percent(Rate { affected, inspected }) }
 
@@ -66,4 +66,80 @@ test "a verdict that blames nothing says why" {
 test "a name can't send controls to the terminal" {
   expect first_finding([("\u{9b}2J", "A", 10, "F.."), ("2", "A", 10, "...")])
     .ends_with("follows cavity \u{fffd}2J")
+}
+
+// Each flaw is its letter and its counts, and has a column to itself. A last column stays clean,
+// since a grid of one cell has no spots. The minimum sample is 30.
+fn summary_of_counts(flaws: [(Str, Str)]) -> Text {
+  counts = flaws.map(flaw => counts_of(flaw.1))
+  var survey = Survey.new()
+  for batch, row in counts[0] {
+    for cavity, rate in row {
+      for at in 0..rate.inspected {
+        var picture = ""
+        for column, flaw in flaws {
+          picture.add(if at < counts[column][batch][cavity].affected { flaw.0 } else { "." })
+        }
+
+        survey.add(Inspection {
+          part: "{survey.parts.size}",
+          cavity: "{cavity + 1}",
+          batch: "B{batch + 1}",
+          view: grid_of("{picture}.").held(Pose {}),
+        })
+      }
+    }
+  }
+
+  summary(survey, findings.find(survey, 30), 30)
+}
+
+test "a batch isn't blamed for a flaw on a few parts from one cavity" {
+  rows = "{"0/14 ".repeat(8)}, 0/14 0/14 14/14 {"0/14 ".repeat(5)}"
+  expect summary_of_counts([("F", rows)]) == """
+    224 parts (210 clean) from 8 cavities and 2 batches. Minimum sample: 30.
+
+    1. flash at column 1, row 1: undecided, too few parts to compare cavity 3 with the rest
+       14 flaws on 14 of 224 parts (6.3%)
+       cavity 3: 14 of 28 parts (50.0%); the rest: 0 of 196 parts (0.0%)
+       batch B2 isn't blamed: too little evidence outside cavity 3
+
+    """
+}
+
+test "a batch is blamed beside a cavity only if the other cavities show it too" {
+  expect summary_of_counts([
+    ("F", "0/20 0/20 0/20 0/20, 0/20 0/20 0/20 0/20, 0/20 0/20 0/20 0/20, 0/20 0/20 12/20 0/20"),
+    ("Y", "8/20 1/20 1/20 1/20, 20/20 8/20 8/20 8/20, 8/20 1/20 1/20 1/20, 8/20 1/20 1/20 1/20"),
+    ("P", "0/20 0/20 0/20 0/20, 0/20 0/20 0/20 0/20, 6/20 6/20 6/20 6/20, 0/20 0/20 0/20 0/20"),
+  ]) == """
+    320 parts (217 clean) from 4 cavities and 4 batches. Minimum sample: 30.
+
+    1. splay at column 2, row 1: follows cavity 1 and batch B2
+       77 flaws on 77 of 320 parts (24.1%)
+       cavity 1: 44 of 80 parts (55.0%); the rest: 33 of 240 parts (13.8%)
+       batch B2: 44 of 80 parts (55.0%); the rest: 33 of 240 parts (13.8%)
+    2. black speck at column 3, row 1: follows batch B3
+       24 flaws on 24 of 320 parts (7.5%)
+       batch B3: 24 of 80 parts (30.0%); the rest: 0 of 240 parts (0.0%)
+    3. flash at column 1, row 1: follows cavity 3
+       12 flaws on 12 of 320 parts (3.8%)
+       cavity 3: 12 of 80 parts (15.0%); the rest: 0 of 240 parts (0.0%)
+       batch B4 isn't blamed: too little evidence outside cavity 3
+
+    """
+}
+
+test "a cavity that broke in the last of many batches can't be told from that batch" {
+  rows = "1/10 1/10 1/10 1/10, ".repeat(11) + "1/10 1/10 10/10 1/10"
+  expect summary_of_counts([("B", rows)]) == """
+    480 parts (423 clean) from 4 cavities and 12 batches. Minimum sample: 30.
+
+    1. burn at column 1, row 1: undecided, can't tell cavity from batch for cavity 3 and batch B12
+       57 flaws on 57 of 480 parts (11.9%)
+       cavity 3: 21 of 120 parts (17.5%); the rest: 36 of 360 parts (10.0%)
+       batch B12: 13 of 40 parts (32.5%); the rest: 44 of 440 parts (10.0%)
+       batch B12 isn't blamed: too little evidence outside cavity 3
+
+    """
 }

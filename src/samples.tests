@@ -1,5 +1,6 @@
-// Helpers that make grids for the tests.
+// Helpers that make grids and counts for the tests.
 import ./grid { Grid, Kind, Mark, Position }
+import ./rates { Rate }
 
 // The grids are small, and two kinds are common, so that generated marks often touch.
 pub type SmallSide = Int where 1 <= it <= 7
@@ -31,4 +32,15 @@ pub fn grid_of(picture: Str) -> Grid {
   }
 
   Grid { width: rows[0].size, height: rows.size, marks }
+}
+
+// One flaw's rates, with a row for each batch and a column for each cavity.
+pub type Counts = List<List<Rate>>
+
+// Reads a row for each batch, with a comma between rows, and affected/inspected for each cavity.
+pub fn counts_of(rows: Str) -> Counts {
+  rows.split(',').map(row => row.words().map(cell => {
+    [affected, inspected] = cell.split('/').filter_map(text => text.to_int()) else panic("a typo")
+    Rate { affected, inspected }
+  }))
 }

@@ -1,24 +1,27 @@
 import random
 import ./rates { Outcome }
+import ./samples { Counts, counts_of }
 
 fn tally_of(outcomes: [Outcome]) -> Tally {
   cavities = Set.of(outcomes.map(each => each.cavity)).size
   Tally.of(outcomes, cavities, Set.of(outcomes.map(each => each.batch)).size)
 }
 
-// Takes a row for each batch, with a comma between rows, and affected/inspected for each cavity.
-fn verdict_on(rows: Str, min_sample: MinSample) -> Verdict {
+fn tally_from(counts: Counts) -> Tally {
   var outcomes = List<Outcome>()
-  for batch, row in rows.split(',').list() {
-    for cavity, cell in row.words().list() {
-      [affected, inspected] = cell.split('/').filter_map(text => text.to_int()) else panic("a typo")
-      for at in 0..inspected {
-        outcomes.push(Outcome { cavity, batch, is_affected: at < affected })
+  for batch, row in counts {
+    for cavity, rate in row {
+      for at in 0..rate.inspected {
+        outcomes.push(Outcome { cavity, batch, is_affected: at < rate.affected })
       }
     }
   }
 
-  judge(tally_of(outcomes), min_sample)
+  tally_of(outcomes)
+}
+
+fn verdict_on(rows: Str, min_sample: MinSample) -> Verdict {
+  judge(tally_from(counts_of(rows)), min_sample)
 }
 
 fn cavity(number: Size) -> Group { Group { factor: :cavity, number } }
