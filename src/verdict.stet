@@ -37,6 +37,16 @@ pub fn judge(tally: Tally, min_sample: MinSample) -> Verdict {
     }
   }
 
+  // A batch is never blamed for a flaw that it only has in one cavity, if that one stands out in
+  // it.
+  claim if result is :follows(groups) {
+    every group in groups, cavity in 0..tally.cavities.size {
+      if group.factor is :batch and leads(tally, cavity, group.number) {
+        tally.rate(group).affected > tally.pair(cavity, group.number).affected
+      }
+    }
+  }
+
   evidence = gather(tally, :cavity) + gather(tally, :batch)
   recurring = evidence.filter(each => tally.rate(each.group).affected >= 2)
   suspects = recurring.filter(each => stands_out(each.like_for_like, each.group_count))
@@ -86,6 +96,13 @@ fn gather(tally: Tally, factor: Factor) -> List<Evidence> {
   }
 
   evidence
+}
+
+// Whether the cavity stands out from the other cavities on this batch's parts alone.
+fn leads(tally: Tally, cavity: Size, batch: Size) -> Bool {
+  rate = tally.pair(cavity, batch)
+  contrast = Contrast { group: rate, others: tally.batches[batch].without(rate) }
+  stands_out([contrast], tally.cavities.size)
 }
 
 // Parts that had nothing to be compared with are no evidence, so they don't make up the sample.

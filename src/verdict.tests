@@ -1,4 +1,5 @@
 import random
+import ./plain_verdict
 import ./rates { Outcome }
 import ./samples { Counts, counts_of }
 
@@ -108,4 +109,20 @@ test "in simulated surveys, the cause is found and the innocent are seldom blame
 
   bad_cavity = blames_in_200_surveys((number, _) => if number == 0 { 60 } else { 5 })
   expect bad_cavity.count(group => group == cavity(0)) == 200 and bad_cavity.size <= 204
+}
+
+test "a blamed batch has the flaw in cavities that don't stand out in it" (seed: u64) {
+  var rng = random.new(seed)
+  for _ in 0..20 {
+    counts = plain_verdict.draw_counts(edit rng)
+    :follows(groups) = judge(tally_from(counts), 1 + rng.below(30)) else continue
+    for blamed in groups.filter(group => group.factor is :batch) {
+      var elsewhere = 0
+      for number, rate in counts[blamed.number] {
+        if not plain_verdict.leads(counts, number, blamed.number) { elsewhere += rate.affected }
+      }
+
+      expect elsewhere >= 2
+    }
+  }
 }
