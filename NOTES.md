@@ -13,7 +13,8 @@
 3. Rates always include the clean parts inspected.
 4. No cavity is blamed on fewer parts than my minimum sample.
 5. A cavity isn't blamed for what a bad batch did, nor a batch for a bad cavity.
-6. The new reader sees the same cells as the C reader, and a damaged map is refused and never counted.
+6. A batch is never blamed for a flaw that shows only in one cavity, when that cavity stands out from the others in that batch.
+7. The new reader sees the same cells as the C reader, and a damaged map is refused and never counted.
 
 ## Other rules
 - One run covers one design of part. Maps whose upright sizes differ are refused, and so is a part's name that appears twice.
@@ -26,7 +27,11 @@
 - A rate counts parts, so a part with two flaws at a spot counts once.
 - A cavity is compared with the other cavities in the batches that they shared, and a batch with the other batches in each cavity. Both sides of that comparison need the minimum sample.
 - To be blamed, it needs at least twice the others' rate, with a chance of at most 1% (divided among the cavities, or among the batches) that luck did it. Several can be blamed for one flaw.
-- If nothing is blamed, one that stands out on too few parts is named as undecided. So is one that stands out overall but not in that comparison, as when a cavity had a batch to itself.
+- A cavity leads a batch if it stands out from the other cavities on that batch's parts alone, with the chance divided among all the survey's cavities and no minimum sample.
+- A batch that would be blamed is compared again without its leading cavities' parts, in any batch. It's withheld unless it still passes, with the minimum sample, the flaw on two parts and the chance divided among all the survey's batches. A batch that has too few parts to begin with is never withheld.
+- Each withheld batch adds a line after the finding's rates, which names its leading cavities. Printed rates and maps still count all the parts.
+- If nothing is blamed, the flaw is undecided for the first of these that there are: those that stand out on too few parts, apart from withheld batches; the withheld batches and their leading cavities; those that stand out overall but not in the comparison above, as when a cavity had a batch to itself.
+- Cavities are named before batches, each in the order first seen.
 - "Every part" means that no cavity or batch stands out as high or low, and not that the rate is 100%. The flaw has to show in each cavity that has the minimum sample, and in two or more cavities and two or more batches that made most of the parts. Otherwise there's "no clear pattern".
 - Both of those need the minimum sample outside the largest cavity, and outside the largest batch. Without that, the flaw is undecided.
 - A side of more than 32 cells is drawn only as far as 2 cells beyond the flaw's marks.

@@ -23,6 +23,11 @@ Then each flaw has maps for all the parts, each cavity and each batch. A digit i
     . . . . . . . . . .    . . . . . . . . . .    . . . . . . . . 4 6    . . . . . . . . + +
     . . . . . . . . . .    . . . . . . . . . .    . . . . . . . . . 1    . . . . . . . . . +
 
+## What a verdict can't tell
+Maps can't tell a cavity that broke during a batch from one that only that batch upsets. The report points at the cavity, since the same material ran clean beside it, and adds a line such as:
+
+       batch B2 isn't blamed: too little evidence outside cavity 3
+
 ## Commands
 | Command | What it does |
 |-|-|

@@ -4,7 +4,7 @@ import ./grid { Kind }
 import ./rates { Group, Outcome, Tally }
 import ./spots { Heat, Spot }
 import ./survey { Part, Shape, Survey }
-import ./verdict { MinSample, Verdict }
+import ./verdict { MinSample, Verdict, Withheld }
 
 // One flaw on one part, by their positions in the survey.
 pub data Sighting { part: Size, flaw: Size }
@@ -13,7 +13,7 @@ pub data Sighting { part: Size, flaw: Size }
 // material may well cause.
 pub data Cluster { kind: Kind, spot: Spot?, sightings: List<Sighting> }
 
-pub data Finding { cluster: Cluster, tally: Tally, verdict: Verdict }
+pub data Finding { cluster: Cluster, tally: Tally, verdict: Verdict, withheld: List<Withheld> }
 
 pub fn Finding.is_recurring(self) -> Bool { @tally.overall.affected >= 2 }
 
@@ -63,7 +63,8 @@ fn assess(survey: Survey, take cluster: Cluster, min_sample: MinSample) -> Findi
   claim blames_no_small_sample(result.verdict, survey, min_sample)
 
   tally = count(survey, cluster.sightings)
-  Finding { cluster, verdict: verdict.judge(tally, min_sample), tally }
+  judgment = verdict.judge(tally, min_sample)
+  Finding { cluster, tally, verdict: judgment.verdict, withheld: judgment.withheld }
 }
 
 fn count(survey: Survey, sightings: [Sighting]) -> Tally {

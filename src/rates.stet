@@ -96,4 +96,6 @@ pub fn Tally.rates(self, factor: Factor) -> [Rate] {
 pub fn Tally.rate(self, group: Group) -> Rate { @rates(group.factor)[group.number] }
 
 // A cavity and a batch that never ran together have no parts.
-pub fn Tally.pair(self, cavity: Size, batch: Size) -> Rate { @pairs.get((cavity, batch)) else Rate {} }
+pub fn Tally.pair(self, cavity: Size, batch: Size) -> Rate {
+  @pairs.get((cavity, batch)) else Rate {}
+}

@@ -27,7 +27,7 @@ pub fn summary(survey: Survey, findings: [Finding], min_sample: MinSample) -> Te
 }
 
 fn describe(survey: Survey, finding: Finding) -> Text {
-  Finding { cluster, tally, verdict } = finding
+  Finding { cluster, tally, verdict, withheld } = finding
   flaws = cluster.sightings.size.with_noun("flaw", "flaws")
   var text = "{headline(survey, finding)}\n"
   text.add("   {flaws} on {parts_text(tally.overall)}\n")
@@ -35,6 +35,11 @@ fn describe(survey: Survey, finding: Finding) -> Text {
     rate = tally.rate(group)
     others = tally.overall.without(rate)
     text.add("   {name(survey, group)}: {parts_text(rate)}; the rest: {parts_text(others)}\n")
+  }
+
+  for each in withheld {
+    leaders = names(survey, each.leaders)
+    text.add("   {name(survey, each.batch)} isn't blamed: too little evidence outside {leaders}\n")
   }
 
   text
@@ -60,15 +65,19 @@ pub fn span(noun: Str, positions: [Int]) -> Text {
 }
 
 fn conclusion(survey: Survey, verdict: Verdict) -> Text {
-  names = verdict.groups().map(group => name(survey, group)).join(" and ")
+  named = names(survey, verdict.groups())
   match verdict {
-    :follows(_) => "follows {names}"
+    :follows(_) => "follows {named}"
     :every_part => "follows every part, whatever its cavity or batch"
-    :too_few(_) => "undecided, too few parts to compare {names} with the rest"
-    :entangled(_) => "undecided, can't tell cavity from batch for {names}"
+    :too_few(_) => "undecided, too few parts to compare {named} with the rest"
+    :entangled(_) => "undecided, can't tell cavity from batch for {named}"
     :too_narrow(factor) => "undecided, too few parts from a second {factor.name}"
     :no_pattern => "no clear pattern"
   }
+}
+
+fn names(survey: Survey, groups: [Group]) -> Text {
+  groups.map(group => name(survey, group)).join(" and ")
 }
 
 pub fn name(survey: Survey, group: Group) -> Text {

@@ -143,3 +143,15 @@ test "a cavity that broke in the last of many batches can't be told from that ba
 
     """
 }
+
+test "withheld batches and their leading cavities are each named once, as first seen" {
+  usual = "1/10 1/10 1/10 1/10 1/10 1/10, ".repeat(40)
+  rows = usual + "2/20 2/20 2/20 2/20 20/20 2/20, 2/20 2/20 20/20 2/20 20/20 2/20"
+  text = summary_of_counts([("B", rows)])
+  lines = text.lines()
+  expect lines[2].ends_with("batch for cavity 3 and cavity 5 and batch B41 and batch B42")
+  expect lines[8..] == [
+    "   batch B41 isn't blamed: too little evidence outside cavity 5",
+    "   batch B42 isn't blamed: too little evidence outside cavity 3 and cavity 5",
+  ]
+}

@@ -9,9 +9,14 @@ pub type Verdict =
   | follows(List<Group>)
   | every_part
   | too_few(List<Group>)    // These stand out, but not on the minimum sample.
-  | entangled(List<Group>)  // These stand out overall, but not when like is compared with like.
+  | entangled(List<Group>)  // These stand out, but a cavity's part can't be told from a batch's.
   | too_narrow(Factor)      // Nearly all the parts are from one cavity, or from one batch.
   | no_pattern
+
+// A batch that would be blamed, but for too little evidence outside the cavities that lead it.
+pub data Withheld { batch: Group, leaders: List<Group> }
+
+pub data Judgment { verdict: Verdict, withheld: List<Withheld> }
 
 // Returns the cavities and batches that the verdict names.
 pub fn Verdict.groups(self) -> [Group] {
@@ -29,34 +34,71 @@ const min_ratio = 2.0
 // the others in each cavity. So a cavity isn't blamed for having run a bad batch.
 data Evidence { group: Group, overall: Contrast, like_for_like: List<Contrast>, group_count: Size }
 
-pub fn judge(tally: Tally, min_sample: MinSample) -> Verdict {
+spec fn shows_outside_each_leader(tally: Tally, batch: Size) -> Bool {
+  every cavity in 0..tally.cavities.size {
+    if leads(tally, cavity, batch) {
+      tally.batches[batch].affected > tally.pair(cavity, batch).affected
+    }
+  }
+}
+
+pub fn judge(tally: Tally, min_sample: MinSample) -> Judgment {
   // Nothing is blamed on too small a sample, or for a flaw that it didn't have at least twice.
-  claim if result is :follows(groups) {
+  claim if result.verdict is :follows(groups) {
     every group in groups {
       tally.rate(group).inspected >= min_sample and tally.rate(group).affected >= 2
     }
   }
 
-  // A batch is never blamed for a flaw that it only has in one cavity, if that one stands out in
-  // it.
-  claim if result is :follows(groups) {
-    every group in groups, cavity in 0..tally.cavities.size {
-      if group.factor is :batch and leads(tally, cavity, group.number) {
-        tally.rate(group).affected > tally.pair(cavity, group.number).affected
-      }
+  // A batch is never blamed for a flaw that it only has in one cavity, if that cavity leads it.
+  claim if result.verdict is :follows(groups) {
+    every group in groups {
+      group.factor is :cavity or shows_outside_each_leader(tally, group.number)
     }
   }
 
   evidence = gather(tally, :cavity) + gather(tally, :batch)
+  var blamed = List<Group>(), too_few = List<Group>(), withheld = List<Withheld>()
+  for each in evidence {
+    invariant every group in blamed {
+      tally.rate(group).inspected >= min_sample and tally.rate(group).affected >= 2
+    }
+
+    invariant every group in blamed {
+      group.factor is :cavity or shows_outside_each_leader(tally, group.number)
+    }
+
+    rate = tally.rate(each.group)
+    if not is_suspect(rate, each.like_for_like, each.group_count) { continue }
+    if not is_enough(rate, each.like_for_like, min_sample) {
+      too_few.push(each.group)
+    } else if each.group.factor is :batch
+        and withhold(tally, each.group.number, min_sample) is some(batch) {
+      withheld.push(batch)
+    } else {
+      blamed.push(each.group)
+    }
+  }
+
+  verdict: Verdict = if not blamed.is_empty() {
+    :follows(blamed)
+  } else if not too_few.is_empty() {
+    :too_few(too_few)
+  } else if not withheld.is_empty() {
+    cavities = Set.of(withheld.flat_map(each => each.leaders)).keys().sorted_by(each => each.number)
+    :entangled(cavities + withheld.map(each => each.batch))
+  } else {
+    without_suspects(tally, evidence, min_sample)
+  }
+
+  Judgment { verdict, withheld }
+}
+
+// The verdict when nothing stands out as high where like is compared with like.
+fn without_suspects(tally: Tally, evidence: [Evidence], min_sample: MinSample) -> Verdict {
+  claim result is not :follows(_)
+
   recurring = evidence.filter(each => tally.rate(each.group).affected >= 2)
-  suspects = recurring.filter(each => stands_out(each.like_for_like, each.group_count))
-  blamed = suspects.filter(each => {
-    tally.rate(each.group).inspected >= min_sample and is_enough(each.like_for_like, min_sample)
-  })
-
-  if not blamed.is_empty() { return :follows(blamed.map(each => each.group)) }
-  if not suspects.is_empty() { return :too_few(suspects.map(each => each.group)) }
-
   entangled = recurring.filter(each => stands_out([each.overall], each.group_count))
   if not entangled.is_empty() { return :entangled(entangled.map(each => each.group)) }
 
@@ -98,6 +140,37 @@ fn gather(tally: Tally, factor: Factor) -> List<Evidence> {
   evidence
 }
 
+// Compares a batch again without the cavities that lead it, and returns none if it still passes.
+fn withhold(tally: Tally, batch: Size, min_sample: MinSample) -> Withheld? {
+  claim if result is none { shows_outside_each_leader(tally, batch) }
+
+  var leaders = List<Group>(), rest = tally.batches[batch], contrasts = List<Contrast>()
+  for cavity, in_cavity in tally.cavities {
+    invariant rest.affected <= tally.batches[batch].affected
+    invariant every earlier in 0..cavity {
+      if leads(tally, earlier, batch) {
+        not leaders.is_empty()
+          and rest.affected + tally.pair(earlier, batch).affected <= tally.batches[batch].affected
+      }
+    }
+
+    rate = tally.pair(cavity, batch)
+    if leads(tally, cavity, batch) {
+      leaders.push(Group { factor: :cavity, number: cavity })
+      rest = rest.without(rate)
+    } else if 0 < rate.inspected < in_cavity.inspected {
+      contrasts.push(Contrast { group: rate, others: in_cavity.without(rate) })
+    }
+  }
+
+  if leaders.is_empty() { return none }
+  if is_suspect(rest, contrasts, tally.batches.size) and is_enough(rest, contrasts, min_sample) {
+    return none
+  }
+
+  Withheld { batch: Group { factor: :batch, number: batch }, leaders }
+}
+
 // Whether the cavity stands out from the other cavities on this batch's parts alone.
 fn leads(tally: Tally, cavity: Size, batch: Size) -> Bool {
   rate = tally.pair(cavity, batch)
@@ -105,9 +178,14 @@ fn leads(tally: Tally, cavity: Size, batch: Size) -> Bool {
   stands_out([contrast], tally.cavities.size)
 }
 
+fn is_suspect(rate: Rate, like_for_like: [Contrast], group_count: Size) -> Bool {
+  rate.affected >= 2 and stands_out(like_for_like, group_count)
+}
+
 // Parts that had nothing to be compared with are no evidence, so they don't make up the sample.
-fn is_enough(contrasts: [Contrast], min_sample: MinSample) -> Bool {
-  contrasts.sum(each => each.group.inspected) >= min_sample
+fn is_enough(rate: Rate, contrasts: [Contrast], min_sample: MinSample) -> Bool {
+  rate.inspected >= min_sample
+    and contrasts.sum(each => each.group.inspected) >= min_sample
     and contrasts.sum(each => each.others.inspected) >= min_sample
 }
 

@@ -22,7 +22,7 @@ fn tally_from(counts: Counts) -> Tally {
 }
 
 fn verdict_on(rows: Str, min_sample: MinSample) -> Verdict {
-  judge(tally_from(counts_of(rows)), min_sample)
+  judge(tally_from(counts_of(rows)), min_sample).verdict
 }
 
 fn cavity(number: Size) -> Group { Group { factor: :cavity, number } }
@@ -32,7 +32,8 @@ fn batch(number: Size) -> Group { Group { factor: :batch, number } }
 test "a flaw follows a cavity, a batch, both or every part" {
   expect verdict_on("0/20 15/20 1/20, 1/20 17/20 0/20", 30) == :follows([cavity(1)])
   expect verdict_on("0/20 1/20 1/20, 12/20 14/20 9/20", 30) == :follows([batch(1)])
-  expect verdict_on("0/20 0/20 0/20, 0/20 0/20 18/20", 30) == :follows([cavity(2), batch(1)])
+  expect verdict_on("0/20 0/20 0/20, 0/20 0/20 18/20", 30) == :follows([cavity(2)])
+  expect verdict_on("0/20 0/20 8/20, 8/20 8/20 20/20", 30) == :follows([cavity(2), batch(1)])
   expect verdict_on("30/30 0/30 30/30 0/30", 30) == :follows([cavity(0), cavity(2)])
   expect verdict_on("20/20 20/20 20/20, 20/20 20/20 20/20", 30) == :every_part
   expect verdict_on("4/20 6/20 3/20, 5/20 2/20 7/20", 30) == :every_part
@@ -62,6 +63,17 @@ test "a cavity that ran most of a bad batch isn't blamed, nor the reverse" {
 
 test "a cavity and a batch that only ran together can't be told apart" {
   expect verdict_on("40/40 0/0 0/0, 0/0 0/40 0/40", 30) == :entangled([cavity(0), batch(0)])
+}
+
+test "a batch needs the minimum sample on both sides without the cavity that leads it" {
+  expect verdict_on("0/40 0/30, 40/40 10/30", 30) == :follows([cavity(0), batch(1)])
+  expect verdict_on("0/40 0/30, 40/40 10/29", 30) == :follows([cavity(0)])
+  expect verdict_on("0/40 0/29, 40/40 10/30", 30) == :follows([cavity(0)])
+}
+
+test "a batch that's too small to blame isn't looked into" {
+  expect judge(tally_from(counts_of("0/14 0/14, 14/14 0/14")), 30)
+    == Judgment { verdict: :too_few([cavity(0), batch(1)]), withheld: [] }
 }
 
 test "a small difference, a few flaws or a single one blame nothing" {
@@ -94,7 +106,7 @@ fn blames_in_200_surveys(percent: fn(Size, Size) -> Int) -> List<Group> {
       outcomes.push(Outcome { cavity: cavity_number, batch: batch_number, is_affected })
     }
 
-    if judge(tally_of(outcomes), 30) is :follows(groups) { blamed.extend(groups) }
+    if judge(tally_of(outcomes), 30).verdict is :follows(groups) { blamed.extend(groups) }
   }
 
   blamed
@@ -115,7 +127,7 @@ test "a blamed batch has the flaw in cavities that don't stand out in it" (seed:
   var rng = random.new(seed)
   for _ in 0..20 {
     counts = plain_verdict.draw_counts(edit rng)
-    :follows(groups) = judge(tally_from(counts), 1 + rng.below(30)) else continue
+    :follows(groups) = judge(tally_from(counts), 1 + rng.below(30)).verdict else continue
     for blamed in groups.filter(group => group.factor is :batch) {
       var elsewhere = 0
       for number, rate in counts[blamed.number] {
