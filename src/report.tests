@@ -155,3 +155,29 @@ test "withheld batches and their leading cavities are each named once, as first 
     "   batch B42 isn't blamed: too little evidence outside cavity 3 and cavity 5",
   ]
 }
+
+test "a cavity stands out from a flaw that's common in the others" {
+  expect summary_of_counts([
+    ("K", "33/60 33/60 57/60 33/60, 33/60 33/60 57/60 33/60"),
+    ("W", "30/60 45/60 30/60 30/60, 30/60 45/60 30/60 30/60"),
+    ("L", "30/60 45/60 30/60 30/60, 30/60 44/60 30/60 30/60"),
+    ("F", "57/60 57/60 57/60 33/60, 57/60 57/60 57/60 33/60"),
+    ("V", "60/60 56/60 56/60 56/60, 60/60 56/60 56/60 56/60"),
+  ]) == """
+    480 parts (20 clean) from 4 cavities and 2 batches. Minimum sample: 30.
+
+    1. void at column 5, row 1: follows every part, whatever its cavity or batch
+       456 flaws on 456 of 480 parts (95.0%)
+    2. flash at column 4, row 1: no clear pattern
+       408 flaws on 408 of 480 parts (85.0%)
+    3. sink mark at column 1, row 1: follows cavity 3
+       312 flaws on 312 of 480 parts (65.0%)
+       cavity 3: 114 of 120 parts (95.0%); the rest: 198 of 360 parts (55.0%)
+    4. weld line at column 2, row 1: follows cavity 2
+       270 flaws on 270 of 480 parts (56.3%)
+       cavity 2: 90 of 120 parts (75.0%); the rest: 180 of 360 parts (50.0%)
+    5. flow mark at column 3, row 1: follows every part, whatever its cavity or batch
+       269 flaws on 269 of 480 parts (56.0%)
+
+    """
+}

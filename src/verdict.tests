@@ -83,6 +83,30 @@ test "a small difference, a few flaws or a single one blame nothing" {
   expect verdict_on("1/1 0/1000, 0/0 0/1000", 1) == :no_pattern
 }
 
+// In floating point, each of these sums falls just short.
+test "exactly twice, or exactly 25 points, counts over batches of uneven sizes" {
+  expect verdict_on("30/100 34/200, 29/100 25/200", 30) == :follows([cavity(0)])
+  expect verdict_on("29/100 34/200, 29/100 25/200", 30) == :every_part
+  expect verdict_on("76/100 184/400, 146/200 204/400", 30) == :follows([cavity(0)])
+  expect verdict_on("76/100 185/400, 146/200 204/400", 30) == :entangled([cavity(0)])
+}
+
+test "a batch stands out by 25 points too, and so does a cavity that leads one" {
+  expect verdict_on("33/60 33/60, 57/60 57/60", 30) == :follows([batch(1)])
+  expect judge(tally_from(counts_of("30/60 30/60, 33/60 60/60")), 30).withheld
+    == [Withheld { batch: batch(1), leaders: [cavity(1)] }]
+}
+
+// The last cavity's 8% is under half of the 18% beside it, but not of the others' 14% overall.
+test "every part isn't said if one was spared in the batches, or the cavities, that it shared" {
+  expect verdict_on("50/500 50/500 50/500 0/0, 90/500 90/500 90/500 40/500", 30) == :no_pattern
+  expect verdict_on("50/500 90/500, 50/500 90/500, 50/500 90/500, 0/0 40/500", 30) == :no_pattern
+}
+
+test "every part isn't said if one stands out by a single flaw" {
+  expect verdict_on("1/1 1/2000 0/2000, 0/0 0/2000 1/2000", 30) == :no_pattern
+}
+
 test "every part isn't said if some were spared, or if there's nothing to compare" {
   expect verdict_on("20/20 20/20 20/20 1/20, 20/20 20/20 20/20 0/20", 30) == :no_pattern
   expect verdict_on("20/20 20/20, 20/20 20/20, 20/20 20/20, 0/20 0/20", 30) == :no_pattern
