@@ -1,9 +1,10 @@
-// Draws surveys, and says slowly and plainly what stands out in them. It shares nothing with
+// Draws surveys, and judges them slowly and plainly. It shares nothing with
 // verdict.stet but the test of chance, which has a model of its own.
 import random
 import ./chance { Contrast }
-import ./rates { Rate }
+import ./rates { Factor, Group, Rate }
 import ./samples { Counts }
+import ./verdict { Judgment, Verdict, Withheld }
 
 // Draws up to 5 cavities and 4 batches, of uneven sizes and with some pairs that never ran. A few
 // cavities, batches and single pairs have rates of their own. Round rates make ties likely.
@@ -27,29 +28,116 @@ fn draw_percent(edit rng: random.Rng, usual: Int) -> Int {
 }
 
 // Compares one column with the others in each row.
-pub fn contrasts(rows: Counts, column: Size) -> List<Contrast> {
+fn contrasts(rows: Counts, column: Size) -> List<Contrast> {
   rows
     .map(row => Contrast { group: row[column], others: total(row).without(row[column]) })
     .filter(each => each.group.inspected > 0 and each.others.inspected > 0)
 }
 
-pub fn total(rates: [Rate]) -> Rate {
+fn total(rates: [Rate]) -> Rate {
   Rate { affected: rates.sum(rate => rate.affected), inspected: rates.sum(rate => rate.inspected) }
 }
 
 // The weights are multiplied by all their denominators, so nothing is rounded.
-pub fn stands_out(compared: [Contrast], group_count: Size) -> Bool {
-  var scale = 1, inside = 0, outside = 0
+fn stands_out(compared: [Contrast], group_count: Size) -> Bool {
+  var scale = 1, weights = 0, inside = 0, outside = 0
   for each in compared { scale *= each.group.inspected + each.others.inspected }
   for Contrast { group, others } in compared {
     weight = group.inspected * others.inspected * scale / (group.inspected + others.inspected)
+    weights += weight
     inside += weight * group.affected / group.inspected
     outside += weight * others.affected / others.inspected
   }
 
-  inside >= 2 * outside and chance.of_excess(compared) * F64(group_count) <= 0.01
+  (inside >= 2 * outside or 4 * (inside - outside) >= weights) and chance.of_excess(compared) * F64(group_count) <= 0.01
 }
 
 pub fn leads(counts: Counts, cavity: Size, batch: Size) -> Bool {
   stands_out(contrasts([counts[batch]], cavity), counts[batch].size)
+}
+
+// Has a column for each group of the factor.
+fn columns_of(counts: Counts, factor: Factor) -> Counts {
+  if factor is :cavity { return counts }
+  List.filled_by(counts[0].size, cavity => counts.map(row => row[cavity]))
+}
+
+// Adds the rows up into one.
+fn pooled(rows: Counts) -> Counts {
+  [List.filled_by(rows[0].size, column => total(rows.map(row => row[column])))]
+}
+
+fn groups_of(counts: Counts) -> List<Group> {
+  List.filled_by(counts[0].size, number => Group { factor: :cavity, number })
+    + List.filled_by(counts.size, number => Group { factor: :batch, number })
+}
+
+// Whether any cavity or batch stands out, high or low, overall or like for like.
+pub fn any_stands_out(counts: Counts) -> Bool {
+  groups_of(counts).any(group => {
+    rows = columns_of(counts, group.factor)
+    [contrasts(rows, group.number), contrasts(pooled(rows), group.number)].any(high => {
+      low = high.map(each => Contrast { group: each.others, others: each.group })
+      stands_out(high, rows[0].size) or stands_out(low, rows[0].size)
+    })
+  })
+}
+
+fn passes(rows: Counts, column: Size, min_sample: Int) -> Bool {
+  compared = contrasts(rows, column)
+  rows.sum(row => row[column].affected) >= 2
+    and stands_out(compared, rows[0].size)
+    and compared.sum(each => each.group.inspected) >= min_sample
+    and compared.sum(each => each.others.inspected) >= min_sample
+}
+
+pub fn judge(counts: Counts, min_sample: Int) -> Judgment {
+  groups = groups_of(counts)
+  var blamed = List<Group>(), too_few = List<Group>(), withheld = List<Withheld>()
+  for group in groups {
+    rows = columns_of(counts, group.factor)
+    if not passes(rows, group.number, min_sample) {
+      if passes(rows, group.number, 0) { too_few.push(group) }
+      continue
+    }
+
+    var leaders = List<Group>(), rest = List<List<Rate>>()
+    for number, row in rows {
+      if group.factor is :batch and leads(counts, number, group.number) {
+        leaders.push(Group { factor: :cavity, number })
+      } else {
+        rest.push(row)
+      }
+    }
+
+    if passes(rest, group.number, min_sample) {
+      blamed.push(group)
+    } else {
+      withheld.push(Withheld { batch: group, leaders })
+    }
+  }
+
+  involved = groups.filter(group => withheld.any(each => each.batch == group or each.leaders.has(group)))
+  overall = groups.filter(group => passes(pooled(columns_of(counts, group.factor)), group.number, 0))
+  if not blamed.is_empty() { return Judgment { verdict: :follows(blamed), withheld } }
+  if not too_few.is_empty() { return Judgment { verdict: :too_few(too_few), withheld } }
+  if not involved.is_empty() { return Judgment { verdict: :entangled(involved), withheld } }
+  if not overall.is_empty() { return Judgment { verdict: :entangled(overall), withheld } }
+  Judgment { verdict: spread(counts, min_sample), withheld }
+}
+
+fn spread(counts: Counts, min_sample: Int) -> Verdict {
+  parts = counts.sum(row => total(row).inspected)
+  var is_everywhere = not any_stands_out(counts)
+  for factor in Factor.all {
+    rates = pooled(columns_of(counts, factor))[0]
+    if rates.any(rate => parts - rate.inspected < min_sample) { return :too_narrow(factor) }
+    showing = rates.filter(rate => rate.affected > 0)
+    if showing.size < 2 or 2 * total(showing).inspected <= parts { is_everywhere = false }
+    if factor is :cavity and rates.any(rate => rate.affected == 0 and rate.inspected >= min_sample) {
+      is_everywhere = false
+    }
+  }
+
+  if is_everywhere { :every_part } else { :no_pattern }
 }

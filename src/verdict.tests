@@ -162,3 +162,22 @@ test "a blamed batch has the flaw in cavities that don't stand out in it" (seed:
     }
   }
 }
+
+test "a flaw never follows every part while a cavity or batch stands out" (seed: u64) {
+  var rng = random.new(seed)
+  for _ in 0..20 {
+    counts = plain_verdict.draw_counts(edit rng)
+    if judge(tally_from(counts), 1 + rng.below(30)).verdict is :every_part {
+      expect not plain_verdict.any_stands_out(counts)
+    }
+  }
+}
+
+test "each judgment agrees with the plain one" (seed: u64) {
+  var rng = random.new(seed)
+  for _ in 0..20 {
+    counts = plain_verdict.draw_counts(edit rng)
+    min_sample = 1 + rng.below(60)
+    expect judge(tally_from(counts), min_sample) == plain_verdict.judge(counts, min_sample)
+  }
+}
