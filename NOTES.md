@@ -5,7 +5,6 @@
 - **What does "replaces the reader, compares cells" ask for?** We took it both ways. The command has a new reader, and `verify` compares its cells with the C reader's. `report` compares cells across parts. Packing stays in C.
 - **Is the way a part was held recorded?** We assume that it's saved with the map. Marks alone can't say which way up a part was, so a wrongly recorded turn isn't noticed.
 - **Do marks that meet only at a corner touch?** We say yes, so that a diagonal scratch is one flaw.
-- **How much evidence is enough to blame a cavity or a batch?** The spec gives only the minimum sample. We also ask for twice the others' rate, by more than chance explains.
 
 ## Rules that must always hold
 1. Turning or mirroring a part and its marks together never changes the finding.
@@ -26,7 +25,8 @@
 - A flaw counts at each spot that it covers a cell of. A kind's other flaws are judged together, as "in no one spot", or listed as strays if only one part has them.
 - A rate counts parts, so a part with two flaws at a spot counts once.
 - A cavity is compared with the other cavities in the batches that they shared, and a batch with the other batches in each cavity. Both sides of that comparison need the minimum sample.
-- To be blamed, it needs at least twice the others' rate, with a chance of at most 1% (divided among the cavities, or among the batches) that luck did it. Several can be blamed for one flaw.
+- It stands out with at least twice the others' rate, or a rate at least 25 percentage points above theirs, and a chance of at most 1% (divided among the cavities, or among the batches) that luck did it. Exactly twice and exactly 25 count. Both rates are weighted across the shared batches or cavities. It stands out as low if the others stand out from it by the same bar.
+- To be blamed, it has to stand out in that comparison, and have the flaw on two or more parts. Several can be blamed for one flaw.
 - A cavity leads a batch if it stands out from the other cavities on that batch's parts alone, with the chance divided among all the survey's cavities and no minimum sample.
 - A batch that would be blamed is compared again without its leading cavities' parts, in any batch. It's withheld unless it still passes, with the minimum sample, the flaw on two parts and the chance divided among all the survey's batches. A batch that has too few parts to begin with is never withheld.
 - Each withheld batch adds a line after the finding's rates, which names its leading cavities. Printed rates and maps still count all the parts.

@@ -28,6 +28,8 @@ Maps can't tell a cavity that broke during a batch from one that only that batch
 
        batch B2 isn't blamed: too little evidence outside cavity 3
 
+A cavity or batch stands out with at least twice the others' rate, or a rate at least 25 percentage points above theirs, by more than chance explains. A smaller difference, such as 18% beside 10%, can still read as "every part". Its maps will show it.
+
 ## Commands
 | Command | What it does |
 |-|-|

@@ -49,7 +49,8 @@ fn stands_out(compared: [Contrast], group_count: Size) -> Bool {
     outside += weight * others.affected / others.inspected
   }
 
-  (inside >= 2 * outside or 4 * (inside - outside) >= weights) and chance.of_excess(compared) * F64(group_count) <= 0.01
+  (inside >= 2 * outside or 4 * (inside - outside) >= weights)
+    and chance.of_excess(compared) * F64(group_count) <= 0.01
 }
 
 pub fn leads(counts: Counts, cavity: Size, batch: Size) -> Bool {
@@ -117,8 +118,10 @@ pub fn judge(counts: Counts, min_sample: Int) -> Judgment {
     }
   }
 
-  involved = groups.filter(group => withheld.any(each => each.batch == group or each.leaders.has(group)))
-  overall = groups.filter(group => passes(pooled(columns_of(counts, group.factor)), group.number, 0))
+  involved =
+    groups.filter(group => withheld.any(each => each.batch == group or each.leaders.has(group)))
+  overall =
+    groups.filter(group => passes(pooled(columns_of(counts, group.factor)), group.number, 0))
   if not blamed.is_empty() { return Judgment { verdict: :follows(blamed), withheld } }
   if not too_few.is_empty() { return Judgment { verdict: :too_few(too_few), withheld } }
   if not involved.is_empty() { return Judgment { verdict: :entangled(involved), withheld } }
@@ -134,7 +137,8 @@ fn spread(counts: Counts, min_sample: Int) -> Verdict {
     if rates.any(rate => parts - rate.inspected < min_sample) { return :too_narrow(factor) }
     showing = rates.filter(rate => rate.affected > 0)
     if showing.size < 2 or 2 * total(showing).inspected <= parts { is_everywhere = false }
-    if factor is :cavity and rates.any(rate => rate.affected == 0 and rate.inspected >= min_sample) {
+    if factor is :cavity
+        and rates.any(rate => rate.affected == 0 and rate.inspected >= min_sample) {
       is_everywhere = false
     }
   }

@@ -1,5 +1,6 @@
 // Decides whether a flaw follows a cavity, a batch or every part.
 import ./chance { Contrast }
+import ./fractions { Fraction }
 import ./rates { Factor, Group, Rate, Tally }
 
 pub type MinSample = Int where it >= 1, "has to be at least 1"
@@ -26,9 +27,10 @@ pub fn Verdict.groups(self) -> [Group] {
   }
 }
 
-// A group has to have at least this many times the others' rate. In a large survey, even a trivial
-// difference would be more than chance.
-const min_ratio = 2.0
+// A group has to have at least this many times the others' rate, or be this many percentage points
+// above it. In a large survey, even a trivial difference would be more than chance.
+const min_ratio = 2
+const min_points = 25
 
 // `like_for_like` compares a cavity with the others in each batch that they shared, or a batch with
 // the others in each cavity. So a cavity isn't blamed for having run a bad batch.
@@ -190,18 +192,25 @@ fn is_enough(rate: Rate, contrasts: [Contrast], min_sample: MinSample) -> Bool {
 }
 
 // Whether the group's rate is well above the others', by more than chance would give to any of
-// `group_count` groups. The ratio of the two weighted sums is Mantel and Haenszel's risk ratio.
+// `group_count` groups.
 fn stands_out(contrasts: [Contrast], group_count: Size) -> Bool {
-  var inside = 0.0, outside = 0.0
-  for Contrast { group, others } in contrasts {
-    parts = F64(group.inspected + others.inspected)
-    inside += F64(group.affected * others.inspected) / parts
-    outside += F64(others.affected * group.inspected) / parts
-  }
-
-  inside > 0.0
-    and inside >= min_ratio * outside
+  contrasts.any(each => each.group.affected > 0)
+    and (is_above(contrasts, min_ratio, 0) or is_above(contrasts, 1, min_points))
     and chance.of_excess(contrasts) * F64(group_count) <= chance.false_alarm_rate
+}
+
+// Whether the group's rate is at least `ratio` times the others', plus `points` in a hundred. Both
+// rates are means with Mantel and Haenszel's weights, which are `pairs` over a contrast's parts.
+fn is_above(contrasts: [Contrast], ratio: Int, points: Int) -> Bool {
+  fractions.reach_zero(contrasts, each => {
+    inside = each.group.affected * each.others.inspected
+    outside = each.others.affected * each.group.inspected
+    pairs = each.group.inspected * each.others.inspected
+    Fraction {
+      numerator: 100 * (inside - ratio * outside) - points * pairs,
+      denominator: each.group.inspected + each.others.inspected,
+    }
+  })
 }
 
 // Whether everything else stands out from this group.

@@ -97,6 +97,13 @@ test "a batch stands out by 25 points too, and so does a cavity that leads one" 
     == [Withheld { batch: batch(1), leaders: [cavity(1)] }]
 }
 
+test "one that's spared can put each of the others 25 points above the rest" {
+  expect verdict_on("20/20 20/20 20/20 1/20, 20/20 20/20 20/20 0/20", 30)
+    == :follows([cavity(0), cavity(1), cavity(2)])
+  expect verdict_on("20/20 20/20, 20/20 20/20, 20/20 20/20, 0/20 0/20", 30)
+    == :follows([batch(0), batch(1), batch(2)])
+}
+
 // The last cavity's 8% is under half of the 18% beside it, but not of the others' 14% overall.
 test "every part isn't said if one was spared in the batches, or the cavities, that it shared" {
   expect verdict_on("50/500 50/500 50/500 0/0, 90/500 90/500 90/500 40/500", 30) == :no_pattern
@@ -108,8 +115,8 @@ test "every part isn't said if one stands out by a single flaw" {
 }
 
 test "every part isn't said if some were spared, or if there's nothing to compare" {
-  expect verdict_on("20/20 20/20 20/20 1/20, 20/20 20/20 20/20 0/20", 30) == :no_pattern
-  expect verdict_on("20/20 20/20, 20/20 20/20, 20/20 20/20, 0/20 0/20", 30) == :no_pattern
+  expect verdict_on("{"20/20 ".repeat(5)} 1/20, {"20/20 ".repeat(5)} 0/20", 30) == :no_pattern
+  expect verdict_on("{"20/20 20/20, ".repeat(5)} 0/20 0/20", 30) == :no_pattern
   expect verdict_on("2/20 1/20 0/20, 1/20 2/20 0/20", 30) == :no_pattern
   expect verdict_on("2/20 1/20, 0/20 0/20", 30) == :no_pattern
   expect verdict_on("40/40 40/40", 30) == :too_narrow(:batch)
