@@ -13,7 +13,8 @@
 4. No cavity is blamed on fewer parts than my minimum sample.
 5. A cavity isn't blamed for what a bad batch did, nor a batch for a bad cavity.
 6. A batch is never blamed for a flaw that shows only in one cavity, when that cavity stands out from the others in that batch.
-7. The new reader sees the same cells as the C reader, and a damaged map is refused and never counted.
+7. A flaw is never said to follow every part while a cavity or batch stands out, high or low.
+8. The new reader sees the same cells as the C reader, and a damaged map is refused and never counted.
 
 ## Other rules
 - One run covers one design of part. Maps whose upright sizes differ are refused, and so is a part's name that appears twice.
@@ -32,6 +33,6 @@
 - Each withheld batch adds a line after the finding's rates, which names its leading cavities. Printed rates and maps still count all the parts.
 - If nothing is blamed, the flaw is undecided for the first of these that there are: those that stand out on too few parts, apart from withheld batches; the withheld batches and their leading cavities; those that stand out overall but not in the comparison above, as when a cavity had a batch to itself.
 - Cavities are named before batches, each in the order first seen.
-- "Every part" means that no cavity or batch stands out as high or low, and not that the rate is 100%. The flaw has to show in each cavity that has the minimum sample, and in two or more cavities and two or more batches that made most of the parts. Otherwise there's "no clear pattern".
+- "Every part" means that no cavity or batch stands out as high or low, either overall or in the comparison above, even by a single flaw. It doesn't mean that the rate is 100%. The flaw has to show in each cavity that has the minimum sample, and in two or more cavities and two or more batches that made most of the parts. Otherwise there's "no clear pattern".
 - Both of those need the minimum sample outside the largest cavity, and outside the largest batch. Without that, the flaw is undecided.
 - A side of more than 32 cells is drawn only as far as 2 cells beyond the flaw's marks.

@@ -96,7 +96,7 @@ pub fn judge(tally: Tally, min_sample: MinSample) -> Judgment {
   Judgment { verdict, withheld }
 }
 
-// The verdict when nothing stands out as high where like is compared with like.
+// The verdict when no cavity or batch is a suspect.
 fn without_suspects(tally: Tally, evidence: [Evidence], min_sample: MinSample) -> Verdict {
   claim result is not :follows(_)
 
@@ -108,7 +108,7 @@ fn without_suspects(tally: Tally, evidence: [Evidence], min_sample: MinSample) -
     if not is_varied(tally, factor, min_sample) { return :too_narrow(factor) }
   }
 
-  if is_everywhere(tally, min_sample) and not evidence.any(each => is_spared(each)) {
+  if is_everywhere(tally, min_sample) and not evidence.any(each => is_unusual(each)) {
     :every_part
   } else {
     :no_pattern
@@ -213,10 +213,15 @@ fn is_above(contrasts: [Contrast], ratio: Int, points: Int) -> Bool {
   })
 }
 
-// Whether everything else stands out from this group.
-fn is_spared(evidence: Evidence) -> Bool {
-  reversed = Contrast { group: evidence.overall.others, others: evidence.overall.group }
-  stands_out([reversed], evidence.group_count)
+// Whether the group stands out in any way: high or low, overall or like for like.
+fn is_unusual(evidence: Evidence) -> Bool {
+  is_high_or_low([evidence.overall], evidence.group_count)
+    or is_high_or_low(evidence.like_for_like, evidence.group_count)
+}
+
+fn is_high_or_low(contrasts: [Contrast], group_count: Size) -> Bool {
+  reversed = contrasts.map(each => Contrast { group: each.others, others: each.group })
+  stands_out(contrasts, group_count) or stands_out(reversed, group_count)
 }
 
 // Whether the minimum sample lies outside the largest group. If it doesn't, a flaw on every part
