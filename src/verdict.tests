@@ -71,6 +71,11 @@ test "a batch needs the minimum sample on both sides without the cavity that lea
   expect verdict_on("0/40 0/29, 40/40 10/30", 30) == :follows([cavity(0)])
 }
 
+test "a single flaw outside the leading cavity doesn't blame a batch" {
+  expect verdict_on("0/40 0/9000, 40/40 1/30", 30) == :follows([cavity(0)])
+  expect verdict_on("0/40 0/9000, 40/40 2/30", 30) == :follows([cavity(0), batch(1)])
+}
+
 test "a batch that's too small to blame isn't looked into" {
   expect judge(tally_from(counts_of("0/14 0/14, 14/14 0/14")), 30)
     == Judgment { verdict: :too_few([cavity(0), batch(1)]), withheld: [] }
