@@ -1,10 +1,7 @@
 # Notes
 
 ## Open questions
-- **Is there a format already in use?** The spec gives none, and has the builder write the C module, so the layout in c/defect_map.h is ours. Files from another tablet program would need converting.
-- **What does "replaces the reader, compares cells" ask for?** We took it both ways. The command has a new reader, and `verify` compares its cells with the C reader's. `report` compares cells across parts. Packing stays in C.
-- **Is the way a part was held recorded?** We assume that it's saved with the map. Marks alone can't say which way up a part was, so a wrongly recorded turn isn't noticed.
-- **Do marks that meet only at a corner touch?** We say yes, so that a diagonal scratch is one flaw.
+None.
 
 ## Rules that must always hold
 1. Turning or mirroring a part and its marks together never changes the finding.
@@ -17,6 +14,10 @@
 8. The new reader sees the same cells as the C reader, and a damaged map is refused and never counted.
 
 ## Other rules
+- The packed layout is our own, in c/defect_map.h. Files from another tablet program need converting.
+- Cells are compared in two ways: `verify` compares the new reader's with the C reader's, and `report` compares them across parts. Packing stays in C.
+- The way a part was held is saved with its map. Marks alone can't say which way up a part was, so a wrongly recorded turn isn't noticed.
+- Marks that meet only at a corner touch, so a diagonal scratch is one flaw.
 - One run covers one design of part. Maps whose upright sizes differ are refused, and so is a part's name that appears twice.
 - A cell holds one kind of mark. A name has up to 255 bytes and no spaces.
 - Full-width and half-width forms of a name are the same name. Upper and lower case differ.
@@ -27,7 +28,7 @@
 - A rate counts parts, so a part with two flaws at a spot counts once.
 - A cavity is compared with the other cavities in the batches that they shared, and a batch with the other batches in each cavity. Both sides of that comparison need the minimum sample.
 - It stands out with at least twice the others' rate, or a rate at least 25 percentage points above theirs, and a chance of at most 1% (divided among the cavities, or among the batches) that luck did it. Exactly twice and exactly 25 count. Both rates are weighted across the shared batches or cavities. It stands out as low if the others stand out from it by the same bar.
-- To be blamed, it has to stand out in that comparison, and have the flaw on two or more parts. Several can be blamed for one flaw.
+- To be blamed, it has to stand out in that comparison, and have the flaw on two or more parts. Several can be blamed for one flaw, as when three cavities have it on every part and a fourth on none.
 - A cavity leads a batch if it stands out from the other cavities on that batch's parts alone, with the chance divided among all the survey's cavities and no minimum sample.
 - A batch that would be blamed is compared again without its leading cavities' parts, in any batch. It's withheld unless it still passes, with the minimum sample, the flaw on two parts and the chance divided among all the survey's batches. A batch that has too few parts to begin with is never withheld.
 - Each withheld batch adds a line after the finding's rates, which names its leading cavities. Printed rates and maps still count all the parts.

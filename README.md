@@ -28,7 +28,7 @@ Maps can't tell a cavity that broke during a batch from one that only that batch
 
        batch B2 isn't blamed: too little evidence outside cavity 3
 
-A cavity or batch stands out with at least twice the others' rate, or a rate at least 25 percentage points above theirs, by more than chance explains. A smaller difference, such as 18% beside 10%, can still read as "every part". Its maps will show it.
+A cavity or batch stands out with at least twice the others' rate, or a rate at least 25 percentage points above theirs, by more than chance explains. A smaller difference, such as 18% beside 10%, can still read as "every part". The rates above its maps show the difference.
 
 ## Commands
 | Command | What it does |
@@ -54,10 +54,12 @@ A sheet has a heading for each part, and then its grid as it was held, up to 255
 - Touching marks of one kind are in one flaw, and no mark is lost or counted twice. That other marks stay in separate flaws is only tested.
 - Each part that's accepted is counted once. A flaw's overall rate, and its rate in each cavity and batch, is out of all their parts, clean ones included. Which parts have that flaw, and printing the rates, are only tested.
 - No cavity or batch is blamed unless it has at least the minimum sample of parts, and had the flaw on two or more. Matching names to cavities and batches, and refusing a repeated part, are only tested.
+- A batch isn't blamed for a flaw that it has in just one cavity, if that cavity was found to stand out from the others in that batch. Whether a cavity stands out, and counting its flaws in the batch, are only tested.
 
 ## What's only tested
 - The C module, which runs in a sandbox, and the new reader. They're compared on generated maps, and on every change of one byte in a sample.
 - Finding the spots and working out the chances, against plain models.
+- What stands out, which batches are withheld from blame, and that a flaw never follows every part while a cavity or batch stands out. Verdicts on generated surveys are compared with a plain model's.
 - That the right cause is blamed, on examples and on simulated surveys in which one cavity runs most of a bad batch. A verdict is statistical, so it can be a false alarm. NOTES.md has its rules.
 - Reading sheets, and drawing maps.
 

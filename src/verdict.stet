@@ -10,7 +10,7 @@ pub type Verdict =
   | follows(List<Group>)
   | every_part
   | too_few(List<Group>)    // These stand out, but not on the minimum sample.
-  | entangled(List<Group>)  // These stand out, but a cavity's part can't be told from a batch's.
+  | entangled(List<Group>)  // These stand out, but the cause may be a cavity or a batch.
   | too_narrow(Factor)      // Nearly all the parts are from one cavity, or from one batch.
   | no_pattern
 
