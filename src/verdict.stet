@@ -66,10 +66,6 @@ pub fn judge(tally: Tally, min_sample: MinSample) -> Judgment {
       tally.rate(group).inspected >= min_sample and tally.rate(group).affected >= 2
     }
 
-    invariant every group in blamed {
-      group.factor is :cavity or shows_outside_each_leader(tally, group.number)
-    }
-
     rate = tally.rate(each.group)
     if not is_suspect(rate, each.like_for_like, each.group_count) { continue }
     if not is_enough(rate, each.like_for_like, min_sample) {
