@@ -20,7 +20,7 @@ None.
 - Marks that meet only at a corner touch, so a diagonal scratch is one flaw.
 - One run covers one design of part. Maps whose upright sizes differ are refused, and so is a part's name that appears twice.
 - A cell holds one kind of mark. A name has up to 255 bytes and no spaces.
-- Full-width and half-width forms of a name are the same name. Upper and lower case differ.
+- Full-width and half-width forms of a name are the same name, and so are the other forms that Unicode's NFKC merges, such as ③ and 3. Upper and lower case differ.
 - `report` prints nothing if any map is damaged. `show` prints the maps before it. `pack` and `report` refuse input that has no maps.
 - Columns and rows count from 1, at the top left of the upright part.
 - A spot is a peak in one kind's combined map that's on two or more parts and more than stray marks explain, with the touching cells that are too and that reach a quarter of its height.

@@ -20,11 +20,33 @@ pub type Survey {
   pub readonly batches: Names = Names {},
   part_names: Set<Text> = Set(),
 }
+  // Each part has a name of its own, so none is counted twice.
+  claim @part_names.size == @parts.size
+  claim every part in @parts {
+    part.cavity < @cavities.list.size and part.batch < @batches.list.size
+  }
+  claim (@shape is none) == @parts.is_empty()
 
 // Numbers names in the order that they're first seen.
 pub type Names { pub readonly list: List<Text> = [], numbers: Map<Text, Size> = Map() }
+  // No name has two numbers, and no number has two names.
+  claim every number, name in @list { @numbers.get(name) == number }
+  claim every name, number in @numbers { number < @list.size and @list[number] == name }
+
+// The number leads to the name, which is added at the end if it's new.
+spec fn files_under(before: [Text], after: [Text], number: Int, name: [u8]) -> Bool {
+  0 <= number < after.size
+    and after[number] == name
+    and if before.any(known => known == name) {
+      after == before
+    } else {
+      after[..number] == before and after.size == number + 1
+    }
+}
 
 fn Names.number(edit self, name: Str) -> Size {
+  claim files_under(old @list, @list, result, name)
+
   if @numbers.get(name) is some(known) { return known }
   @numbers[name] = @list.size
   @list.push(name)
@@ -33,6 +55,8 @@ fn Names.number(edit self, name: Str) -> Size {
 
 // A cavity that's typed as a full-width ３ on one tablet is the same as 3 on another.
 fn normal_name(name: Str) -> Text {
+  claim if name.is_ascii() { result == name }
+
   if name.is_ascii() { name } else { unicode.nfkc(name).trim() }
 }
 
@@ -53,6 +77,29 @@ pub fn Survey.add(edit self, inspection: Inspection) {
     @parts.size == (old @parts).size + 1
       and @parts[..@parts.size - 1] == old @parts
       and @parts[@parts.size - 1].flaws == flaws.join(inspection.view.upright().marks)
+  }
+
+  // Its names lead to its cavity and its batch, and earlier parts keep theirs.
+  claim if succeeds {
+    @parts.last() is some(part)
+      and files_under(
+        old @cavities.list,
+        @cavities.list,
+        part.cavity,
+        normal_name(inspection.cavity),
+      )
+      and files_under(old @batches.list, @batches.list, part.batch, normal_name(inspection.batch))
+  }
+
+  // It's refused just if its name was seen before, or its upright shape isn't the others'.
+  spec grid = inspection.view.upright()
+  spec own_shape = Shape { width: grid.width, height: grid.height }
+  claim fails
+    == ((old @part_names).has(normal_name(inspection.part))
+      or (old @shape else own_shape) != own_shape)
+  claim if succeeds {
+    @shape == own_shape
+      and @part_names.keys() == (old @part_names).keys() + [normal_name(inspection.part)]
   }
 
   claim if fails { identical(self, old self) }

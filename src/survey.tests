@@ -30,3 +30,25 @@ test "a repeated part and a part of another shape are refused" {
   )
   expect survey.parts.size == 1
 }
+
+// The claims take `normal_name` as given for names that aren't ASCII.
+test normal_name {
+  "b7"       => "b7"
+  "Ｂ７"     => "B7"
+  "ｂ－７"   => "b-7"
+  "ｺﾞﾑ"      => "ゴム"
+  "ゴム"     => "ゴム"
+  "コム"     => "コム"
+  "　樹脂　" => "樹脂"
+  "③"        => "3"
+}
+
+test "a cavity and a batch may have the same name, and a full-width batch is the same batch" {
+  var survey = Survey.new()
+  for part, (cavity, batch) in [("1", "b"), ("b", "B"), ("1", "Ｂ"), ("B", "1")] {
+    survey.add(Inspection { ..inspected("{part}", cavity, ".."), batch })
+  }
+
+  expect survey.names(:cavity) == ["1", "b", "B"] and survey.names(:batch) == ["b", "B", "1"]
+  expect survey.parts.map(part => (part.cavity, part.batch)) == [(0, 0), (1, 1), (0, 1), (2, 2)]
+}
