@@ -37,6 +37,22 @@ spec fn counts_every_part(tally: Tally, survey: Survey) -> Bool {
     and (every number, rate in tally.batches {
       rate.inspected == survey.parts.count(part => part.batch == number)
     })
+    and (every cavity: Size, batch: Size {
+      (tally.pairs.get((cavity, batch))?.inspected else 0)
+        == survey.parts.count(part => part.cavity == cavity and part.batch == batch)
+    })
+}
+
+// A part is affected if it has one of the flaws, or several.
+spec fn is_affected(part: Int, sightings: [Sighting]) -> Bool {
+  any sighting in sightings { sighting.part == part }
+}
+
+spec fn outcomes_of(survey: Survey, sightings: [Sighting]) -> [Outcome] {
+  range_list(0, survey.parts.size).map(at => {
+    Part { cavity, batch, .. } = survey.parts[at]
+    Outcome { cavity, batch, is_affected: is_affected(at, sightings) }
+  })
 }
 
 spec fn blames_no_small_sample(verdict: Verdict, survey: Survey, min_sample: Int) -> Bool {
@@ -50,6 +66,10 @@ spec fn blames_no_small_sample(verdict: Verdict, survey: Survey, min_sample: Int
 // Returns the findings, with those that affect the most parts first.
 pub fn find(survey: Survey, min_sample: MinSample) -> List<Finding> {
   claim every finding in result { counts_every_part(finding.tally, survey) }
+  claim every finding in result {
+    finding.tally.counts_affected(outcomes_of(survey, finding.cluster.sightings))
+  }
+
   claim every finding in result { blames_no_small_sample(finding.verdict, survey, min_sample) }
 
   var findings = List<Finding>()
@@ -60,6 +80,7 @@ pub fn find(survey: Survey, min_sample: MinSample) -> List<Finding> {
 
 fn assess(survey: Survey, take cluster: Cluster, min_sample: MinSample) -> Finding {
   claim counts_every_part(result.tally, survey)
+  claim result.tally.counts_affected(outcomes_of(survey, result.cluster.sightings))
   claim blames_no_small_sample(result.verdict, survey, min_sample)
 
   tally = count(survey, cluster.sightings)
@@ -69,16 +90,25 @@ fn assess(survey: Survey, take cluster: Cluster, min_sample: MinSample) -> Findi
 
 fn count(survey: Survey, sightings: [Sighting]) -> Tally {
   claim counts_every_part(result, survey)
+  claim result.counts_affected(outcomes_of(survey, sightings))
 
   // A part with several of these flaws is still one affected part.
-  var is_affected = List.filled(survey.parts.size, false)
-  for sighting in sightings { is_affected[sighting.part] = true }
+  var has_flaw = List.filled(survey.parts.size, false)
+  for done, sighting in sightings {
+    invariant has_flaw.size == survey.parts.size
+    invariant every at in 0..survey.parts.size {
+      has_flaw[at] == is_affected(at, sightings[..done])
+    }
+
+    has_flaw[sighting.part] = true
+  }
 
   var outcomes = List<Outcome>()
   for at, part in survey.parts {
-    outcomes.push(Outcome { cavity: part.cavity, batch: part.batch, is_affected: is_affected[at] })
+    outcomes.push(Outcome { cavity: part.cavity, batch: part.batch, is_affected: has_flaw[at] })
   }
 
+  prove outcomes == outcomes_of(survey, sightings)
   Tally.of(outcomes, survey.cavities.list.size, survey.batches.list.size)
 }
 

@@ -60,6 +60,11 @@ pub fn by_cavity_and_batch(outcomes: [Outcome]) -> Map<(Size, Size), Rate> {
       == outcomes.count(each => each.cavity == cavity and each.batch == batch)
   }
 
+  claim every cavity: Size, batch: Size {
+    (result.get((cavity, batch))?.affected else 0)
+      == outcomes.count(each => each.cavity == cavity and each.batch == batch and each.is_affected)
+  }
+
   var rates = Map<(Size, Size), Rate>()
   for outcome in outcomes {
     edit rate = rates.get_or_insert((outcome.cavity, outcome.batch), Rate {})
@@ -77,7 +82,25 @@ pub data Tally {
   pairs: Map<(Size, Size), Rate>,
 }
 
+// The number of affected parts is right overall, in each cavity, in each batch and in each pair.
+pub spec fn Tally.counts_affected(self, outcomes: [Outcome]) -> Bool {
+  @overall.affected == outcomes.count(each => each.is_affected)
+    and (every cavity, rate in @cavities {
+      rate.affected == outcomes.count(each => each.cavity == cavity and each.is_affected)
+    })
+    and (every batch, rate in @batches {
+      rate.affected == outcomes.count(each => each.batch == batch and each.is_affected)
+    })
+    and (every cavity: Size, batch: Size {
+      (@pairs.get((cavity, batch))?.affected else 0) == outcomes.count(
+        each => each.cavity == cavity and each.batch == batch and each.is_affected
+      )
+    })
+}
+
 pub fn Tally.of(outcomes: [Outcome], cavity_count: Size, batch_count: Size) -> Tally {
+  claim result.counts_affected(outcomes)
+
   Tally {
     overall: overall(outcomes),
     cavities: by_group(outcomes, :cavity, cavity_count),
