@@ -13,18 +13,33 @@ pub type Heat { pub readonly shape: Shape, pub readonly counts: List<Int> }
 pub type Spot = List<Size>
 
 pub fn Heat.new(shape: Shape) -> Heat {
+  claim result.shape == shape
+
   Heat { shape, counts: List.filled(shape.width * shape.height, 0) }
 }
 
 pub fn Heat.cell(self, mark: Mark) -> Size { mark.y * @shape.width + mark.x }
 
 pub fn Heat.add(edit self, marks: [Mark]) {
+  claim @shape == old @shape
+
   for mark in marks { @counts[@cell(mark)] += 1 }
+}
+
+// No cell is in two spots.
+pub spec fn are_apart(spots: [Spot]) -> Bool {
+  every i in 0..spots.size {
+    every j in 0..spots.size {
+      every cell in spots[i] { i == j or not spots[j].has(cell) }
+    }
+  }
 }
 
 // A spot is a peak that's above the background, with the touching cells that are too and that reach
 // a quarter of its height. The quarter keeps a faint trail from joining two peaks into one spot.
 pub fn Heat.spots(self) -> List<Spot> {
+  claim are_apart(result)
+
   floor = @floor()
   var peaks = List<Size>()
   for cell, count in @counts {
@@ -35,6 +50,11 @@ pub fn Heat.spots(self) -> List<Spot> {
   peaks.sort_by_int(cell => -@counts[cell])
   var owners: List<Size?> = List.filled(@counts.size, none), spots = List<Spot>()
   for peak in peaks {
+    invariant are_apart(spots)
+    invariant every spot in spots {
+      every cell in spot { cell < owners.size and owners[cell] is not none }
+    }
+
     if owners[peak] is not none { continue }
     if @spread(peak, max(floor, @counts[peak].ceil_div(4)), edit owners) is some(spot) {
       spots.push(spot)
@@ -47,10 +67,29 @@ pub fn Heat.spots(self) -> List<Spot> {
 // Gives `peak` the free cells that it can reach without dropping below `level`. Returns none if
 // they touch the cells of a higher peak, since they're then only its slope.
 fn Heat.spread(self, peak: Size, level: Int, edit owners: [Size?]) -> Spot? {
+  claim every cell in 0..owners.size { (old owners)[cell] is none or owners[cell] is not none }
+  claim if result is some(spot) {
+    every cell in spot {
+      cell < owners.size
+        and owners[cell] is not none
+        and (cell == peak or (old owners)[cell] is none)
+    }
+  }
+
   var cells: Spot = [peak], next = 0, is_slope = false
   owners[peak] = peak
   while next < cells.size {
+    invariant every at in 0..owners.size { (old owners)[at] is none or owners[at] is not none }
+    invariant every at in cells {
+      at < owners.size and owners[at] is not none and (at == peak or (old owners)[at] is none)
+    }
+
     for cell in @neighbors(cells[next]) {
+      invariant every at in 0..owners.size { (old owners)[at] is none or owners[at] is not none }
+      invariant every at in cells {
+        at < owners.size and owners[at] is not none and (at == peak or (old owners)[at] is none)
+      }
+
       if owners[cell] is some(owner) {
         if owner != peak { is_slope = true }
       } else if @counts[cell] >= level {
