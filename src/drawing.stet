@@ -1,6 +1,7 @@
 // Draws a finding's combined maps: one for all the parts, and one for each cavity and batch.
 import unicode
-import ./findings { Finding, Sighting }
+import ./clusters { Sighting }
+import ./findings { Finding }
 import ./rates { Factor, Group, Rate }
 import ./report
 import ./spots { Heat }

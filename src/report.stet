@@ -1,6 +1,7 @@
 // Puts the findings into words.
 import printf
-import ./findings { Cluster, Finding }
+import ./clusters { Cluster }
+import ./findings { Finding }
 import ./rates { Factor, Group, Rate }
 import ./survey { Survey }
 import ./verdict { MinSample, Verdict }
