@@ -1,5 +1,5 @@
 fn reaches(pairs: [(Int, Int)]) -> Bool {
-  reach_zero(pairs, ((numerator, denominator)) => Fraction { numerator, denominator })
+  reach_zero(pairs.map(((numerator, denominator)) => Fraction { numerator, denominator }))
 }
 
 test "a tie counts, and a sum that's short by less than a float can show doesn't" {

@@ -198,7 +198,7 @@ fn stands_out(contrasts: [Contrast], group_count: Size) -> Bool {
 // Whether the group's rate is at least `ratio` times the others', plus `points` in a hundred. Both
 // rates are means with Mantel and Haenszel's weights, which are `pairs` over a contrast's parts.
 fn is_above(contrasts: [Contrast], ratio: Int, points: Int) -> Bool {
-  fractions.reach_zero(contrasts, each => {
+  fractions.reach_zero(contrasts.map(each => {
     inside = each.group.affected * each.others.inspected
     outside = each.others.affected * each.group.inspected
     pairs = each.group.inspected * each.others.inspected
@@ -206,7 +206,7 @@ fn is_above(contrasts: [Contrast], ratio: Int, points: Int) -> Bool {
       numerator: 100 * (inside - ratio * outside) - points * pairs,
       denominator: each.group.inspected + each.others.inspected,
     }
-  })
+  }))
 }
 
 // Whether the group stands out in any way: high or low, overall or like for like.
