@@ -2,6 +2,7 @@
 import ./clusters { Cluster, Sighting, are_sorted_out, has_all_of_kind }
 import ./grid { Kind }
 import ./rates { Group, Outcome, Tally }
+import ./standing_out { is_leader }
 import ./survey { Part, Survey }
 import ./verdict { MinSample, Verdict, Withheld }
 
@@ -53,6 +54,20 @@ spec fn blames_no_small_sample(verdict: Verdict, survey: Survey, min_sample: Int
   }
 }
 
+// For each cavity that leads a blamed batch, a part of that batch from another cavity has the flaw.
+spec fn blames_no_batch_for_one_cavity(finding: Finding, survey: Survey) -> Bool {
+  :follows(groups) = finding.verdict else return true
+  every group in groups {
+    every cavity in 0..survey.cavities.list.size {
+      if group.factor is :batch and is_leader(finding.tally, cavity, group.number) {
+        any each in outcomes_of(survey, finding.cluster.sightings) {
+          each.is_affected and each.batch == group.number and each.cavity != cavity
+        }
+      }
+    }
+  }
+}
+
 // Returns the findings, with those that affect the most parts first.
 pub fn find(survey: Survey, min_sample: MinSample) -> List<Finding> {
   claim every finding in result { counts_every_part(finding.tally, survey) }
@@ -61,6 +76,7 @@ pub fn find(survey: Survey, min_sample: MinSample) -> List<Finding> {
   }
 
   claim every finding in result { blames_no_small_sample(finding.verdict, survey, min_sample) }
+  claim every finding in result { blames_no_batch_for_one_cavity(finding, survey) }
 
   // A finding has just the flaws of its kind and place, and no flaw is left out of the findings.
   claim are_sorted_out(result.map(finding => finding.cluster), survey)
@@ -88,6 +104,7 @@ fn assess(survey: Survey, take cluster: Cluster, min_sample: MinSample) -> Findi
   claim counts_every_part(result.tally, survey)
   claim result.tally.counts_affected(outcomes_of(survey, result.cluster.sightings))
   claim blames_no_small_sample(result.verdict, survey, min_sample)
+  claim blames_no_batch_for_one_cavity(result, survey)
 
   tally = count(survey, cluster.sightings)
   judgment = verdict.judge(tally, min_sample)

@@ -2,6 +2,7 @@
 import ./chance { Contrast }
 import ./fractions { Fraction }
 import ./rates { Factor, Group, Rate, Tally }
+import ./standing_out { in_pair, is_high, is_leader, others_rate, own_rate, scale_of, total_weight }
 
 pub type MinSample = Int where it >= 1, "has to be at least 1"
 
@@ -36,10 +37,10 @@ const min_points = 25
 // the others in each cavity. So a cavity isn't blamed for having run a bad batch.
 data Evidence { group: Group, overall: Contrast, like_for_like: List<Contrast>, group_count: Size }
 
-spec fn shows_outside_each_leader(tally: Tally, batch: Size) -> Bool {
+pub spec fn shows_outside_each_leader(tally: Tally, batch: Size) -> Bool {
   every cavity in 0..tally.cavities.size {
-    if leads(tally, cavity, batch) {
-      tally.batches[batch].affected > tally.pair(cavity, batch).affected
+    if is_leader(tally, cavity, batch) {
+      tally.batches[batch].affected > in_pair(tally, cavity, batch).affected
     }
   }
 }
@@ -146,9 +147,10 @@ fn withhold(tally: Tally, batch: Size, min_sample: MinSample) -> Withheld? {
   for cavity, in_cavity in tally.cavities {
     invariant rest.affected <= tally.batches[batch].affected
     invariant every earlier in 0..cavity {
-      if leads(tally, earlier, batch) {
+      if is_leader(tally, earlier, batch) {
         not leaders.is_empty()
-          and rest.affected + tally.pair(earlier, batch).affected <= tally.batches[batch].affected
+          and rest.affected + in_pair(tally, earlier, batch).affected
+            <= tally.batches[batch].affected
       }
     }
 
@@ -171,6 +173,8 @@ fn withhold(tally: Tally, batch: Size, min_sample: MinSample) -> Withheld? {
 
 // Whether the cavity stands out from the other cavities on this batch's parts alone.
 fn leads(tally: Tally, cavity: Size, batch: Size) -> Bool {
+  claim result == is_leader(tally, cavity, batch)
+
   rate = tally.pair(cavity, batch)
   contrast = Contrast { group: rate, others: tally.batches[batch].without(rate) }
   stands_out([contrast], tally.cavities.size)
@@ -190,6 +194,8 @@ fn is_enough(rate: Rate, contrasts: [Contrast], min_sample: MinSample) -> Bool {
 // Whether the group's rate is well above the others', by more than chance would give to any of
 // `group_count` groups.
 fn stands_out(contrasts: [Contrast], group_count: Size) -> Bool {
+  claim result == is_high(contrasts, group_count)
+
   contrasts.any(each => each.group.affected > 0)
     and (is_above(contrasts, min_ratio, 0) or is_above(contrasts, 1, min_points))
     and chance.of_excess(contrasts) * F64(group_count) <= chance.false_alarm_rate
@@ -198,15 +204,29 @@ fn stands_out(contrasts: [Contrast], group_count: Size) -> Bool {
 // Whether the group's rate is at least `ratio` times the others', plus `points` in a hundred. Both
 // rates are means with Mantel and Haenszel's weights, which are `pairs` over a contrast's parts.
 fn is_above(contrasts: [Contrast], ratio: Int, points: Int) -> Bool {
-  fractions.reach_zero(contrasts.map(each => {
+  spec scale = scale_of(contrasts)
+  claim result
+    == (100 * (own_rate(contrasts, scale) - ratio * others_rate(contrasts, scale))
+      >= points * total_weight(contrasts, scale))
+
+  var margins = List<Fraction>()
+  for done, each in contrasts {
+    invariant margins.map(margin => margin.denominator)
+      == contrasts[..done].map(it => it.group.inspected + it.others.inspected)
+    invariant fractions.scaled_sum(margins, scale)
+      == 100 * (own_rate(contrasts[..done], scale) - ratio * others_rate(contrasts[..done], scale))
+        - points * total_weight(contrasts[..done], scale)
+
     inside = each.group.affected * each.others.inspected
     outside = each.others.affected * each.group.inspected
     pairs = each.group.inspected * each.others.inspected
-    Fraction {
+    margins.push(Fraction {
       numerator: 100 * (inside - ratio * outside) - points * pairs,
       denominator: each.group.inspected + each.others.inspected,
-    }
-  }))
+    })
+  }
+
+  fractions.reach_zero(margins)
 }
 
 // Whether the group stands out in any way: high or low, overall or like for like.
