@@ -77,6 +77,9 @@ pub fn find(survey: Survey, min_sample: MinSample) -> List<Finding> {
 
   claim every finding in result { blames_no_small_sample(finding.verdict, survey, min_sample) }
   claim every finding in result { blames_no_batch_for_one_cavity(finding, survey) }
+  claim every finding in result {
+    if finding.verdict is :every_part { standing_out.is_even(finding.tally) }
+  }
 
   // A finding has just the flaws of its kind and place, and no flaw is left out of the findings.
   claim are_sorted_out(result.map(finding => finding.cluster), survey)
@@ -105,6 +108,7 @@ fn assess(survey: Survey, take cluster: Cluster, min_sample: MinSample) -> Findi
   claim result.tally.counts_affected(outcomes_of(survey, result.cluster.sightings))
   claim blames_no_small_sample(result.verdict, survey, min_sample)
   claim blames_no_batch_for_one_cavity(result, survey)
+  claim if result.verdict is :every_part { standing_out.is_even(result.tally) }
 
   tally = count(survey, cluster.sightings)
   judgment = verdict.judge(tally, min_sample)

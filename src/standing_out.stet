@@ -2,7 +2,7 @@
 // alone. It shares only the test of chance with verdict.stet, so keep its numbers its own.
 import ./chance { Contrast }
 import ./fractions
-import ./rates { Group, Rate, Tally }
+import ./rates { Factor, Group, Rate, Tally }
 
 // Mantel and Haenszel weigh each contrast by `group.inspected * others.inspected` over its parts.
 // All the weights are multiplied by `scale`, so that nothing is rounded.
@@ -62,4 +62,65 @@ pub spec fn in_pair(tally: Tally, cavity: Size, batch: Size) -> Rate {
 pub spec fn is_leader(tally: Tally, cavity: Size, batch: Size) -> Bool {
   tally.batches.get(batch) is some(in_batch)
     and is_high([against_rest(in_pair(tally, cavity, batch), in_batch)], tally.cavities.size)
+}
+
+pub spec fn rates_of(tally: Tally, factor: Factor) -> [Rate] {
+  if factor is :cavity { tally.cavities } else { tally.batches }
+}
+
+pub spec fn rate_of(tally: Tally, group: Group) -> Rate {
+  rates_of(tally, group.factor).get(group.number) else Rate {}
+}
+
+// The group beside all the other parts.
+pub spec fn overall(tally: Tally, group: Group) -> Contrast {
+  against_rest(rate_of(tally, group), tally.overall)
+}
+
+// A cavity beside the other cavities in each batch that they shared, or a batch beside the other
+// batches in each cavity.
+pub spec fn like_for_like(tally: Tally, group: Group) -> [Contrast] {
+  compared_in(tally.pairs.entry_list(), tally, group)
+}
+
+pub spec fn compared_in(
+  pairs: [MapEntry<(Size, Size), Rate>],
+  tally: Tally,
+  group: Group,
+) -> [Contrast] {
+  claim result.size <= pairs.size
+
+  last = pairs.last() else return []
+  earlier = compared_in(pairs[..pairs.size - 1], tally, group)
+  (cavity, batch) = last.key
+  (own, shared) = match group.factor {
+    :cavity => (cavity, Group { factor: :batch, number: batch })
+    :batch => (batch, Group { factor: :cavity, number: cavity })
+  }
+
+  contrast = against_rest(last.value, rate_of(tally, shared))
+  if own == group.number and contrast.others.inspected > 0 { earlier + [contrast] } else { earlier }
+}
+
+// A group is low if the others stand out from it.
+pub spec fn is_high_or_low(contrasts: [Contrast], group_count: Size) -> Bool {
+  is_high(contrasts, group_count)
+    or is_high(
+      contrasts.map(each => Contrast { group: each.others, others: each.group }),
+      group_count,
+    )
+}
+
+pub spec fn in_any_way(tally: Tally, group: Group) -> Bool {
+  opaque
+  group_count = rates_of(tally, group.factor).size
+  is_high_or_low([overall(tally, group)], group_count)
+    or is_high_or_low(like_for_like(tally, group), group_count)
+}
+
+// No cavity and no batch stands out, high or low, overall or like for like.
+pub spec fn is_even(tally: Tally) -> Bool {
+  every group: Group {
+    if group.number < rates_of(tally, group.factor).size { not in_any_way(tally, group) }
+  }
 }

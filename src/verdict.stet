@@ -2,7 +2,9 @@
 import ./chance { Contrast }
 import ./fractions { Fraction }
 import ./rates { Factor, Group, Rate, Tally }
-import ./standing_out { in_pair, is_high, is_leader, others_rate, own_rate, scale_of, total_weight }
+import ./standing_out {
+  in_pair, is_high, is_leader, others_rate, own_rate, rates_of, scale_of, total_weight,
+}
 
 pub type MinSample = Int where it >= 1, "has to be at least 1"
 
@@ -37,6 +39,22 @@ const min_points = 25
 // the others in each cavity. So a cavity isn't blamed for having run a bad batch.
 data Evidence { group: Group, overall: Contrast, like_for_like: List<Contrast>, group_count: Size }
 
+spec fn is_about(evidence: Evidence, tally: Tally) -> Bool {
+  evidence.group.number < evidence.group_count
+    and evidence.group_count == rates_of(tally, evidence.group.factor).size
+    and evidence.overall == standing_out.overall(tally, evidence.group)
+    and evidence.like_for_like == standing_out.like_for_like(tally, evidence.group)
+}
+
+// The evidence is right, and no cavity or batch is missing from it.
+spec fn is_complete(evidence: [Evidence], tally: Tally) -> Bool {
+  (every each in evidence { is_about(each, tally) }) and every group: Group {
+    if group.number < rates_of(tally, group.factor).size {
+      any each in evidence { each.group == group }
+    }
+  }
+}
+
 pub spec fn shows_outside_each_leader(tally: Tally, batch: Size) -> Bool {
   every cavity in 0..tally.cavities.size {
     if is_leader(tally, cavity, batch) {
@@ -60,7 +78,10 @@ pub fn judge(tally: Tally, min_sample: MinSample) -> Judgment {
     }
   }
 
-  evidence = gather(tally, :cavity) + gather(tally, :batch)
+  // A flaw never follows every part while a cavity or batch stands out.
+  claim if result.verdict is :every_part { standing_out.is_even(tally) }
+
+  evidence = gather_all(tally)
   var blamed = List<Group>(), too_few = List<Group>(), withheld = List<Withheld>()
   for each in evidence {
     invariant every group in blamed {
@@ -95,7 +116,10 @@ pub fn judge(tally: Tally, min_sample: MinSample) -> Judgment {
 
 // The verdict when no cavity or batch is a suspect.
 fn without_suspects(tally: Tally, evidence: [Evidence], min_sample: MinSample) -> Verdict {
+  proved require is_complete(evidence, tally)
+
   claim result is not :follows(_)
+  claim if result is :every_part { standing_out.is_even(tally) }
 
   recurring = evidence.filter(each => tally.rate(each.group).affected >= 2)
   entangled = recurring.filter(each => stands_out([each.overall], each.group_count))
@@ -112,7 +136,26 @@ fn without_suspects(tally: Tally, evidence: [Evidence], min_sample: MinSample) -
   }
 }
 
+fn gather_all(tally: Tally) -> List<Evidence> {
+  claim is_complete(result, tally)
+
+  evidence = gather(tally, :cavity) + gather(tally, :batch)
+  prove every group: Group {
+    if group.number < rates_of(tally, group.factor).size {
+      evidence[group.number + if group.factor is :batch { tally.cavities.size } else { 0 }].group
+        == group
+    }
+  }
+
+  evidence
+}
+
 fn gather(tally: Tally, factor: Factor) -> List<Evidence> {
+  claim result.size == rates_of(tally, factor).size
+  claim every number, each in result {
+    each.group == Group { factor, number } and is_about(each, tally)
+  }
+
   group_count = tally.rates(factor).size
   var evidence = List.filled_by(group_count, number => {
     group = Group { factor, number }
@@ -124,7 +167,20 @@ fn gather(tally: Tally, factor: Factor) -> List<Evidence> {
     Evidence { group, overall, like_for_like: [], group_count }
   })
 
+  spec var done = 0
   for (cavity, batch), rate in tally.pairs {
+    invariant 0 <= done <= tally.pairs.size
+      and _rest.entry_list() == tally.pairs.entry_list()[done..]
+    invariant evidence.size == group_count
+    invariant every at, each in evidence {
+      each.group == Group { factor, number: at }
+        and each.group_count == group_count
+        and each.overall == standing_out.overall(tally, each.group)
+        and each.like_for_like
+          == standing_out.compared_in(tally.pairs.entry_list()[..done], tally, each.group)
+    }
+
+    spec done += 1
     (number, shared) = match factor {
       :cavity => (cavity, tally.batches[batch])
       :batch => (batch, tally.cavities[cavity])
@@ -236,6 +292,8 @@ fn is_unusual(evidence: Evidence) -> Bool {
 }
 
 fn is_high_or_low(contrasts: [Contrast], group_count: Size) -> Bool {
+  claim result == standing_out.is_high_or_low(contrasts, group_count)
+
   reversed = contrasts.map(each => Contrast { group: each.others, others: each.group })
   stands_out(contrasts, group_count) or stands_out(reversed, group_count)
 }
