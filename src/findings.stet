@@ -2,7 +2,7 @@
 import ./clusters { Cluster, Sighting, are_sorted_out, has_all_of_kind }
 import ./grid { Kind }
 import ./rates { Group, Outcome, Tally }
-import ./standing_out { is_leader }
+import ./standing_out { is_leader, is_to_blame }
 import ./survey { Part, Survey }
 import ./verdict { MinSample, Verdict, Withheld }
 
@@ -75,6 +75,12 @@ pub fn find(survey: Survey, min_sample: MinSample) -> List<Finding> {
     finding.tally.counts_affected(outcomes_of(survey, finding.cluster.sightings))
   }
 
+  claim every finding in result {
+    every group: Group {
+      finding.verdict.blames(group) == is_to_blame(finding.tally, group, min_sample)
+    }
+  }
+
   claim every finding in result { blames_no_small_sample(finding.verdict, survey, min_sample) }
   claim every finding in result { blames_no_batch_for_one_cavity(finding, survey) }
   claim every finding in result {
@@ -106,6 +112,10 @@ fn assess(survey: Survey, take cluster: Cluster, min_sample: MinSample) -> Findi
   claim result.cluster == old cluster
   claim counts_every_part(result.tally, survey)
   claim result.tally.counts_affected(outcomes_of(survey, result.cluster.sightings))
+  claim every group: Group {
+    result.verdict.blames(group) == is_to_blame(result.tally, group, min_sample)
+  }
+
   claim blames_no_small_sample(result.verdict, survey, min_sample)
   claim blames_no_batch_for_one_cavity(result, survey)
   claim if result.verdict is :every_part { standing_out.is_even(result.tally) }

@@ -124,3 +124,66 @@ pub spec fn is_even(tally: Tally) -> Bool {
     if group.number < rates_of(tally, group.factor).size { not in_any_way(tally, group) }
   }
 }
+
+// A group with these counts has the flaw twice and stands out, with the minimum sample on each
+// side.
+pub spec fn passes(
+  affected: Int,
+  inspected: Int,
+  contrasts: [Contrast],
+  group_count: Size,
+  min_sample: Int,
+) -> Bool {
+  affected >= 2
+    and inspected >= min_sample
+    and is_high(contrasts, group_count)
+    and contrasts.sum(each => each.group.inspected) >= min_sample
+    and contrasts.sum(each => each.others.inspected) >= min_sample
+}
+
+// The batch's rates in those of the first cavities that lead it.
+pub spec fn in_leaders(tally: Tally, batch: Size, cavity_count: Size) -> [Rate] {
+  if cavity_count == 0 { return [] }
+  last = cavity_count - 1
+  earlier = in_leaders(tally, batch, last)
+  if is_leader(tally, last, batch) { earlier + [in_pair(tally, last, batch)] } else { earlier }
+}
+
+// The batch beside the other batches, in those of the first cavities that don't lead it.
+pub spec fn outside_leaders(tally: Tally, batch: Size, cavity_count: Size) -> [Contrast] {
+  claim result.size <= cavity_count
+
+  if cavity_count == 0 { return [] }
+  last = cavity_count - 1
+  earlier = outside_leaders(tally, batch, last)
+  contrast = against_rest(
+    in_pair(tally, last, batch),
+    rate_of(tally, Group { factor: :cavity, number: last }),
+  )
+  is_shared = contrast.group.inspected > 0 and contrast.others.inspected > 0
+  if is_shared and not is_leader(tally, last, batch) { earlier + [contrast] } else { earlier }
+}
+
+// No cavity leads the batch, or it passes without those that do.
+pub spec fn passes_without_leaders(tally: Tally, batch: Size, min_sample: Int) -> Bool {
+  opaque
+  rate = rate_of(tally, Group { factor: :batch, number: batch })
+  left_out = in_leaders(tally, batch, tally.cavities.size)
+  left_out.is_empty()
+    or passes(
+      rate.affected - left_out.sum(each => each.affected),
+      rate.inspected - left_out.sum(each => each.inspected),
+      outside_leaders(tally, batch, tally.cavities.size),
+      tally.batches.size,
+      min_sample,
+    )
+}
+
+pub spec fn is_to_blame(tally: Tally, group: Group, min_sample: Int) -> Bool {
+  opaque
+  group_count = rates_of(tally, group.factor).size
+  rate = rate_of(tally, group)
+  group.number < group_count
+    and passes(rate.affected, rate.inspected, like_for_like(tally, group), group_count, min_sample)
+    and (group.factor is :cavity or passes_without_leaders(tally, group.number, min_sample))
+}

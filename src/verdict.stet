@@ -3,7 +3,7 @@ import ./chance { Contrast }
 import ./fractions { Fraction }
 import ./rates { Factor, Group, Rate, Tally }
 import ./standing_out {
-  in_pair, is_high, is_leader, others_rate, own_rate, rates_of, scale_of, total_weight,
+  in_pair, is_high, is_leader, is_to_blame, others_rate, own_rate, rates_of, scale_of, total_weight,
 }
 
 pub type MinSample = Int where it >= 1, "has to be at least 1"
@@ -28,6 +28,10 @@ pub fn Verdict.groups(self) -> [Group] {
     :follows(groups) | :too_few(groups) | :entangled(groups) => groups
     :every_part | :too_narrow(_) | :no_pattern => []
   }
+}
+
+pub spec fn Verdict.blames(self, group: Group) -> Bool {
+  self is :follows(groups) and groups.has(group)
 }
 
 // A group has to have at least this many times the others' rate, or be this many percentage points
@@ -64,6 +68,11 @@ pub spec fn shows_outside_each_leader(tally: Tally, batch: Size) -> Bool {
 }
 
 pub fn judge(tally: Tally, min_sample: MinSample) -> Judgment {
+  // The cavities and batches that are blamed are just those that NOTES.md's rules blame.
+  claim every group: Group {
+    result.verdict.blames(group) == is_to_blame(tally, group, min_sample)
+  }
+
   // Nothing is blamed on too small a sample, or for a flaw that it didn't have at least twice.
   claim if result.verdict is :follows(groups) {
     every group in groups {
@@ -83,7 +92,12 @@ pub fn judge(tally: Tally, min_sample: MinSample) -> Judgment {
 
   evidence = gather_all(tally)
   var blamed = List<Group>(), too_few = List<Group>(), withheld = List<Withheld>()
-  for each in evidence {
+  for done, each in evidence {
+    invariant every group in blamed { is_to_blame(tally, group, min_sample) }
+    invariant every earlier in evidence[..done] {
+      blamed.has(earlier.group) or not is_to_blame(tally, earlier.group, min_sample)
+    }
+
     invariant every group in blamed {
       tally.rate(group).inspected >= min_sample and tally.rate(group).affected >= 2
     }
@@ -197,10 +211,17 @@ fn gather(tally: Tally, factor: Factor) -> List<Evidence> {
 
 // Compares a batch again without the cavities that lead it, and returns none if it still passes.
 fn withhold(tally: Tally, batch: Size, min_sample: MinSample) -> Withheld? {
+  claim (result is none) == standing_out.passes_without_leaders(tally, batch, min_sample)
   claim if result is none { shows_outside_each_leader(tally, batch) }
 
   var leaders = List<Group>(), rest = tally.batches[batch], contrasts = List<Contrast>()
   for cavity, in_cavity in tally.cavities {
+    invariant contrasts == standing_out.outside_leaders(tally, batch, cavity)
+    invariant leaders.size == standing_out.in_leaders(tally, batch, cavity).size
+    invariant tally.batches[batch].affected - rest.affected
+      == standing_out.in_leaders(tally, batch, cavity).sum(each => each.affected)
+    invariant tally.batches[batch].inspected - rest.inspected
+      == standing_out.in_leaders(tally, batch, cavity).sum(each => each.inspected)
     invariant rest.affected <= tally.batches[batch].affected
     invariant every earlier in 0..cavity {
       if is_leader(tally, earlier, batch) {
