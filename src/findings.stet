@@ -2,7 +2,7 @@
 import ./clusters { Cluster, Sighting, are_sorted_out, has_all_of_kind }
 import ./grid { Kind }
 import ./rates { Group, Outcome, Tally }
-import ./standing_out { is_leader, is_to_blame }
+import ./standing_out { did_worse_somewhere, is_leader, is_to_blame }
 import ./survey { Part, Survey }
 import ./verdict { MinSample, Verdict, Withheld }
 
@@ -81,6 +81,12 @@ pub fn find(survey: Survey, min_sample: MinSample) -> List<Finding> {
     }
   }
 
+  claim every finding in result {
+    every group: Group {
+      if finding.verdict.blames(group) { did_worse_somewhere(finding.tally, group) }
+    }
+  }
+
   claim every finding in result { blames_no_small_sample(finding.verdict, survey, min_sample) }
   claim every finding in result { blames_no_batch_for_one_cavity(finding, survey) }
   claim every finding in result {
@@ -114,6 +120,12 @@ fn assess(survey: Survey, take cluster: Cluster, min_sample: MinSample) -> Findi
   claim result.tally.counts_affected(outcomes_of(survey, result.cluster.sightings))
   claim every group: Group {
     result.verdict.blames(group) == is_to_blame(result.tally, group, min_sample)
+  }
+
+  claim every group: Group {
+    if result.verdict.blames(group) { did_worse_somewhere(result.tally, group) }
+  } by {
+    standing_out.blamed_did_worse(result.tally, group, min_sample)
   }
 
   claim blames_no_small_sample(result.verdict, survey, min_sample)

@@ -1,5 +1,7 @@
 // What it means for a cavity or a batch to stand out, in the words of NOTES.md. This is for claims
 // alone. It shares only the test of chance with verdict.stet, so keep its numbers its own.
+part proofs/standing_out
+
 import ./chance { Contrast }
 import ./fractions
 import ./rates { Factor, Group, Rate, Tally }
@@ -83,6 +85,14 @@ pub spec fn like_for_like(tally: Tally, group: Group) -> [Contrast] {
   compared_in(tally.pairs.entry_list(), tally, group)
 }
 
+// The pair's number for this factor, and its group for the other one.
+spec fn sides(cavity: Size, batch: Size, factor: Factor) -> (Size, Group) {
+  match factor {
+    :cavity => (cavity, Group { factor: :batch, number: batch })
+    :batch => (batch, Group { factor: :cavity, number: cavity })
+  }
+}
+
 pub spec fn compared_in(
   pairs: [MapEntry<(Size, Size), Rate>],
   tally: Tally,
@@ -93,11 +103,7 @@ pub spec fn compared_in(
   last = pairs.last() else return []
   earlier = compared_in(pairs[..pairs.size - 1], tally, group)
   (cavity, batch) = last.key
-  (own, shared) = match group.factor {
-    :cavity => (cavity, Group { factor: :batch, number: batch })
-    :batch => (batch, Group { factor: :cavity, number: cavity })
-  }
-
+  (own, shared) = sides(cavity, batch, group.factor)
   contrast = against_rest(last.value, rate_of(tally, shared))
   if own == group.number and contrast.others.inspected > 0 { earlier + [contrast] } else { earlier }
 }
@@ -186,4 +192,23 @@ pub spec fn is_to_blame(tally: Tally, group: Group, min_sample: Int) -> Bool {
   group.number < group_count
     and passes(rate.affected, rate.inspected, like_for_like(tally, group), group_count, min_sample)
     and (group.factor is :cavity or passes_without_leaders(tally, group.number, min_sample))
+}
+
+// A cavity did worse than the rest of some batch that it ran, or a batch did worse than the rest of
+// some cavity's parts. This doesn't depend on any bar, or on the test of chance.
+pub spec fn did_worse_somewhere(tally: Tally, group: Group) -> Bool {
+  any (cavity, batch), rate in tally.pairs {
+    (own, shared) = sides(cavity, batch, group.factor)
+    among = rate_of(tally, shared)
+    own == group.number and rate.affected * among.inspected > among.affected * rate.inspected
+  }
+}
+
+pub proof fn blamed_did_worse(tally: Tally, group: Group, min_sample: Int) {
+  claim if is_to_blame(tally, group, min_sample) { did_worse_somewhere(tally, group) }
+
+  if is_to_blame(tally, group, min_sample) and not did_worse_somewhere(tally, group) {
+    none_worse_in(tally.pairs.entry_list(), tally, group)
+    no_worse_is_not_high(like_for_like(tally, group), rates_of(tally, group.factor).size)
+  }
 }
