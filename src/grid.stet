@@ -16,7 +16,12 @@ pub table Kind | code: u8 | letter: Char | title: Str {
   other        | 12       | 'O'          | "other flaw"
 }
 
-pub fn Kind.from_code(code: u8) -> Kind? { Kind.all.first_where(kind => kind.code == code) }
+pub fn Kind.from_code(code: u8) -> Kind? {
+  claim (result is not none) == (1 <= code <= 12)
+  claim every kind: Kind { (result == kind) == (kind.code == code) }
+
+  Kind.all.first_where(kind => kind.code == code)
+}
 
 // The packed format has one byte for each side.
 pub type Side = Int where 1 <= it <= 255

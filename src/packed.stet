@@ -1,6 +1,7 @@
 // The new reader of packed maps, which replaces the one in C. c/defect_map.h has the layout.
 import crc
 import ./grid { Grid, Inspection, Kind, Mark, Pose, Side, View }
+import ./layout { code_at }
 
 const header_size = 9
 const checksum_size = 4
@@ -26,6 +27,12 @@ pub data Reading { inspection: Inspection, size: Size }
 pub fn read(bytes: [u8]) -> Reading {
   // A caller that skips each map always gets further, and stays inside its input.
   claim if succeeds { 0 < result.size <= bytes.size }
+
+  // Each sound map is read as the layout says, and anything else is refused.
+  claim succeeds == layout.is_sound(bytes)
+  claim if succeeds {
+    layout.spells(bytes, result.inspection) and result.size == layout.map_size(bytes)
+  }
 
   if not bytes.starts_with("DM") { fail Damage.not_a_map }
   [_, _, version, pose_code, columns, rows, part_size, cavity_size, batch_size, ..] =
@@ -54,22 +61,64 @@ pub fn read(bytes: [u8]) -> Reading {
 }
 
 fn read_name(bytes: [u8]) -> Text {
+  claim succeeds == layout.is_name(bytes)
+  claim if succeeds { result == bytes }
+
   if bytes.is_empty() or bytes.any(byte => byte <= ' ' or byte == 0x7f) { fail Damage.bad_name }
   bytes.utf8() else fail Damage.bad_name
 }
 
 fn read_grid(cells: [u8], width: Side, height: Side) -> Grid {
+  claim succeeds == layout.are_cells(cells, width * height)
+  claim if succeeds {
+    result.width == width
+      and result.height == height
+      and layout.are_marks_of(result.marks, cells, width, height)
+  }
+
   var marks = List<Mark>()
   for at, pair in cells {
+    invariant has_read(marks, cells, width, height, 2 * at)
+
+    prove code_at(cells, 2 * at) == pair >> 4 and code_at(cells, 2 * at + 1) == (pair & 0xf)
     if pair == 0 { continue }
     for half, code in [pair >> 4, pair & 0xf] {
+      invariant has_read(marks, cells, width, height, 2 * at + half)
+
+      prove code == code_at(cells, 2 * at + half)
       if code == 0 { continue }
       index = 2 * at + half
       if index >= width * height { fail Damage.bad_cell }  // It's the spare half byte.
       kind = Kind.from_code(code) else fail Damage.bad_cell
+      proof one_cell_at(index, width, height)
       marks.push(Mark { x: index % width, y: index / width, kind })
     }
   }
 
   Grid { width, height, marks }
+}
+
+// The first `done` half bytes are sound, and `marks` has just their marks.
+spec fn has_read(marks: [Mark], cells: [u8], width: Int, height: Int, done: Int) -> Bool {
+  (every index in 0..done {
+    code_at(cells, index) <= if index < width * height { 12 } else { 0 }
+  })
+    and every mark: Mark {
+      index = mark.y * width + mark.x
+      marks.count_of(mark) == Int(
+        mark.x < width
+          and mark.y < height
+          and index < done
+          and code_at(cells, index) == mark.kind.code
+      )
+    }
+}
+
+proof fn one_cell_at(index: Int, width: Side, height: Side) {
+  require 0 <= index < width * height
+
+  claim every mark: Mark {
+    (mark.x < width and mark.y < height and mark.y * width + mark.x == index)
+      == (mark.x == index % width and mark.y == index / width)
+  }
 }
