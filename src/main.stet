@@ -136,6 +136,14 @@ fn compare_readers(files: Files) {
 }
 
 fn read_survey(files: Files) -> Survey {
+  // Just the maps that the reader accepts are counted, and one that's refused ends the survey.
+  claim before Survey.add(_, inspection) {
+    last packed.read returned reading and reading.inspection == inspection
+  }
+
+  claim if succeeds { packed.read never failed and Survey.add never failed }
+  claim if succeeds { result.parts.size == packed.read.calls.size }
+
   var survey = Survey.new()
   each_inspection(files, (inspection, place) => {
     survey.add(inspection) catch refusal {
@@ -153,6 +161,12 @@ fn read_survey(files: Files) -> Survey {
 }
 
 fn print_report(files: Files, options: ReportOptions) {
+  claim before findings.find(survey, min_sample) {
+    min_sample == options.min_sample
+      and last read_survey returned whole
+      and identical(whole, survey)
+  }
+
   survey = read_survey(files)
   found = findings.find(survey, options.min_sample)
   io.with_stdout(add => {
