@@ -1,7 +1,9 @@
 // These tests run the real main on a simulated machine, with the real C module.
+import random
 import server/scenarios {
   CommandResult, check_all_or_nothing, read_file, read_file_bytes, run_command, write_file,
 }
+import ./samples { damage }
 
 const two_parts = """
   part P1 cavity 1 batch B7
@@ -138,5 +140,24 @@ test "a pack that's interrupted leaves the old maps or the new ones" with scenar
   with_tool(() => {
     expect run_command("pack - -o maps", input: "part a cavity 1 batch 1\n.") == CommandResult {}
     check_all_or_nothing("pack sheet -o maps", reads: ["show maps"])
+  })
+}
+
+// Damage that leaves only whole maps can't be seen, as when a file is cut between two of them.
+test "a report counts no file that has a damaged map" (seed: u64) with scenarios {
+  with_tool(() => {
+    expect run_command("pack sheet -o maps") == CommandResult {}
+    maps = bytes_of("maps")
+    var rng = random.new(seed)
+    damaged = damage(maps, edit rng)
+    write_file("damaged", damaged)
+    result = run_command("report damaged -n 1")
+    if damaged == maps {
+      expect result == run_command("report maps -n 1")
+    } else if damaged == maps[..21] or damaged == maps[21..] {
+      expect result.stdout.starts_with("1 part ")
+    } else {
+      expect result is CommandResult { exit_code: 1, stdout: "", .. }
+    }
   })
 }

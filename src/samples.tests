@@ -1,4 +1,5 @@
 // Helpers that make grids and counts for the tests.
+import random
 import ./grid { Grid, Kind, Mark, Position }
 import ./rates { Rate }
 
@@ -43,4 +44,29 @@ pub fn counts_of(rows: Str) -> Counts {
     [affected, inspected] = cell.split('/').filter_map(text => text.to_int()) else panic("a typo")
     Rate { affected, inspected }
   }))
+}
+
+// Returns the bytes after one to four kinds of damage, which may by luck undo each other.
+pub fn damage(bytes: [u8], edit rng: random.Rng) -> List<u8> {
+  var damaged = copy bytes
+  for _ in 0..=rng.below(4) {
+    if damaged.is_empty() { break }
+    at = rng.below(damaged.size)
+    end = min(at + 1 + rng.below(8), damaged.size)
+    match rng.below(8) {
+      0 => damaged[at] = u8(rng.below(256))
+      1 => damaged[at] ^= u8(1 << rng.below(8))
+      2 => damaged[min(2 + rng.below(7), damaged.size - 1)] = u8(rng.below(9))  // In a header.
+      3 => damaged.insert(at, u8(rng.below(256)))
+      4 => damaged.remove_range(at, end)
+      5 => damaged = concat([damaged[..end], damaged[at..]])
+      6 => damaged.swap(at, rng.below(damaged.size))
+      else => {
+        filler = [u8(0), 0xff][rng.below(2)]
+        for edit byte in damaged[at..end] { byte = filler }
+      }
+    }
+  }
+
+  damaged
 }
