@@ -161,3 +161,117 @@ test "a report counts no file that has a damaged map" (seed: u64) with scenarios
     }
   })
 }
+
+// A part's rows are upright. Only its first cell can have a short shot, so that's one finding.
+data Drawn { cavity: Int, batch: Int, rows: List<Text> }
+
+// There may be more cavities or batches than get maps of their own.
+fn draw_parts(edit rng: random.Rng) -> List<Drawn> {
+  (width, height) = (2 + rng.below(4), 1 + rng.below(4))
+  (cavities, batches) = (1 + rng.below(11), 1 + rng.below(11))
+  List.filled_by(2 + rng.below(60), number => {
+    (cavity, batch) = (rng.below(cavities), rng.below(batches))
+    is_short = number < 2 or rng.below(10) < if cavity == 0 { 9 } else { 1 }
+    is_clean = rng.below(2) == 0
+    rows = List.filled_by(
+      height,
+      y => List
+        .filled_by(width, x => {
+          if is_short and x + y == 0 {
+            "S"
+          } else if is_clean {
+            "."
+          } else {
+            [".", ".", "F", "K"][rng.below(4)]
+          }
+        })
+        .join(""),
+    )
+
+    Drawn { cavity, batch, rows }
+  })
+}
+
+// This turns rows of text, so it shares nothing with grid.stet.
+fn sheet_entry(number: Int, part: Drawn, is_mirrored: Bool, quarter_turns: Int) -> Text {
+  var rows = part.rows.map(row => row.char_list().map(cell => "{cell}"))
+  if is_mirrored { rows = rows.map(row => row.reversed()) }
+  for _ in 0..quarter_turns {
+    rows = List.filled_by(rows[0].size, x => rows.reversed().map(row => row[x]))
+  }
+
+  pose = "{if is_mirrored { "mirrored" } else { "" }} turned {90 * quarter_turns}"
+  grid = rows.map(row => row.join("")).join("\n")
+  "part {number} cavity {part.cavity} batch {part.batch} {pose}\n{grid}\n"
+}
+
+fn report_on(entries: [Text], options: Str) -> Text {
+  expect run_command("pack - -o maps", input: entries.join("")) == CommandResult {}
+  result = run_command("report maps {options}")
+  expect result.exit_code == 0
+  result.stdout
+}
+
+test "the whole report is the same, however each part was held" (seed: u64) with scenarios {
+  with_tool(() => {
+    var rng = random.new(seed)
+    parts = draw_parts(edit rng)
+    upright = List.filled_by(parts.size, at => sheet_entry(at, parts[at], false, 0))
+    held =
+      List.filled_by(parts.size, at => sheet_entry(at, parts[at], rng.below(2) == 0, rng.below(4)))
+    expect report_on(held, "-n 3") == report_on(upright, "-n 3")
+  })
+}
+
+// Returns each caption of the short shot's maps, with the "affected/inspected" that's below it.
+fn short_shot_captions(text: Str) -> Map<Text, Text> {
+  section = text.split_text("\n== ").list()[1..].first_where(each => each.contains(". short shot"))
+  lines = (section else panic("short shots recur")).lines()
+  var captions = Map<Text, Text>()
+  for at, line in lines {
+    if not line.contains("/") { continue }
+    above =
+      lines[at - 1].split_text("  ").map(each => each.trim()).filter(each => not each.is_empty())
+    for column, rate in line.words().filter(word => word.contains("/")) {
+      captions[above[column]] = rate
+    }
+  }
+
+  captions
+}
+
+fn short_shots(parts: [Drawn]) -> Int { parts.count(part => part.rows[0].starts_with("S")) }
+
+fn caption_rate(parts: [Drawn]) -> Text { "{short_shots(parts)}/{parts.size}" }
+
+test "each printed rate is that of a plain count, with the clean parts" (seed: u64) with scenarios {
+  with_tool(() => {
+    var rng = random.new(seed)
+    parts = draw_parts(edit rng)
+    text = report_on(List.filled_by(parts.size, at => sheet_entry(at, parts[at], false, 0)), "-n 3")
+    clean = parts.count(part => part.rows.all(row => row.bytes.all(cell => cell == '.')))
+    expect text.starts_with("{parts.size} parts ({clean} clean)")
+    expect text.contains("{short_shots(parts)} flaws on {short_shots(parts)} of {parts.size} parts")
+
+    captions = short_shot_captions(text)
+    var expected = Map<Text, Text>()
+    expected["all parts"] = caption_rate(parts)
+    for (singular, plural) in [("cavity", "cavities"), ("batch", "batches")] {
+      var pooled = List<List<Drawn>>()
+      for number, own in parts.group_by(part => if singular == "cavity" {
+        part.cavity
+      } else {
+        part.batch
+      }) {
+        name = "{singular} {number}"
+        if captions.has(name) { expected[name] = caption_rate(own) } else { pooled.push(own) }
+      }
+
+      if not pooled.is_empty() {
+        expected["{pooled.size} other {plural}"] = caption_rate(pooled.flat_map(own => own))
+      }
+    }
+
+    expect captions == expected
+  })
+}
