@@ -22,6 +22,7 @@ None.
 - A cell holds one kind of mark. A name has up to 255 bytes and no spaces.
 - Full-width and half-width forms of a name are the same name, and so are the other forms that Unicode's NFKC merges, such as ③ and 3. Upper and lower case differ.
 - `report` prints nothing if any map is damaged. `show` prints the maps before it. `pack` and `report` refuse input that has no maps.
+- A file doesn't say how many maps it has, so one that's cut exactly between two maps reads as a shorter file.
 - Columns and rows count from 1, at the top left of the upright part.
 - A spot is a peak in one kind's combined map that's on two or more parts and more than stray marks explain, with the touching cells that are too and that reach a quarter of its height.
 - A flaw counts at each spot that it covers a cell of. A kind's other flaws are judged together, as "in no one spot", or listed as strays if only one part has them.

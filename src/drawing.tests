@@ -82,3 +82,14 @@ test "many cavities share a map too, but a last one isn't pooled by itself" {
   runs.push(("9", "A", 500, "..."))
   expect maps_of(runs).count("cavity ") == 9
 }
+
+test "a side of 32 cells is drawn whole, and one of 33 is cropped" {
+  expect maps_of([("1", "A", 2, "S{".".repeat(31)}")]).starts_with("Showing columns 1-32, row 1.")
+  expect maps_of([("1", "A", 2, "S{".".repeat(32)}")]).starts_with("Showing columns 1-3, row 1.")
+}
+
+test "8 batches each get a map, and 9 don't" {
+  runs: List<(Text, Text, Int, Text)> = List.filled_by(9, n => ("1", "B{n}", 2, "S.."))
+  expect maps_of(runs[..8]).count("batch B") == 8
+  expect maps_of(runs).count("batch B") == 7 and maps_of(runs).contains("2 other batches")
+}

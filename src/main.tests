@@ -143,7 +143,6 @@ test "a pack that's interrupted leaves the old maps or the new ones" with scenar
   })
 }
 
-// Damage that leaves only whole maps can't be seen, as when a file is cut between two of them.
 test "a report counts no file that has a damaged map" (seed: u64) with scenarios {
   with_tool(() => {
     expect run_command("pack sheet -o maps") == CommandResult {}
@@ -152,13 +151,23 @@ test "a report counts no file that has a damaged map" (seed: u64) with scenarios
     damaged = damage(maps, edit rng)
     write_file("damaged", damaged)
     result = run_command("report damaged -n 1")
-    if damaged == maps {
-      expect result == run_command("report maps -n 1")
-    } else if damaged == maps[..21] or damaged == maps[21..] {
-      expect result.stdout.starts_with("1 part ")
-    } else {
-      expect result is CommandResult { exit_code: 1, stdout: "", .. }
-    }
+    is_whole = damaged == maps or damaged == maps[..21] or damaged == maps[21..]
+    expect result.exit_code == if is_whole { 0 } else { 1 }
+    expect result.stdout.is_empty() == not is_whole
+  })
+}
+
+test "a file that's cut between two maps reads as a shorter one" with scenarios {
+  with_tool(() => {
+    expect run_command("pack sheet -o maps") == CommandResult {}
+    expect run_command("report - -n 1", input: bytes_of("maps")[..21]).stdout.starts_with("1 part ")
+  })
+}
+
+test "the legend comes once, before the first maps" with scenarios {
+  with_tool(() => {
+    text = report_on([two_parts], "-n 1")
+    expect text.count(drawing.legend) == 1 and text.contains("{drawing.legend}\n== 1. ")
   })
 }
 

@@ -193,3 +193,9 @@ test "each judgment agrees with the plain one" (seed: u64) {
     expect judge(tally_from(counts), min_sample) == plain_verdict.judge(counts, min_sample)
   }
 }
+
+test "every part needs the flaw in batches that made more than half of the parts" {
+  showing = "1/20 1/20, 1/20 1/20, 0/20 0/20"
+  expect verdict_on("{showing}, 0/20 0/19", 30) == :every_part
+  expect verdict_on("{showing}, 0/20 0/20", 30) == :no_pattern
+}

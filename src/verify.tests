@@ -47,6 +47,8 @@ test "any difference between the readers is reported" {
     RawReading { ..same, map: RawMap { ..sample(), cavity: "4" } },
     RawReading { ..same, map: RawMap { ..sample(), is_mirrored: true } },
     RawReading { ..same, map: RawMap { ..sample(), width: 2, height: 3 } },
+    RawReading { ..same, map: RawMap { ..other_cell, width: 2, height: 3 } },
+    RawReading { ..same, map: RawMap { ..sample(), height: 3, cells: sample().cells + [0, 0, 0] } },
   ] {
     expect complaint(bytes, answer)
       == "the readers differ on its names, its orientation or its size"
