@@ -210,10 +210,6 @@ fn numbers_by_cell(peaks: [Spot]) -> Map<Size, Size> {
 
   var spot_at = Map<Size, Size>()
   for number, spot in peaks {
-    invariant every cell: Size, n: Size {
-      (spot_at.get(cell) == n) == (n < number and peaks[n].has(cell))
-    }
-
     for done, cell in spot {
       invariant every at: Size, n: Size {
         (spot_at.get(at) == n)

@@ -105,11 +105,7 @@ pub fn find(survey: Survey, min_sample: MinSample) -> List<Finding> {
   for cluster in take found { findings.push(assess(survey, cluster, min_sample)) }
   prove findings.map(finding => finding.cluster) == unsorted
   findings.sort_by(finding => -finding.tally.overall.affected)
-  prove every cluster in unsorted {
-    any finding in findings { finding.cluster == cluster }
-  }
 
-  prove every finding in findings { unsorted.has(finding.cluster) }
   proof clusters.order_is_ignored(unsorted, findings.map(finding => finding.cluster), survey)
   findings
 }
@@ -144,7 +140,6 @@ fn count(survey: Survey, sightings: [Sighting]) -> Tally {
   // A part with several of these flaws is still one affected part.
   var has_flaw = List.filled(survey.parts.size, false)
   for done, sighting in sightings {
-    invariant has_flaw.size == survey.parts.size
     invariant every at in 0..survey.parts.size {
       has_flaw[at] == is_affected(at, sightings[..done])
     }

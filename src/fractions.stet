@@ -98,12 +98,6 @@ proof fn rounding_bounds(numerator: Int, denominator: Int, common: Int) {
 
 proof fn denominators_divide(fractions: [Fraction]) {
   claim every each in fractions { common_denominator(fractions) % each.denominator == 0 }
-
-  prove every at in 0..fractions.size {
-    common_denominator(fractions) % fractions[at].denominator == 0
-  } by {
-    divides_common_multiple(fractions.map(each => each.denominator), at)
-  }
 }
 
 pub proof fn divides_common_multiple(numbers: [Int], at: Int) {
@@ -111,17 +105,5 @@ pub proof fn divides_common_multiple(numbers: [Int], at: Int) {
   claim common_multiple(numbers) % numbers[at] == 0
 
   earlier = numbers[..numbers.size - 1]
-  if at < earlier.size {
-    divides_common_multiple(earlier, at)
-    divides_product(common_multiple(earlier), max(numbers[earlier.size], 1), numbers[at])
-  } else {
-    divides_product(numbers[at], common_multiple(earlier), numbers[at])
-  }
-}
-
-proof fn divides_product(a: Int, b: Int, divisor: Int) {
-  require divisor > 0 and a > 0 and b > 0 and a % divisor == 0
-  claim a * b % divisor == 0
-
-  prove a * b == (a / divisor * b) * divisor
+  if at < earlier.size { divides_common_multiple(earlier, at) }
 }

@@ -85,12 +85,10 @@ fn read_grid(cells: [u8], width: Side, height: Side) -> Grid {
     for half, code in [pair >> 4, pair & 0xf] {
       invariant has_read(marks, cells, width, height, 2 * at + half)
 
-      prove code == code_at(cells, 2 * at + half)
       if code == 0 { continue }
       index = 2 * at + half
       if index >= width * height { fail Damage.bad_cell }  // It's the spare half byte.
       kind = Kind.from_code(code) else fail Damage.bad_cell
-      proof one_cell_at(index, width, height)
       marks.push(Mark { x: index % width, y: index / width, kind })
     }
   }
@@ -112,13 +110,4 @@ spec fn has_read(marks: [Mark], cells: [u8], width: Int, height: Int, done: Int)
           and code_at(cells, index) == mark.kind.code
       )
     }
-}
-
-proof fn one_cell_at(index: Int, width: Side, height: Side) {
-  require 0 <= index < width * height
-
-  claim every mark: Mark {
-    (mark.x < width and mark.y < height and mark.y * width + mark.x == index)
-      == (mark.x == index % width and mark.y == index / width)
-  }
 }

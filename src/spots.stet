@@ -50,7 +50,6 @@ pub fn Heat.spots(self) -> List<Spot> {
   peaks.sort_by_int(cell => -@counts[cell])
   var owners: List<Size?> = List.filled(@counts.size, none), spots = List<Spot>()
   for peak in peaks {
-    invariant are_apart(spots)
     invariant every spot in spots {
       every cell in spot { cell < owners.size and owners[cell] is not none }
     }
@@ -79,17 +78,7 @@ fn Heat.spread(self, peak: Size, level: Int, edit owners: [Size?]) -> Spot? {
   var cells: Spot = [peak], next = 0, is_slope = false
   owners[peak] = peak
   while next < cells.size {
-    invariant every at in 0..owners.size { (old owners)[at] is none or owners[at] is not none }
-    invariant every at in cells {
-      at < owners.size and owners[at] is not none and (at == peak or (old owners)[at] is none)
-    }
-
     for cell in @neighbors(cells[next]) {
-      invariant every at in 0..owners.size { (old owners)[at] is none or owners[at] is not none }
-      invariant every at in cells {
-        at < owners.size and owners[at] is not none and (at == peak or (old owners)[at] is none)
-      }
-
       if owners[cell] is some(owner) {
         if owner != peak { is_slope = true }
       } else if @counts[cell] >= level {

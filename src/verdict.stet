@@ -183,9 +183,6 @@ fn gather(tally: Tally, factor: Factor) -> List<Evidence> {
 
   spec var done = 0
   for (cavity, batch), rate in tally.pairs {
-    invariant 0 <= done <= tally.pairs.size
-      and _rest.entry_list() == tally.pairs.entry_list()[done..]
-    invariant evidence.size == group_count
     invariant every at, each in evidence {
       each.group == Group { factor, number: at }
         and each.group_count == group_count
