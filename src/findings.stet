@@ -28,6 +28,7 @@ spec fn counts_every_part(tally: Tally, survey: Survey) -> Bool {
     and (every number, rate in tally.batches {
       rate.inspected == survey.parts.count(part => part.batch == number)
     })
+    and (every _, rate in tally.pairs { rate.inspected > 0 })
     and (every cavity: Size, batch: Size {
       (tally.pairs.get((cavity, batch))?.inspected else 0)
         == survey.parts.count(part => part.cavity == cavity and part.batch == batch)
@@ -70,17 +71,20 @@ spec fn blames_no_batch_for_one_cavity(finding: Finding, survey: Survey) -> Bool
 
 // Returns the findings, with those that affect the most parts first.
 pub fn find(survey: Survey, min_sample: MinSample) -> List<Finding> {
+  // Each rate is a true count of the survey's parts.
   claim every finding in result { counts_every_part(finding.tally, survey) }
   claim every finding in result {
     finding.tally.counts_affected(outcomes_of(survey, finding.cluster.sightings))
   }
 
+  // Just what the rules blame is blamed.
   claim every finding in result {
     every group: Group {
       finding.verdict.blames(group) == is_to_blame(finding.tally, group, min_sample)
     }
   }
 
+  // Whatever those rules are, these are the wrong verdicts that must never be given.
   claim every finding in result {
     every group: Group {
       if finding.verdict.blames(group) { did_worse_somewhere(finding.tally, group) }

@@ -55,6 +55,7 @@ pub fn by_group(outcomes: [Outcome], factor: Factor, group_count: Size) -> List<
 
 // Returns the rate of each cavity and batch that were used together.
 pub fn by_cavity_and_batch(outcomes: [Outcome]) -> Map<(Size, Size), Rate> {
+  claim every _, rate in result { rate.inspected > 0 }
   claim every cavity: Size, batch: Size {
     (result.get((cavity, batch))?.inspected else 0)
       == outcomes.count(each => each.cavity == cavity and each.batch == batch)
