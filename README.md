@@ -50,17 +50,31 @@ A sheet has a heading for each part, and then its grid as it was held, up to 255
 `.` is a clean cell. The flaws are S short shot, F flash, K sink mark, B burn, W weld line, L flow mark, Y splay, V void, P black speck, R scratch, C crack and O other.
 
 ## What's proved
+NOTES.md has the rules. The proofs cover calls that finish, and don't rule out a crash. They follow a map from its bytes to the verdicts, and stop before anything is printed.
+
+- The new reader accepts just the maps that c/defect_map.h allows, with a right checksum, and gives exactly their names, orientation and marks. Its checksum can't catch every possible damage, and stepping from one map in a file to the next is only tested.
+- `report` counts each map that it reads once, and judges nothing if one is refused. A sound map is refused only for a repeated name or another shape.
 - However a part was held, undoing that gives back exactly its upright marks, and its flaws are made from those. That the whole report is the same after packing, and that turns go clockwise, are only tested.
-- Touching marks of one kind are in one flaw, and no mark is lost or counted twice. That other marks stay in separate flaws is only tested.
-- Each part that's accepted is counted once. A flaw's overall rate, and its rate in each cavity and batch, is out of all their parts, clean ones included. Which parts have that flaw, and printing the rates, are only tested.
-- No cavity or batch is blamed unless it has at least the minimum sample of parts, and had the flaw on two or more. Matching names to cavities and batches, and refusing a repeated part, are only tested.
-- A batch isn't blamed for a flaw that it has in just one cavity, if that cavity was found to stand out from the others in that batch. Whether a cavity stands out, and counting its flaws in the batch, are only tested.
+- Marks are in one flaw just when they're of one kind and a chain of touching marks of that kind joins them. No mark is lost, added or counted twice.
+- A part's names lead to its own cavity and batch, and two ASCII names are the same only if they're spelled the same. Which other names are the same, such as full-width ones, is only tested.
+- A finding has just the flaws of its kind that cover a cell of its spot, or with no spot, those that cover none. No flaw is left out. Where the spots are is only tested.
+- A finding's rate, overall, in each cavity, in each batch and in each cavity within a batch, is the parts that have one of its flaws out of all those parts, clean ones included.
+- No cavity or batch is blamed unless it has at least the minimum sample of parts, and had the flaw on two or more.
+- A cavity isn't blamed unless it did worse than the other cavities in some batch, nor a batch unless it did worse than the other batches in some cavity.
+
+These three are also proved, with the bars of twice the rate and 25 points compared exactly. They take the chance that luck did it as given, since working that out is only tested.
+
+- The cavities and batches that are blamed are just those that NOTES.md's rules blame, with the minimum sample on both sides of each comparison.
+- A batch isn't blamed for a flaw that it has in just one cavity, if that cavity stands out from the others in that batch.
+- A flaw never follows every part while a cavity or batch stands out, high or low, overall or in the batches or cavities that it shared.
+
+src/layout.stet and src/standing_out.stet define a sound map and standing out for the proofs, apart from the code that they check.
 
 ## What's only tested
-- The C module, which runs in a sandbox, and the new reader. They're compared on generated maps, and on every change of one byte in a sample.
+- The C module, which runs in a sandbox. It's compared with the new reader on generated maps, on every change of one byte in a sample, on maps with several kinds of damage, with and without a mended checksum, and on names that are nearly UTF-8. A script checks on samples that it stays inside its buffers. `verify` compares the two on your own files when you run it.
 - Finding the spots and working out the chances, against plain models.
-- What stands out, which batches are withheld from blame, and that a flaw never follows every part while a cavity or batch stands out. Verdicts on generated surveys are compared with a plain model's.
-- That the right cause is blamed, on examples and on simulated surveys in which one cavity runs most of a bad batch. A verdict is statistical, so it can be a false alarm. NOTES.md has its rules.
-- Reading sheets, and drawing maps.
+- Which verdict is given when nothing is blamed, and which batches are listed as withheld. Verdicts on generated surveys are compared with a plain model's.
+- That the right cause is blamed, on examples and on simulated surveys in which one cavity runs most of a bad batch. A verdict is statistical, so it can be a false alarm.
+- Reading sheets, wording the report and drawing maps. On generated surveys, the rates above the maps are compared with plain counts, and the whole report with that of the same parts held upright.
 
 A report on a million parts of 24 by 16 cells took about a second and 230 MB.
