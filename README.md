@@ -53,7 +53,7 @@ A sheet has a heading for each part, and then its grid as it was held, up to 255
 NOTES.md has the rules. The proofs cover calls that finish, and don't rule out a crash. They follow a map from its bytes to the verdicts, and stop before anything is printed.
 
 - The new reader accepts just the maps that c/defect_map.h allows, with a right checksum, and gives exactly their names, orientation and marks. Its checksum can't catch every possible damage, and stepping from one map in a file to the next is only tested.
-- `report` counts each map that it reads once, and judges nothing if one is refused. A sound map is refused only for a repeated name or another shape.
+- `report` counts each map that it reads once, and judges nothing if one is refused. Adding a part to the count fails just if its name is repeated or its shape differs. That the command gets through a sound file is only tested.
 - However a part was held, undoing that gives back exactly its upright marks, and its flaws are made from those. That the whole report is the same after packing, and that turns go clockwise, are only tested.
 - Marks are in one flaw just when they're of one kind and a chain of touching marks of that kind joins them. No mark is lost, added or counted twice.
 - A part's names lead to its own cavity and batch, and two ASCII names are the same only if they're spelled the same. Which other names are the same, such as full-width ones, is only tested.
