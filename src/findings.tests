@@ -25,6 +25,19 @@ test "two spots of one kind are judged apart" {
   expect find(survey, 31)[1].verdict == :too_few([Group { factor: :cavity, number: 2 }])
 }
 
+test "a flaw that covers most of the grid has a spot, and doesn't hide another" {
+  survey = survey_of(120, n => grid_of(if n % 4 == 2 { "LLL.. LLL.L" } else { "LLL.. LLL.." }))
+  findings = find(survey, 30)
+  expect findings.map(each => each.verdict) == [:every_part, follows(:cavity, 2)]
+  expect findings.map(each => each.cluster.spot?.sorted() else []) == [[0, 1, 2, 5, 6, 7], [9]]
+}
+
+test "two large flaws that each follow a cavity don't add up to every part" {
+  survey = survey_of(120, n => grid_of(if n % 2 == 0 { "KK... KK..." } else { "...KK ...KK" }))
+  expect find(survey, 30).map(each => each.verdict.groups().map(group => group.number))
+    == [[0, 2], [1, 3]]
+}
+
 test "a flaw that's never in the same place can still follow a batch" {
   survey = survey_of(120, n => {
     speck = Mark { x: n % 11, y: n / 11, kind: :black_speck }
