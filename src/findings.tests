@@ -1,3 +1,4 @@
+import random
 import ./grid { Grid, Inspection, Mark, Pose }
 import ./rates { Rate }
 import ./samples { Drawing, Tap, grid_of }
@@ -38,6 +39,36 @@ test "two large flaws that each follow a cavity don't add up to every part" {
     == [[0, 2], [1, 3]]
 }
 
+// Draws a rectangle of burns between two columns. It's often as large as they allow.
+fn draw_patch(edit rng: random.Rng, from: Int, to: Int, height: Int) -> List<Mark> {
+  (columns, rows) = if rng.below(2) == 0 {
+    (to - from, height)
+  } else {
+    (1 + rng.below(to - from), 1 + rng.below(height))
+  }
+
+  (left, top) = (from + rng.below(to - from - columns + 1), rng.below(height - rows + 1))
+  List.filled_by(columns * rows, at => {
+    Mark { x: left + at % columns, y: top + at / columns, kind: :burn }
+  })
+}
+
+test "two flaws that keep apart have their own spots and causes, whatever their size" (seed: u64) {
+  var rng = random.new(seed)
+  (width, height) = (3 + rng.below(10), 1 + rng.below(8))
+  gap = 1 + rng.below(width - 2)
+  common = draw_patch(edit rng, 0, gap, height)
+  in_one_cavity = draw_patch(edit rng, gap + 1, width, height)
+  survey = survey_of(48, n => {
+    Grid { width, height, marks: if n % 4 == 2 { common + in_one_cavity } else { common } }
+  })
+
+  findings = find(survey, 12)
+  expect findings.map(each => each.verdict) == [:every_part, follows(:cavity, 2)]
+  expect findings.map(each => each.cluster.spot?.sorted() else [])
+    == [common, in_one_cavity].map(marks => marks.map(mark => Size(mark.y * width + mark.x)))
+}
+
 test "a flaw that's never in the same place can still follow a batch" {
   survey = survey_of(120, n => {
     speck = Mark { x: n % 11, y: n / 11, kind: :black_speck }
@@ -46,6 +77,20 @@ test "a flaw that's never in the same place can still follow a batch" {
 
   [finding] = find(survey, 30) else panic("there's one finding")
   expect finding.cluster.spot is none and finding.verdict == follows(:batch, 1)
+}
+
+// The corners are never marked, which mustn't make the specks elsewhere look like one large spot.
+test "many strays on a part that doesn't fill its grid don't hide a spot" {
+  survey = survey_of(1728, n => {
+    cell = if n % 4 == 2 and n % 5 == 0 { 14 } else { n / 12 % 36 }
+    (x, y) = (cell % 6, cell / 6)
+    is_corner = x % 5 == 0 and y % 5 == 0
+    Grid { width: 6, height: 6, marks: if is_corner { [] } else { [Mark { x, y, kind: :splay }] } }
+  })
+
+  spots = find(survey, 30).filter(each => each.cluster.spot is not none)
+  expect spots.map(each => (each.cluster.spot else [], each.verdict))
+    == [([14], follows(:cavity, 2))]
 }
 
 test "a part with two flaws at a spot is one affected part" {
