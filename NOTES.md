@@ -25,6 +25,7 @@ None.
 - A file doesn't say how many maps it has, so one that's cut exactly between two maps reads as a shorter file.
 - Columns and rows count from 1, at the top left of the upright part.
 - A spot is a peak in one kind's combined map that's on two or more parts and more than stray marks explain, with the touching cells that are too and that reach a quarter of its height.
+- The level of stray marks is at least what the typical cell has from flaws that cover under a quarter of the grid. So a larger flaw that stays in one place isn't taken for strays unless it covers every cell, but three or more smaller ones that cover over half of the grid between them can read as "in no one spot".
 - A flaw counts at each spot that it covers a cell of. A kind's other flaws are judged together, as "in no one spot", or listed as strays if only one part has them.
 - A rate counts parts, so a part with two flaws at a spot counts once.
 - A cavity is compared with the other cavities in the batches that they shared, and a batch with the other batches in each cavity. Both sides of that comparison need the minimum sample.

@@ -7,7 +7,8 @@ import ./grid { Mark }
 import ./survey { Shape }
 
 // A combined map. `counts` has the number of parts that are marked in each cell, row by row.
-pub type Heat { pub readonly shape: Shape, pub readonly counts: List<Int> }
+// `small_counts` has just the flaws that cover under a quarter of the grid.
+pub type Heat { pub readonly shape: Shape, pub readonly counts: List<Int>, small_counts: List<Int> }
 
 // The cells of a spot, as positions in `Heat.counts`.
 pub type Spot = List<Size>
@@ -15,15 +16,21 @@ pub type Spot = List<Size>
 pub fn Heat.new(shape: Shape) -> Heat {
   claim result.shape == shape
 
-  Heat { shape, counts: List.filled(shape.width * shape.height, 0) }
+  clean = List.filled(shape.width * shape.height, 0)
+  Heat { shape, counts: clean, small_counts: clean }
 }
 
 pub fn Heat.cell(self, mark: Mark) -> Size { mark.y * @shape.width + mark.x }
 
+// Adds the marks of one flaw.
 pub fn Heat.add(edit self, marks: [Mark]) {
   claim @shape == old @shape
 
-  for mark in marks { @counts[@cell(mark)] += 1 }
+  is_small = 4 * marks.size < @counts.size
+  for mark in marks {
+    @counts[@cell(mark)] += 1
+    if is_small { @small_counts[@cell(mark)] += 1 }
+  }
 }
 
 // No cell is in two spots.
@@ -106,9 +113,13 @@ fn Heat.neighbors(self, cell: Size) -> List<Size> {
 
 // Returns the least count that's more than stray marks explain, which is never less than 2. The
 // strays' level is the mean of the cells that are below the floor, so that a strong spot can't hide
-// a weak one. The two depend on each other, so the floor rises from the median until it settles.
+// a weak one. The two depend on each other, so the floor rises until it settles.
 fn Heat.floor(self) -> Int {
-  var floor = max(2, @counts.sorted()[(@counts.size - 1) / 2] + 1)
+  // Starting from the median keeps cells that are off the part from setting the strays' level. It's
+  // the small flaws' median, or a flaw over half of the grid would be taken for that level.
+  median = @small_counts.sorted()[(@counts.size - 1) / 2]
+  lowest = @counts.min() else panic("a grid has a cell")
+  var floor = max(2, max(median, lowest) + 1)
   loop {
     background = @counts.filter(count => count < floor)
     needed = chance.unlikely_count(F64(background.sum()) / F64(background.size), @counts.size)

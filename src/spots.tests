@@ -1,7 +1,8 @@
 import random
 
 fn heat_of(width: Int, counts: [Int]) -> Heat {
-  Heat { shape: Shape { width, height: counts.size / width }, counts: copy counts }
+  shape = Shape { width, height: counts.size / width }
+  Heat { shape, counts: copy counts, small_counts: copy counts }
 }
 
 // Puts the counts at the start of a long, clean row, and returns each spot's columns.
