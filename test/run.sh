@@ -7,3 +7,13 @@ printf 'part P1 cavity 3 batch B mirrored turned 90\nS.O\n' > sheet
 test "$(od -An -v -tx1 maps | tr -d ' \n')" = 444d010503010201015031334210c0945dc0c6
 test "$("$PROGRAM" show maps)" = "$(cat sheet)"
 test "$(cat maps maps | "$PROGRAM" verify -)" = 'Both readers agree on 6 cells in 2 maps.'
+
+# A sheet is kept from being overwritten when it comes on standard input, too.
+cp sheet kept
+status=0
+"$PROGRAM" pack - -o kept < kept 2> errors || status=$?
+cmp sheet kept
+test "$status $(cat errors)" = '1 defectmap: -: --out would overwrite the sheet'
+"$PROGRAM" pack - -o from_stdin < sheet
+"$PROGRAM" pack - -o from_stdin < sheet
+cmp maps from_stdin
