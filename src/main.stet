@@ -64,7 +64,7 @@ fn pack(file: cli.FileOrDash, out: Path) {
   // However the sheet arrives, nothing is written until the output is known to be another file.
   claim before io.save_or_print(_, _) { io.is_same_file(second: out) returned false }
 
-  if file.path() is some(path) and io.is_same_file(path, out) {
+  if io.is_same_file(file.path() else "/dev/stdin", out) {
     fail BadInput { message: "{file.text()}: --out would overwrite the sheet" }
   }
 
