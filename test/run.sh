@@ -17,3 +17,11 @@ test "$status $(cat errors)" = '1 defectmap: -: --out would overwrite the sheet'
 "$PROGRAM" pack - -o from_stdin < sheet
 "$PROGRAM" pack - -o from_stdin < sheet
 cmp maps from_stdin
+
+# Output that can't be written is an exit code of 2, for every command.
+for command in 'show maps' 'verify maps' 'report maps -n 1' 'pack sheet -o /dev/stdout'; do
+  status=0
+  "$PROGRAM" $command > /dev/full 2> errors || status=$?
+  test "$status $(cat errors)" = '2 defectmap: "standard output": the disk is full' \
+    || { echo "$command: exit $status: $(cat errors)"; exit 1; }
+done
