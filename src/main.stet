@@ -114,9 +114,11 @@ fn each_inspection(files: Files, visit: fn(Inspection, Place) fails BadInput | i
 }
 
 fn show(files: Files, is_upright: Bool) {
-  each_inspection(files, (inspection, _) => {
-    view = if is_upright { inspection.view.upright().held(Pose {}) } else { inspection.view }
-    Console.print(sheet.format(Inspection { ..inspection, view }))
+  io.with_stdout(add => {
+    each_inspection(files, (inspection, _) => {
+      view = if is_upright { inspection.view.upright().held(Pose {}) } else { inspection.view }
+      add("{sheet.format(Inspection { ..inspection, view })}\n")
+    })
   })
 }
 
@@ -133,9 +135,8 @@ fn compare_readers(files: Files) {
     reading.size
   })
 
-  Console.print(
-    "Both readers agree on {cells.with_noun("cell", "cells")} in {maps.with_noun("map", "maps")}."
-  )
+  compared = "{cells.with_noun("cell", "cells")} in {maps.with_noun("map", "maps")}"
+  io.with_stdout(add => add("Both readers agree on {compared}.\n"))
 }
 
 fn read_survey(files: Files) -> Survey {
