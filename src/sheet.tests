@@ -31,6 +31,13 @@ test "full-width typing reads as ASCII does" {
   expect parse("part　ａ cavity １ batch ｘ　turned ９０\n．Ｓ") == parse("{heading} turned 90\n.S")
 }
 
+test "a name may have a sound mark or an overline that stands alone" {
+  name = each("コ゛ム", "ホ゜リ", "B￣1")
+  expect parse("＃{name}\npart　ａ cavity １ batch {name}　turned ９０\n.")
+      .map(entry => (entry.inspection.batch, entry.inspection.view.pose))
+    == [(copy name, Pose { quarter_turns: 1 })]
+}
+
 expect parse("{heading} turned 0\n.S") == parse("{heading}\n.S")
 
 test "a mistake is reported with its line" {
