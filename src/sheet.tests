@@ -75,3 +75,14 @@ test "a map that's formatted is read back" (drawing: Drawing, pose: Pose) {
 
   expect parse(format(inspection)) == [Entry { line: 1, inspection }]
 }
+
+test "a name with any character but a space or a control is read as that name" {
+  for code in 0..0x20000 {
+    character = Char.of(u32(code)) else continue
+    if character.is_space() or unicode.category(character).label == "Cc" { continue }
+    name = "a{character}b"
+    [entry] = parse("part {name} cavity {name} batch {name}\n.") else panic("there's one map")
+    Inspection { part, cavity, batch, .. } = entry.inspection
+    expect [part, cavity, batch].all(read => unicode.nfkc(read) == unicode.nfkc(name))
+  }
+}
