@@ -51,7 +51,7 @@ pub fn Parser.add_line(edit self, bytes: [u8]) -> Entry? {
 
   if text.starts_with("part") {
     finished = @finish()
-    draft = parse_heading(text, @line) else fail Error { line: @line, problem: :bad_heading }
+    draft = parse_heading(typed, @line) else fail Error { line: @line, problem: :bad_heading }
     @draft = draft
     return finished
   }
@@ -72,10 +72,19 @@ pub fn Parser.finish(edit self) -> Entry? {
   Entry { line, inspection: Inspection { part, cavity, batch, view } }
 }
 
-fn parse_heading(text: Str, line: Int) -> Draft? {
-  words = text.words().list()
+fn parse_heading(typed: Str, line: Int) -> Draft? {
+  normal = unicode.words(typed).map(word => normal_word(word))
+  words = normal.map(word => word[..])
   ["part", part, "cavity", cavity, "batch", batch, ..] = words else return none
   Draft { line, part, cavity, batch, pose: try parse_pose(words[6..]) }
+}
+
+// NFKC turns some characters, such as ゛, into a space and a mark. A name can't have a space, so
+// one with such a character stays as it was typed.
+fn normal_word(word: Str) -> Text {
+  if word.is_ascii() { return word }
+  normal = unicode.nfkc(word)
+  if normal.has(' ') { word } else { normal }
 }
 
 fn parse_pose(words: [Str]) -> Pose? {
