@@ -79,6 +79,18 @@ test "a flaw that's never in the same place can still follow a batch" {
   expect finding.cluster.spot is none and finding.verdict == follows(:batch, 1)
 }
 
+fn spot_count(picture: Str) -> Int {
+  find(survey_of(12, _ => grid_of(picture)), 3).count(each => each.cluster.spot is not none)
+}
+
+// A flaw on every cell has no spot, and those under a quarter of the grid can pass for strays.
+test spot_count {
+  "KKKKKKKK"  => 0
+  "KKKKKKK."  => 1
+  "KK.KK.KK"  => 3
+  "KK.KK.KK." => 0
+}
+
 // The corners are never marked, which mustn't make the specks elsewhere look like one large spot.
 test "many strays on a part that doesn't fill its grid don't hide a spot" {
   survey = survey_of(1728, n => {

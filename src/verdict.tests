@@ -115,6 +115,22 @@ test "every part isn't said if one was spared in the batches, or the cavities, t
   expect verdict_on("50/500 90/500, 50/500 90/500, 50/500 90/500, 0/0 40/500", 30) == :no_pattern
 }
 
+// NOTES.md asks the owner about these three.
+test "a cavity that broke in one of many batches can pass as every part" {
+  rows = "{"4/20 ".repeat(8)}, ".repeat(11) + "4/20 4/20 20/20 {"4/20 ".repeat(5)}"
+  expect verdict_on(rows, 30) == :every_part
+}
+
+test "a batch is blamed for one cavity's flaw if that cavity can't be seen to lead it" {
+  expect verdict_on("0/40 0/40, 0/0 40/40", 30) == :follows([batch(1)])
+  rows = "0/4 0/4 2/4 {"0/4 ".repeat(5)}" + ", {"0/4 ".repeat(8)}".repeat(99)
+  expect verdict_on(rows, 30) == :follows([batch(0)])
+}
+
+test "one that has too few parts isn't named beside one that's blamed" {
+  expect verdict_on("0/100 0/100 100/100 29/29", 30) == :follows([cavity(2)])
+}
+
 test "every part isn't said if one stands out by a single flaw" {
   expect verdict_on("1/1 1/2000 0/2000, 0/0 0/2000 1/2000", 30) == :no_pattern
 }
