@@ -1,7 +1,12 @@
 # Notes
 
 ## Open questions
-None.
+- **Should a cavity that breaks in one batch rule out "every part"?** With 8 cavities and 12 batches, a cavity at 20 of 20 in the last batch, beside 20% everywhere else, reads as "every part", since it moves neither its own rate nor the batch's enough. Looking inside each batch with the usual bar would catch it, but your example of 75% and 73% beside 50% would then stop being "every part". It needs a bar of its own.
+- **Should a batch be blamed when all its flaws are from one cavity?** It is if that cavity ran the batch alone, or had too few parts in it to lead it, as with 2 of 4 beside 0 of 28. The cavity may have broken just then. The alternative is to ask for the flaw in two cavities.
+- **Should a suspect be named when something else is blamed?** A cavity with the flaw on 29 of 29 parts, under a minimum of 30, isn't mentioned beside another that's blamed. It shows only in the maps.
+- **Should neighboring places be judged apart?** They're one spot if the cells between them reach a quarter of its height. So a cavity's own flaw beside a common one of the same kind, or its larger form of that flaw, can read as "every part". The cavity's map shows it.
+- **Should a file say where it ends?** A cut between two maps isn't noticed, nor an empty file among others. So if a pipe's writer fails midway, `report` judges the parts that came, and `pack` saves them over FILE, as in `show a.dm | pack - -o a.dm` with a damaged map. Only the writer's message says so. Noticing a cut needs a change of format.
+- **May a name have a full-width space?** The packed format allows one, but in a sheet it separates words. So `pack` can't read back what `show` prints for a tablet's batch 樹脂　A.
 
 ## Rules that must always hold
 1. Turning or mirroring a part and its marks together never changes the finding.
@@ -19,9 +24,10 @@ None.
 - The way a part was held is saved with its map. Marks alone can't say which way up a part was, so a wrongly recorded turn isn't noticed.
 - Marks that meet only at a corner touch, so a diagonal scratch is one flaw.
 - One run covers one design of part. Maps whose upright sizes differ are refused, and so is a part's name that appears twice.
-- A cell holds one kind of mark. A name has up to 255 bytes and no spaces.
+- A cell holds one kind of mark. A name has up to 255 bytes and no ASCII space, and in a sheet no space of any kind.
 - Full-width and half-width forms of a name are the same name, and so are the other forms that Unicode's NFKC merges, such as ③ and 3. Upper and lower case differ.
 - `report` prints nothing if any map is damaged. `show` prints the maps before it. `pack` and `report` refuse input that has no maps.
+- `pack` refuses to overwrite its own sheet, whether that's named or redirected to standard input. It can't tell where a pipe's text came from.
 - A file doesn't say how many maps it has, so one that's cut exactly between two maps reads as a shorter file.
 - Columns and rows count from 1, at the top left of the upright part.
 - A spot is a peak in one kind's combined map that's on two or more parts and more than stray marks explain, with the touching cells that are too and that reach a quarter of its height.

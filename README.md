@@ -30,6 +30,8 @@ Maps can't tell a cavity that broke during a batch from one that only that batch
 
 A cavity or batch stands out with at least twice the others' rate, or a rate at least 25 percentage points above theirs, by more than chance explains. A smaller difference, such as 18% beside 10%, can still read as "every part". The rates above its maps show the difference.
 
+"Every part" can also hide a cavity that broke in just one of many batches, or a cavity's own flaw that's right beside a common one of the same kind. And a batch can be blamed for a cavity that ran it alone, or that made only a few of its parts.
+
 ## Commands
 | Command | What it does |
 |-|-|
@@ -66,13 +68,13 @@ These three are also proved, with the bars of twice the rate and 25 points compa
 
 - The cavities and batches that are blamed are just those that NOTES.md's rules blame, with the minimum sample on both sides of each comparison.
 - A batch isn't blamed for a flaw that it has in just one cavity, if that cavity stands out from the others in that batch.
-- A flaw never follows every part while a cavity or batch stands out, high or low, overall or in the batches or cavities that it shared.
+- A flaw never follows every part while a cavity or batch stands out, high or low, overall or in the batches or cavities that it shared, taken together. Standing out in a single batch doesn't count.
 
 src/layout.stet and src/standing_out.stet define a sound map and standing out for the proofs, apart from the code that they check.
 
 ## What's only tested
 - The C module, which runs in a sandbox. It's compared with the new reader on generated maps, on every change of one byte in a sample, on maps with several kinds of damage, with and without a mended checksum, and on names that are nearly UTF-8. A script checks on samples that it stays inside its buffers. `verify` compares the two on your own files when you run it.
-- Finding the spots and working out the chances, against plain models.
+- Finding the spots and working out the chances, against plain models. The level of stray marks, which a spot has to exceed, is tested on examples and on drawn flaws of every size.
 - Which verdict is given when nothing is blamed, and which batches are listed as withheld. Verdicts on generated surveys are compared with a plain model's.
 - That the right cause is blamed, on examples and on simulated surveys in which one cavity runs most of a bad batch. A verdict is statistical, so it can be a false alarm.
 - Reading sheets, wording the report and drawing maps. On generated surveys, the rates above the maps are compared with plain counts, and the whole report with that of the same parts held upright.
