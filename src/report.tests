@@ -181,3 +181,50 @@ test "a cavity stands out from a flaw that's common in the others" {
 
     """
 }
+
+// Eight cavities make 20 parts from each of 12 batches. `affected` is given a cavity and a batch,
+// counted from 1.
+fn twelve_batches(affected: fn(Int, Int) -> Int) -> Text {
+  rows = List.filled_by(12, batch => {
+    List.filled_by(8, cavity => "{affected(cavity + 1, batch + 1)}/20").join(" ")
+  })
+
+  rows.join(", ")
+}
+
+test "a cavity that flares in a batch has a line, unless the verdict names it" {
+  flash = twelve_batches((cavity, batch) => if (cavity, batch) == (3, 12) { 20 } else { 4 })
+  sink_marks = twelve_batches((cavity, batch) => match (cavity, batch) {
+    (1, _) | (6, 2) | (5, 4) | (5, 9) => 13
+    else => 1
+  })
+
+  // 13 of 20 flares, and 12 of 20 is just too likely among 96 pairs.
+  weld_lines = twelve_batches((cavity, batch) => match (cavity, batch) {
+    (7, 5) => 13
+    (2, 8) => 12
+    else => 4
+  })
+
+  flow_marks = twelve_batches((cavity, batch) => if (cavity, batch) == (2, 8) { 12 } else { 4 })
+  text = summary_of_counts([("F", flash), ("K", sink_marks), ("W", weld_lines), ("L", flow_marks)])
+  expect text == """
+    1,920 parts (1,368 clean) from 8 cavities and 12 batches. Minimum sample: 30.
+
+    1. weld line at column 3, row 1: no clear pattern
+       401 flaws on 401 of 1,920 parts (20.9%)
+       cavity 7 in batch B5: 13 of 20 parts (65.0%); the rest of that batch: 28 of 140 parts (20.0%)
+    2. flash at column 1, row 1: no clear pattern
+       400 flaws on 400 of 1,920 parts (20.8%)
+       cavity 3 in batch B12: 20 of 20 parts (100.0%); the rest of that batch: 28 of 140 parts (20.0%)
+    3. flow mark at column 4, row 1: follows every part, whatever its cavity or batch
+       392 flaws on 392 of 1,920 parts (20.4%)
+    4. sink mark at column 2, row 1: follows cavity 1
+       276 flaws on 276 of 1,920 parts (14.4%)
+       cavity 1: 156 of 240 parts (65.0%); the rest: 120 of 1,680 parts (7.1%)
+       cavity 5 in batch B4: 13 of 20 parts (65.0%); the rest of that batch: 19 of 140 parts (13.6%)
+       cavity 5 in batch B9: 13 of 20 parts (65.0%); the rest of that batch: 19 of 140 parts (13.6%)
+       cavity 6 in batch B2: 13 of 20 parts (65.0%); the rest of that batch: 19 of 140 parts (13.6%)
+
+    """
+}

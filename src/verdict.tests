@@ -115,12 +115,12 @@ test "every part isn't said if one was spared in the batches, or the cavities, t
   expect verdict_on("50/500 90/500, 50/500 90/500, 50/500 90/500, 0/0 40/500", 30) == :no_pattern
 }
 
-// NOTES.md asks the owner about these three.
-test "a cavity that broke in one of many batches can pass as every part" {
+test "a cavity that broke in one of many batches doesn't pass as every part" {
   rows = "{"4/20 ".repeat(8)}, ".repeat(11) + "4/20 4/20 20/20 {"4/20 ".repeat(5)}"
-  expect verdict_on(rows, 30) == :every_part
+  expect verdict_on(rows, 30) == :no_pattern
 }
 
+// NOTES.md asks the owner about these two.
 test "a batch is blamed for one cavity's flaw if that cavity can't be seen to lead it" {
   expect verdict_on("0/40 0/40, 0/0 40/40", 30) == :follows([batch(1)])
   rows = "0/4 0/4 2/4 {"0/4 ".repeat(5)}" + ", {"0/4 ".repeat(8)}".repeat(99)
