@@ -97,6 +97,10 @@ pub fn find(survey: Survey, min_sample: MinSample) -> List<Finding> {
     if finding.verdict is :every_part { standing_out.is_even(finding.tally) }
   }
 
+  claim every finding in result {
+    if finding.verdict is :every_part { standing_out.has_no_flare(finding.tally) }
+  }
+
   // A finding has just the flaws of its kind and place, and no flaw is left out of the findings.
   claim are_sorted_out(result.map(finding => finding.cluster), survey)
   claim every kind: Kind {
@@ -131,6 +135,7 @@ fn assess(survey: Survey, take cluster: Cluster, min_sample: MinSample) -> Findi
   claim blames_no_small_sample(result.verdict, survey, min_sample)
   claim blames_no_batch_for_one_cavity(result, survey)
   claim if result.verdict is :every_part { standing_out.is_even(result.tally) }
+  claim if result.verdict is :every_part { standing_out.has_no_flare(result.tally) }
 
   tally = count(survey, cluster.sightings)
   judgment = verdict.judge(tally, min_sample)

@@ -57,6 +57,21 @@ pub fn leads(counts: Counts, cavity: Size, batch: Size) -> Bool {
   stands_out(contrasts([counts[batch]], cavity), counts[batch].size)
 }
 
+// Returns each cavity and batch in which it flares, by cavity and then by batch.
+pub fn flares(counts: Counts) -> List<(Size, Size)> {
+  pair_count = counts.sum(row => row.count(rate => rate.inspected > 0))
+  var found = List<(Size, Size)>()
+  for cavity in 0..counts[0].size {
+    for batch, row in counts {
+      if row[cavity].affected >= 2 and stands_out(contrasts([row], cavity), pair_count) {
+        found.push((cavity, batch))
+      }
+    }
+  }
+
+  found
+}
+
 // Has a column for each group of the factor.
 fn columns_of(counts: Counts, factor: Factor) -> Counts {
   if factor is :cavity { return counts }

@@ -66,6 +66,19 @@ pub spec fn is_leader(tally: Tally, cavity: Size, batch: Size) -> Bool {
     and is_high([against_rest(in_pair(tally, cavity, batch), in_batch)], tally.cavities.size)
 }
 
+// The cavity has the flaw twice in this batch, and stands out from the other cavities there, with
+// the chance divided among all the pairs that have parts.
+pub spec fn is_flare(tally: Tally, cavity: Size, batch: Size) -> Bool {
+  rate = in_pair(tally, cavity, batch)
+  rate.affected >= 2
+    and tally.batches.get(batch) is some(in_batch)
+    and is_high([against_rest(rate, in_batch)], tally.pairs.size)
+}
+
+pub spec fn has_no_flare(tally: Tally) -> Bool {
+  every cavity: Size, batch: Size { not is_flare(tally, cavity, batch) }
+}
+
 pub spec fn rates_of(tally: Tally, factor: Factor) -> [Rate] {
   if factor is :cavity { tally.cavities } else { tally.batches }
 }

@@ -87,8 +87,9 @@ pub fn judge(tally: Tally, min_sample: MinSample) -> Judgment {
     }
   }
 
-  // A flaw never follows every part while a cavity or batch stands out.
+  // A flaw never follows every part while a cavity or batch stands out, or a cavity flares.
   claim if result.verdict is :every_part { standing_out.is_even(tally) }
+  claim if result.verdict is :every_part { standing_out.has_no_flare(tally) }
 
   evidence = gather_all(tally)
   var blamed = List<Group>(), too_few = List<Group>(), withheld = List<Withheld>()

@@ -191,14 +191,26 @@ test "a blamed batch has the flaw in cavities that don't stand out in it" (seed:
   }
 }
 
-test "a flaw never follows every part while a cavity or batch stands out" (seed: u64) {
+test "a flaw never follows every part while one stands out or flares" (seed: u64) {
   var rng = random.new(seed)
   for _ in 0..20 {
     counts = plain_verdict.draw_counts(edit rng)
     if judge(tally_from(counts), 1 + rng.below(30)).verdict is :every_part {
       expect not plain_verdict.any_stands_out(counts)
+      expect plain_verdict.flares(counts) == []
     }
   }
+}
+
+// This doesn't look at the rule. The flaw is as common everywhere else, and no cavity's or batch's
+// own rate need move much.
+test "a cavity that goes bad for one batch never passes as every part" (seed: u64) {
+  var rng = random.new(seed)
+  (cavities, batches, size) = (2 + rng.below(9), 2 + rng.below(20), 20 + rng.below(20))
+  usual = Rate { affected: rng.below(size / 3), inspected: size }
+  var counts = List.filled(batches, List.filled(cavities, usual))
+  counts[rng.below(batches)][rng.below(cavities)] = Rate { affected: size, inspected: size }
+  expect judge(tally_from(counts), 1 + rng.below(60)).verdict is not :every_part
 }
 
 test "each judgment agrees with the plain one" (seed: u64) {
