@@ -1,7 +1,6 @@
 # Notes
 
 ## Open questions
-- **Should a cavity that breaks in one batch rule out "every part"?** With 8 cavities and 12 batches, a cavity at 20 of 20 in the last batch, beside 20% everywhere else, reads as "every part", since it moves neither its own rate nor the batch's enough. Looking inside each batch with the usual bar would catch it, but your example of 75% and 73% beside 50% would then stop being "every part". It needs a bar of its own.
 - **Should a batch be blamed when all its flaws are from one cavity?** It is if that cavity ran the batch alone, or had too few parts in it to lead it, as with 2 of 4 beside 0 of 28. The cavity may have broken just then. The alternative is to ask for the flaw in two cavities.
 - **Should a suspect be named when something else is blamed?** A cavity with the flaw on 29 of 29 parts, under a minimum of 30, isn't mentioned beside another that's blamed. It shows only in the maps.
 - **Should neighboring places be judged apart?** They're one spot if the cells between them reach a quarter of its height. So a cavity's own flaw beside a common one of the same kind, or its larger form of that flaw, can read as "every part". The cavity's map shows it.
@@ -17,6 +16,7 @@
 6. A batch is never blamed for a flaw that shows only in one cavity, when that cavity stands out from the others in that batch.
 7. A flaw is never said to follow every part while a cavity or batch stands out, high or low.
 8. The new reader sees the same cells as the C reader, and a damaged map is refused and never counted.
+9. A flaw never follows every part while a cavity flares in a batch.
 
 ## Other rules
 - The packed layout is our own, in c/defect_map.h. Files from another tablet program need converting.
@@ -40,6 +40,9 @@
 - A cavity leads a batch if it stands out from the other cavities on that batch's parts alone, with the chance divided among all the survey's cavities and no minimum sample.
 - A batch that would be blamed is compared again without its leading cavities' parts, in any batch. It's withheld unless it still passes, with the minimum sample, the flaw on two parts and the chance divided among all the survey's batches. A batch that has too few parts to begin with is never withheld.
 - Each withheld batch adds a line after the finding's rates, which names its leading cavities. Printed rates and maps still count all the parts.
+- A cavity flares in a batch if it has the flaw on two or more parts there, and stands out high from the other cavities on that batch's parts alone. There's no minimum sample, and the chance is divided among all the survey's pairs of cavity and batch that have parts.
+- A flare turns "every part" into "no clear pattern". It changes no other verdict, and blames nothing.
+- Under any verdict, each flare adds a line after the withheld batches', unless the verdict or an "isn't blamed" line names its cavity. Flares go by cavity and then by batch, each as first seen.
 - If nothing is blamed, the flaw is undecided for the first of these that there are: those that stand out on too few parts, apart from withheld batches; the withheld batches and their leading cavities; those that stand out overall but not in the comparison above, as when a cavity had a batch to itself.
 - Cavities are named before batches, each in the order first seen.
 - "Every part" means that no cavity or batch stands out as high or low, either overall or in the comparison above, even by a single flaw. It doesn't mean that the rate is 100%. The flaw has to show in each cavity that has the minimum sample, and in two or more cavities and two or more batches that made most of the parts. Otherwise there's "no clear pattern".

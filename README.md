@@ -30,7 +30,11 @@ Maps can't tell a cavity that broke during a batch from one that only that batch
 
 A cavity or batch stands out with at least twice the others' rate, or a rate at least 25 percentage points above theirs, by more than chance explains. A smaller difference, such as 18% beside 10%, can still read as "every part". The rates above its maps show the difference.
 
-"Every part" can also hide a cavity that broke in just one of many batches, or a cavity's own flaw that's right beside a common one of the same kind. And a batch can be blamed for a cavity that ran it alone, or that made only a few of its parts.
+A cavity *flares* if it has the flaw on two or more of one batch's parts, and stands out from the other cavities in that batch. That blames nothing, however few or many the parts, but it turns "every part" into "no clear pattern". Unless the verdict or an "isn't blamed" line names the cavity, it adds a line:
+
+       cavity 3 in batch B12: 20 of 20 parts (100.0%); the rest of that batch: 28 of 140 parts (20.0%)
+
+"Every part" can hide a cavity's own flaw that's right beside a common one of the same kind. And a batch can be blamed for a cavity that ran it alone, or that made only a few of its parts.
 
 ## Commands
 | Command | What it does |
@@ -64,11 +68,12 @@ NOTES.md has the rules. The proofs cover calls that finish, and don't rule out a
 - No cavity or batch is blamed unless it has at least the minimum sample of parts, and had the flaw on two or more.
 - A cavity isn't blamed unless it did worse than the other cavities in some batch, nor a batch unless it did worse than the other batches in some cavity.
 
-These three are also proved, with the bars of twice the rate and 25 points compared exactly. They take the chance that luck did it as given, since working that out is only tested.
+These are also proved, with the bars of twice the rate and 25 points compared exactly. They take the chance that luck did it as given, since working that out is only tested.
 
 - The cavities and batches that are blamed are just those that NOTES.md's rules blame, with the minimum sample on both sides of each comparison.
 - A batch isn't blamed for a flaw that it has in just one cavity, if that cavity stands out from the others in that batch.
-- A flaw never follows every part while a cavity or batch stands out, high or low, overall or in the batches or cavities that it shared, taken together. Standing out in a single batch doesn't count.
+- A flaw never follows every part while a cavity or batch stands out, high or low, overall or in the batches or cavities that it shared, taken together.
+- A flaw never follows every part while a cavity flares in a batch. Every flare is found, and nothing else is taken for one. Which flares get a line, and in what order, is only tested.
 
 src/layout.stet and src/standing_out.stet define a sound map and standing out for the proofs, apart from the code that they check.
 

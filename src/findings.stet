@@ -4,9 +4,15 @@ import ./grid { Kind }
 import ./rates { Group, Outcome, Tally }
 import ./standing_out { did_worse_somewhere, is_leader, is_to_blame }
 import ./survey { Part, Survey }
-import ./verdict { MinSample, Verdict, Withheld }
+import ./verdict { Flare, MinSample, Verdict, Withheld }
 
-pub data Finding { cluster: Cluster, tally: Tally, verdict: Verdict, withheld: List<Withheld> }
+pub data Finding {
+  cluster: Cluster,
+  tally: Tally,
+  verdict: Verdict,
+  withheld: List<Withheld>,
+  flares: List<Flare>,
+}
 
 pub fn Finding.is_recurring(self) -> Bool { @tally.overall.affected >= 2 }
 
@@ -138,8 +144,22 @@ fn assess(survey: Survey, take cluster: Cluster, min_sample: MinSample) -> Findi
   claim if result.verdict is :every_part { standing_out.has_no_flare(result.tally) }
 
   tally = count(survey, cluster.sightings)
+
+  // This only keeps the proof quick.
+  prove every group: Group {
+    if group.number < tally.rates(group.factor).size {
+      tally.rate(group).inspected == parts_in(survey, group)
+    }
+  }
+
   judgment = verdict.judge(tally, min_sample)
-  Finding { cluster, tally, verdict: judgment.verdict, withheld: judgment.withheld }
+  Finding {
+    cluster,
+    tally,
+    verdict: judgment.verdict,
+    withheld: judgment.withheld,
+    flares: judgment.flares,
+  }
 }
 
 fn count(survey: Survey, sightings: [Sighting]) -> Tally {

@@ -4,7 +4,7 @@ import random
 import ./chance { Contrast }
 import ./rates { Factor, Group, Rate }
 import ./samples { Counts }
-import ./verdict { Judgment, Verdict, Withheld }
+import ./verdict { Flare, Judgment, Verdict, Withheld }
 
 // Draws up to 5 cavities and 4 batches, of uneven sizes and with some pairs that never ran. A few
 // cavities, batches and single pairs have rates of their own. Round rates make ties likely.
@@ -57,14 +57,13 @@ pub fn leads(counts: Counts, cavity: Size, batch: Size) -> Bool {
   stands_out(contrasts([counts[batch]], cavity), counts[batch].size)
 }
 
-// Returns each cavity and batch in which it flares, by cavity and then by batch.
-pub fn flares(counts: Counts) -> List<(Size, Size)> {
+pub fn flares(counts: Counts) -> List<Flare> {
   pair_count = counts.sum(row => row.count(rate => rate.inspected > 0))
-  var found = List<(Size, Size)>()
+  var found = List<Flare>()
   for cavity in 0..counts[0].size {
     for batch, row in counts {
       if row[cavity].affected >= 2 and stands_out(contrasts([row], cavity), pair_count) {
-        found.push((cavity, batch))
+        found.push(Flare { cavity, batch })
       }
     }
   }
@@ -137,16 +136,24 @@ pub fn judge(counts: Counts, min_sample: Int) -> Judgment {
     groups.filter(group => withheld.any(each => each.batch == group or each.leaders.has(group)))
   overall =
     groups.filter(group => passes(pooled(columns_of(counts, group.factor)), group.number, 0))
-  if not blamed.is_empty() { return Judgment { verdict: :follows(blamed), withheld } }
-  if not too_few.is_empty() { return Judgment { verdict: :too_few(too_few), withheld } }
-  if not involved.is_empty() { return Judgment { verdict: :entangled(involved), withheld } }
-  if not overall.is_empty() { return Judgment { verdict: :entangled(overall), withheld } }
-  Judgment { verdict: spread(counts, min_sample), withheld }
+  verdict: Verdict = if not blamed.is_empty() {
+    :follows(blamed)
+  } else if not too_few.is_empty() {
+    :too_few(too_few)
+  } else if not involved.is_empty() {
+    :entangled(involved)
+  } else if not overall.is_empty() {
+    :entangled(overall)
+  } else {
+    spread(counts, min_sample)
+  }
+
+  Judgment { verdict, withheld, flares: flares(counts) }
 }
 
 fn spread(counts: Counts, min_sample: Int) -> Verdict {
   parts = counts.sum(row => total(row).inspected)
-  var is_everywhere = not any_stands_out(counts)
+  var is_everywhere = not any_stands_out(counts) and flares(counts).is_empty()
   for factor in Factor.all {
     rates = pooled(columns_of(counts, factor))[0]
     if rates.any(rate => parts - rate.inspected < min_sample) { return :too_narrow(factor) }

@@ -2,9 +2,9 @@
 import printf
 import ./clusters { Cluster }
 import ./findings { Finding }
-import ./rates { Factor, Group, Rate }
+import ./rates { Factor, Group, Rate, Tally }
 import ./survey { Survey }
-import ./verdict { MinSample, Verdict }
+import ./verdict { Flare, MinSample, Verdict }
 
 pub fn summary(survey: Survey, findings: [Finding], min_sample: MinSample) -> Text {
   parts = survey.parts.size.with_noun("part", "parts")
@@ -28,7 +28,7 @@ pub fn summary(survey: Survey, findings: [Finding], min_sample: MinSample) -> Te
 }
 
 fn describe(survey: Survey, finding: Finding) -> Text {
-  Finding { cluster, tally, verdict, withheld } = finding
+  Finding { cluster, tally, verdict, withheld, flares } = finding
   flaws = cluster.sightings.size.with_noun("flaw", "flaws")
   var text = "{headline(survey, finding)}\n"
   text.add("   {flaws} on {parts_text(tally.overall)}\n")
@@ -43,7 +43,22 @@ fn describe(survey: Survey, finding: Finding) -> Text {
     text.add("   {name(survey, each.batch)} isn't blamed: too little evidence outside {leaders}\n")
   }
 
+  named = Set.of(verdict.groups() + withheld.flat_map(each => each.leaders))
+  for flare in flares {
+    if not named.has(Group { factor: :cavity, number: flare.cavity }) {
+      text.add("   {flare_text(survey, tally, flare)}\n")
+    }
+  }
+
   text
+}
+
+fn flare_text(survey: Survey, tally: Tally, flare: Flare) -> Text {
+  cavity = name(survey, Group { factor: :cavity, number: flare.cavity })
+  batch = name(survey, Group { factor: :batch, number: flare.batch })
+  contrast = verdict.within_batch(tally, flare.cavity, flare.batch)
+  rest = parts_text(contrast.others)
+  "{cavity} in {batch}: {parts_text(contrast.group)}; the rest of that batch: {rest}"
 }
 
 pub fn headline(survey: Survey, finding: Finding) -> Text {

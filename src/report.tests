@@ -176,8 +176,9 @@ test "a cavity stands out from a flaw that's common in the others" {
     4. weld line at column 2, row 1: follows cavity 2
        270 flaws on 270 of 480 parts (56.3%)
        cavity 2: 90 of 120 parts (75.0%); the rest: 180 of 360 parts (50.0%)
-    5. flow mark at column 3, row 1: follows every part, whatever its cavity or batch
+    5. flow mark at column 3, row 1: no clear pattern
        269 flaws on 269 of 480 parts (56.0%)
+       cavity 2 in batch B1: 45 of 60 parts (75.0%); the rest of that batch: 90 of 180 parts (50.0%)
 
     """
 }

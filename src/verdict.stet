@@ -3,7 +3,8 @@ import ./chance { Contrast }
 import ./fractions { Fraction }
 import ./rates { Factor, Group, Rate, Tally }
 import ./standing_out {
-  in_pair, is_high, is_leader, is_to_blame, others_rate, own_rate, rates_of, scale_of, total_weight,
+  in_pair, is_flare, is_high, is_leader, is_to_blame, others_rate, own_rate, rates_of, scale_of,
+  total_weight,
 }
 
 pub type MinSample = Int where it >= 1, "has to be at least 1"
@@ -20,7 +21,10 @@ pub type Verdict =
 // A batch that would be blamed, but for too little evidence outside the cavities that lead it.
 pub data Withheld { batch: Group, leaders: List<Group> }
 
-pub data Judgment { verdict: Verdict, withheld: List<Withheld> }
+// A cavity that has the flaw twice in one batch, and stands out from the other cavities there.
+pub data Flare { cavity: Size, batch: Size }
+
+pub data Judgment { verdict: Verdict, withheld: List<Withheld>, flares: List<Flare> }
 
 // Returns the cavities and batches that the verdict names.
 pub fn Verdict.groups(self) -> [Group] {
@@ -91,6 +95,11 @@ pub fn judge(tally: Tally, min_sample: MinSample) -> Judgment {
   claim if result.verdict is :every_part { standing_out.is_even(tally) }
   claim if result.verdict is :every_part { standing_out.has_no_flare(tally) }
 
+  // Every flare is listed, whatever the verdict, and nothing else is.
+  claim every flare: Flare {
+    result.flares.has(flare) == is_flare(tally, flare.cavity, flare.batch)
+  }
+
   evidence = gather_all(tally)
   var blamed = List<Group>(), too_few = List<Group>(), withheld = List<Withheld>()
   for done, each in evidence {
@@ -115,6 +124,7 @@ pub fn judge(tally: Tally, min_sample: MinSample) -> Judgment {
     }
   }
 
+  flares = find_flares(tally)
   verdict: Verdict = if not blamed.is_empty() {
     :follows(blamed)
   } else if not too_few.is_empty() {
@@ -123,18 +133,23 @@ pub fn judge(tally: Tally, min_sample: MinSample) -> Judgment {
     cavities = Set.of(withheld.flat_map(each => each.leaders)).keys().sorted_by(each => each.number)
     :entangled(cavities + withheld.map(each => each.batch))
   } else {
-    without_suspects(tally, evidence, min_sample)
+    without_suspects(tally, evidence, flares, min_sample)
   }
 
-  Judgment { verdict, withheld }
+  Judgment { verdict, withheld, flares }
 }
 
 // The verdict when no cavity or batch is a suspect.
-fn without_suspects(tally: Tally, evidence: [Evidence], min_sample: MinSample) -> Verdict {
+fn without_suspects(
+  tally: Tally,
+  evidence: [Evidence],
+  flares: [Flare],
+  min_sample: MinSample,
+) -> Verdict {
   proved require is_complete(evidence, tally)
 
   claim result is not :follows(_)
-  claim if result is :every_part { standing_out.is_even(tally) }
+  claim if result is :every_part { standing_out.is_even(tally) and flares.is_empty() }
 
   recurring = evidence.filter(each => tally.rate(each.group).affected >= 2)
   entangled = recurring.filter(each => stands_out([each.overall], each.group_count))
@@ -144,6 +159,7 @@ fn without_suspects(tally: Tally, evidence: [Evidence], min_sample: MinSample) -
     if not is_varied(tally, factor, min_sample) { return :too_narrow(factor) }
   }
 
+  if not flares.is_empty() { return :no_pattern }
   if is_everywhere(tally, min_sample) and not evidence.any(each => is_unusual(each)) {
     :every_part
   } else {
@@ -250,9 +266,36 @@ fn withhold(tally: Tally, batch: Size, min_sample: MinSample) -> Withheld? {
 fn leads(tally: Tally, cavity: Size, batch: Size) -> Bool {
   claim result == is_leader(tally, cavity, batch)
 
+  stands_out([within_batch(tally, cavity, batch)], tally.cavities.size)
+}
+
+// Returns the flares by cavity, and then by batch.
+fn find_flares(tally: Tally) -> List<Flare> {
+  claim every flare: Flare {
+    result.has(flare) == is_flare(tally, flare.cavity, flare.batch)
+  }
+
+  var flares = List<Flare>()
+  for (cavity, batch), rate in tally.pairs {
+    invariant every flare: Flare {
+      flares.has(flare)
+        == (is_flare(tally, flare.cavity, flare.batch)
+          and not _rest.has((flare.cavity, flare.batch)))
+    }
+
+    if rate.affected >= 2 and stands_out([within_batch(tally, cavity, batch)], tally.pairs.size) {
+      flares.push(Flare { cavity, batch })
+    }
+  }
+
+  flares.sort_by(flare => (flare.cavity, flare.batch))
+  flares
+}
+
+// A cavity's parts from one batch, beside the rest of that batch.
+pub fn within_batch(tally: Tally, cavity: Size, batch: Size) -> Contrast {
   rate = tally.pair(cavity, batch)
-  contrast = Contrast { group: rate, others: tally.batches[batch].without(rate) }
-  stands_out([contrast], tally.cavities.size)
+  Contrast { group: rate, others: tally.batches[batch].without(rate) }
 }
 
 fn is_suspect(rate: Rate, like_for_like: [Contrast], group_count: Size) -> Bool {

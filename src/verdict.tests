@@ -77,8 +77,11 @@ test "a single flaw outside the leading cavity doesn't blame a batch" {
 }
 
 test "a batch that's too small to blame isn't looked into" {
-  expect judge(tally_from(counts_of("0/14 0/14, 14/14 0/14")), 30)
-    == Judgment { verdict: :too_few([cavity(0), batch(1)]), withheld: [] }
+  expect judge(tally_from(counts_of("0/14 0/14, 14/14 0/14")), 30) == Judgment {
+    verdict: :too_few([cavity(0), batch(1)]),
+    withheld: [],
+    flares: [Flare { cavity: 0, batch: 1 }],
+  }
 }
 
 test "a small difference, a few flaws or a single one blame nothing" {
@@ -91,7 +94,8 @@ test "a small difference, a few flaws or a single one blame nothing" {
 // In floating point, each of these sums falls just short.
 test "exactly twice, or exactly 25 points, counts over batches of uneven sizes" {
   expect verdict_on("30/100 34/200, 29/100 25/200", 30) == :follows([cavity(0)])
-  expect verdict_on("29/100 34/200, 29/100 25/200", 30) == :every_part
+  expect verdict_on("29/100 34/200, 29/100 25/200", 30) == :no_pattern  // It flares in the second.
+  expect verdict_on("29/100 30/200, 30/100 31/200", 30) == :every_part
   expect verdict_on("76/100 184/400, 146/200 204/400", 30) == :follows([cavity(0)])
   expect verdict_on("76/100 185/400, 146/200 204/400", 30) == :entangled([cavity(0)])
 }
@@ -118,6 +122,20 @@ test "every part isn't said if one was spared in the batches, or the cavities, t
 test "a cavity that broke in one of many batches doesn't pass as every part" {
   rows = "{"4/20 ".repeat(8)}, ".repeat(11) + "4/20 4/20 20/20 {"4/20 ".repeat(5)}"
   expect verdict_on(rows, 30) == :no_pattern
+}
+
+fn flares_in(rows: Str) -> List<Flare> { judge(tally_from(counts_of(rows)), 30).flares }
+
+test "a flare needs two parts with the flaw and others beside them, but no minimum sample" {
+  expect flares_in("2/2 0/1000") == [Flare { cavity: 0, batch: 0 }]
+  expect flares_in("1/1 0/1000") == []
+  expect flares_in("0/40 0/40, 40/40 0/0") == []
+}
+
+// The chance is 1 in 351, which is under 1% among three pairs but not among four.
+test "a flare's chance is divided among just the pairs that have parts" {
+  expect flares_in("2/2 0/25, 0/9 0/0") == [Flare { cavity: 0, batch: 0 }]
+  expect flares_in("2/2 0/25, 0/9 0/1") == []
 }
 
 // NOTES.md asks the owner about these two.
