@@ -229,3 +229,39 @@ test "a cavity that flares in a batch has a line, unless the verdict names it" {
 
     """
 }
+
+test "a batch is withheld if one cavity has all its flaws, but not if two share them" {
+  expect summary_of_counts([
+    ("B", "0/100 0/100 0/100 0/29, 0/0 40/40 0/0 0/0, 0/10 0/10 0/10 0/0"),
+    ("Y", "0/100 0/100 0/100 0/29, 0/0 0/40 0/0 0/0, 3/10 0/10 0/10 0/0"),
+    ("V", "0/100 0/100 0/100 0/29, 0/0 0/40 0/0 0/0, 2/10 2/10 0/10 0/0"),
+  ]) == """
+    399 parts (354 clean) from 4 cavities and 3 batches. Minimum sample: 30.
+
+    1. burn at column 1, row 1: undecided, can't tell cavity from batch for cavity 2 and batch B2
+       40 flaws on 40 of 399 parts (10.0%)
+       cavity 2: 40 of 150 parts (26.7%); the rest: 0 of 249 parts (0.0%)
+       batch B2: 40 of 40 parts (100.0%); the rest: 0 of 359 parts (0.0%)
+       batch B2 isn't blamed: too little evidence outside cavity 2
+    2. void at column 3, row 1: follows batch B3
+       4 flaws on 4 of 399 parts (1.0%)
+       batch B3: 4 of 30 parts (13.3%); the rest: 0 of 369 parts (0.0%)
+    3. splay at column 2, row 1: undecided, can't tell cavity from batch for cavity 1 and batch B3
+       3 flaws on 3 of 399 parts (0.8%)
+       cavity 1: 3 of 110 parts (2.7%); the rest: 0 of 289 parts (0.0%)
+       batch B3: 3 of 30 parts (10.0%); the rest: 0 of 369 parts (0.0%)
+       batch B3 isn't blamed: too little evidence outside cavity 1
+
+    """
+}
+
+test "a survey of one cavity can blame a batch" {
+  expect summary_of_counts([("Y", "0/30, 12/30")]) == """
+    60 parts (48 clean) from 1 cavity and 2 batches. Minimum sample: 30.
+
+    1. splay at column 1, row 1: follows batch B2
+       12 flaws on 12 of 60 parts (20.0%)
+       batch B2: 12 of 30 parts (40.0%); the rest: 0 of 30 parts (0.0%)
+
+    """
+}

@@ -138,13 +138,13 @@ test "a flare's chance is divided among just the pairs that have parts" {
   expect flares_in("2/2 0/25, 0/9 0/1") == []
 }
 
-// NOTES.md asks the owner about these two.
-test "a batch is blamed for one cavity's flaw if that cavity can't be seen to lead it" {
-  expect verdict_on("0/40 0/40, 0/0 40/40", 30) == :follows([batch(1)])
+test "a batch isn't blamed for a cavity that ran it alone, or made a few of its parts" {
+  expect verdict_on("0/40 0/40, 0/0 40/40", 30) == :entangled([cavity(1), batch(1)])
   rows = "0/4 0/4 2/4 {"0/4 ".repeat(5)}" + ", {"0/4 ".repeat(8)}".repeat(99)
-  expect verdict_on(rows, 30) == :follows([batch(0)])
+  expect verdict_on(rows, 30) == :entangled([cavity(2), batch(0)])
 }
 
+// NOTES.md asks the owner about this one.
 test "one that has too few parts isn't named beside one that's blamed" {
   expect verdict_on("0/100 0/100 100/100 29/29", 30) == :follows([cavity(2)])
 }
