@@ -2,7 +2,7 @@
 import ./clusters { Cluster, Sighting, are_sorted_out, has_all_of_kind }
 import ./grid { Kind }
 import ./rates { Group, Outcome, Tally }
-import ./standing_out { did_worse_somewhere, is_leader, is_to_blame }
+import ./standing_out { did_worse_somewhere, is_to_blame }
 import ./survey { Part, Survey }
 import ./verdict { Flare, MinSample, Verdict, Withheld }
 
@@ -61,12 +61,12 @@ spec fn blames_no_small_sample(verdict: Verdict, survey: Survey, min_sample: Int
   }
 }
 
-// For each cavity that leads a blamed batch, a part of that batch from another cavity has the flaw.
+// With two or more cavities, whichever one is left out, a part of a blamed batch still has the flaw.
 spec fn blames_no_batch_for_one_cavity(finding: Finding, survey: Survey) -> Bool {
   :follows(groups) = finding.verdict else return true
   every group in groups {
     every cavity in 0..survey.cavities.list.size {
-      if group.factor is :batch and is_leader(finding.tally, cavity, group.number) {
+      if group.factor is :batch and survey.cavities.list.size >= 2 {
         any each in outcomes_of(survey, finding.cluster.sightings) {
           each.is_affected and each.batch == group.number and each.cavity != cavity
         }

@@ -63,9 +63,10 @@ spec fn is_complete(evidence: [Evidence], tally: Tally) -> Bool {
   }
 }
 
-pub spec fn shows_outside_each_leader(tally: Tally, batch: Size) -> Bool {
+// No one cavity has all of the batch's flaws, unless it's the survey's only cavity.
+pub spec fn shows_outside_each_cavity(tally: Tally, batch: Size) -> Bool {
   every cavity in 0..tally.cavities.size {
-    if is_leader(tally, cavity, batch) {
+    if tally.cavities.size >= 2 {
       tally.batches[batch].affected > in_pair(tally, cavity, batch).affected
     }
   }
@@ -84,10 +85,10 @@ pub fn judge(tally: Tally, min_sample: MinSample) -> Judgment {
     }
   }
 
-  // A batch is never blamed for a flaw that it only has in one cavity, if that cavity leads it.
+  // With two or more cavities, a batch is never blamed for a flaw that it has in only one.
   claim if result.verdict is :follows(groups) {
     every group in groups {
-      group.factor is :cavity or shows_outside_each_leader(tally, group.number)
+      group.factor is :cavity or shows_outside_each_cavity(tally, group.number)
     }
   }
 
@@ -226,7 +227,7 @@ fn gather(tally: Tally, factor: Factor) -> List<Evidence> {
 // Compares a batch again without the cavities that lead it, and returns none if it still passes.
 fn withhold(tally: Tally, batch: Size, min_sample: MinSample) -> Withheld? {
   claim (result is none) == standing_out.passes_without_leaders(tally, batch, min_sample)
-  claim if result is none { shows_outside_each_leader(tally, batch) }
+  claim if result is none { shows_outside_each_cavity(tally, batch) }
 
   var leaders = List<Group>(), rest = tally.batches[batch], contrasts = List<Contrast>()
   for cavity, in_cavity in tally.cavities {

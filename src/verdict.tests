@@ -209,6 +209,18 @@ test "a blamed batch has the flaw in cavities that don't stand out in it" (seed:
   }
 }
 
+// Other cavities may have run little or none of the batch, so this doesn't ask who stands out.
+test "a blamed batch has the flaw in two or more cavities" (seed: u64) {
+  var rng = random.new(seed)
+  for _ in 0..20 {
+    counts = plain_verdict.draw_counts(edit rng)
+    :follows(groups) = judge(tally_from(counts), 1 + rng.below(30)).verdict else continue
+    for blamed in groups.filter(group => group.factor is :batch) {
+      expect counts[blamed.number].count(rate => rate.affected > 0) >= 2
+    }
+  }
+}
+
 test "a flaw never follows every part while one stands out or flares" (seed: u64) {
   var rng = random.new(seed)
   for _ in 0..20 {
