@@ -1,7 +1,6 @@
 # Notes
 
 ## Open questions
-- **Should a batch be blamed when all its flaws are from one cavity?** It is if that cavity ran the batch alone, or had too few parts in it to lead it, as with 2 of 4 beside 0 of 28. The cavity may have broken just then. The alternative is to ask for the flaw in two cavities.
 - **Should a suspect be named when something else is blamed?** A cavity with the flaw on 29 of 29 parts, under a minimum of 30, isn't mentioned beside another that's blamed. It shows only in the maps.
 - **Should neighboring places be judged apart?** They're one spot if the cells between them reach a quarter of its height. So a cavity's own flaw beside a common one of the same kind, or its larger form of that flaw, can read as "every part". The cavity's map shows it.
 - **Should a file say where it ends?** A cut between two maps isn't noticed, nor an empty file among others. So if a pipe's writer fails midway, `report` judges the parts that came, and `pack` saves them over FILE, as in `show a.dm | pack - -o a.dm` with a damaged map. Only the writer's message says so. Noticing a cut needs a change of format.
@@ -13,7 +12,7 @@
 3. Rates always include the clean parts inspected.
 4. No cavity is blamed on fewer parts than my minimum sample.
 5. A cavity isn't blamed for what a bad batch did, nor a batch for a bad cavity.
-6. A batch is never blamed for a flaw that shows only in one cavity, when that cavity stands out from the others in that batch.
+6. With two or more cavities, a batch is never blamed for a flaw that it has in only one.
 7. A flaw is never said to follow every part while a cavity or batch stands out, high or low.
 8. The new reader sees the same cells as the C reader, and a damaged map is refused and never counted.
 9. A flaw never follows every part while a cavity flares in a batch.
@@ -37,7 +36,7 @@
 - A cavity is compared with the other cavities in the batches that they shared, and a batch with the other batches in each cavity. Both sides of that comparison need the minimum sample.
 - It stands out with at least twice the others' rate, or a rate at least 25 percentage points above theirs, and a chance of at most 1% (divided among the cavities, or among the batches) that luck did it. Exactly twice and exactly 25 count. Both rates are weighted across the shared batches or cavities. It stands out as low if the others stand out from it by the same bar.
 - To be blamed, it has to stand out in that comparison, and have the flaw on two or more parts. Several can be blamed for one flaw, as when three cavities have it on every part and a fourth on none.
-- A cavity leads a batch if it stands out from the other cavities on that batch's parts alone, with the chance divided among all the survey's cavities and no minimum sample.
+- A cavity leads a batch if it stands out from the other cavities on that batch's parts alone, with the chance divided among all the survey's cavities and no minimum sample. In a survey of two or more cavities, it also leads a batch if no other cavity has the flaw in that batch.
 - A batch that would be blamed is compared again without its leading cavities' parts, in any batch. It's withheld unless it still passes, with the minimum sample, the flaw on two parts and the chance divided among all the survey's batches. A batch that has too few parts to begin with is never withheld.
 - Each withheld batch adds a line after the finding's rates, which names its leading cavities. Printed rates and maps still count all the parts.
 - A cavity flares in a batch if it has the flaw on two or more parts there, and stands out high from the other cavities on that batch's parts alone. There's no minimum sample, and the chance is divided among all the survey's pairs of cavity and batch that have parts.

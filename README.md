@@ -24,9 +24,11 @@ Then each flaw has maps for all the parts, each cavity and each batch. A digit i
     . . . . . . . . . .    . . . . . . . . . .    . . . . . . . . . 1    . . . . . . . . . +
 
 ## What a verdict can't tell
-Maps can't tell a cavity that broke during a batch from one that only that batch upsets. The report points at the cavity, since the same material ran clean beside it, and adds a line such as:
+Maps can't tell a cavity that broke during a batch from one that only that batch upsets. The report points at the cavity if the same material ran clean beside it, and is undecided if there's too little of that, as when the cavity ran the batch alone. Either way it adds a line such as:
 
        batch B2 isn't blamed: too little evidence outside cavity 3
+
+A survey of one cavity has no other to ask, so there a batch can be blamed for a cavity that broke just then.
 
 A cavity or batch stands out with at least twice the others' rate, or a rate at least 25 percentage points above theirs, by more than chance explains. A smaller difference, such as 18% beside 10%, can still read as "every part". The rates above its maps show the difference.
 
@@ -34,7 +36,7 @@ A cavity *flares* if it has the flaw on two or more of one batch's parts, and st
 
        cavity 3 in batch B12: 20 of 20 parts (100.0%); the rest of that batch: 28 of 140 parts (20.0%)
 
-"Every part" can hide a cavity's own flaw that's right beside a common one of the same kind. And a batch can be blamed for a cavity that ran it alone, or that made only a few of its parts.
+"Every part" can hide a cavity's own flaw that's right beside a common one of the same kind.
 
 ## Commands
 | Command | What it does |
@@ -67,11 +69,11 @@ NOTES.md has the rules. The proofs cover calls that finish, and don't rule out a
 - A finding's rate, overall, in each cavity, in each batch and in each cavity within a batch, is the parts that have one of its flaws out of all those parts, clean ones included.
 - No cavity or batch is blamed unless it has at least the minimum sample of parts, and had the flaw on two or more.
 - A cavity isn't blamed unless it did worse than the other cavities in some batch, nor a batch unless it did worse than the other batches in some cavity.
+- With two or more cavities, a batch is never blamed for a flaw that it has in only one.
 
 These are also proved, with the bars of twice the rate and 25 points compared exactly. They take the chance that luck did it as given, since working that out is only tested.
 
 - The cavities and batches that are blamed are just those that NOTES.md's rules blame, with the minimum sample on both sides of each comparison.
-- A batch isn't blamed for a flaw that it has in just one cavity, if that cavity stands out from the others in that batch.
 - A flaw never follows every part while a cavity or batch stands out, high or low, overall or in the batches or cavities that it shared, taken together.
 - A flaw never follows every part while a cavity flares in a batch. Every flare is found, and nothing else is taken for one. Which flares get a line, and in what order, is only tested.
 

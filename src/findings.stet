@@ -2,7 +2,7 @@
 import ./clusters { Cluster, Sighting, are_sorted_out, has_all_of_kind }
 import ./grid { Kind }
 import ./rates { Group, Outcome, Tally }
-import ./standing_out { did_worse_somewhere, is_to_blame }
+import ./standing_out { did_worse_somewhere, in_pair, is_to_blame }
 import ./survey { Part, Survey }
 import ./verdict { Flare, MinSample, Verdict, Withheld }
 
@@ -61,15 +61,21 @@ spec fn blames_no_small_sample(verdict: Verdict, survey: Survey, min_sample: Int
   }
 }
 
-// With two or more cavities, whichever one is left out, a part of a blamed batch still has the flaw.
+// A part of the batch from another cavity has the flaw.
+spec fn shows_elsewhere(outcomes: [Outcome], cavity: Size, batch: Size) -> Bool {
+  opaque
+  any each in outcomes {
+    each.is_affected and each.batch == batch and each.cavity != cavity
+  }
+}
+
+// Whichever cavity is left out, a part of a blamed batch has the flaw, unless there's no other.
 spec fn blames_no_batch_for_one_cavity(finding: Finding, survey: Survey) -> Bool {
   :follows(groups) = finding.verdict else return true
   every group in groups {
     every cavity in 0..survey.cavities.list.size {
       if group.factor is :batch and survey.cavities.list.size >= 2 {
-        any each in outcomes_of(survey, finding.cluster.sightings) {
-          each.is_affected and each.batch == group.number and each.cavity != cavity
-        }
+        shows_elsewhere(outcomes_of(survey, finding.cluster.sightings), cavity, group.number)
       }
     }
   }
@@ -145,11 +151,20 @@ fn assess(survey: Survey, take cluster: Cluster, min_sample: MinSample) -> Findi
 
   tally = count(survey, cluster.sightings)
 
-  // This only keeps the proof quick.
+  // These only keep the proof quick.
   prove every group: Group {
     if group.number < tally.rates(group.factor).size {
       tally.rate(group).inspected == parts_in(survey, group)
     }
+  }
+
+  spec outcomes = outcomes_of(survey, cluster.sightings)
+  prove every cavity in 0..tally.cavities.size, batch in 0..tally.batches.size {
+    if tally.batches[batch].affected > in_pair(tally, cavity, batch).affected {
+      shows_elsewhere(outcomes, cavity, batch)
+    }
+  } by {
+    surplus_is_elsewhere(tally, outcomes, cavity, batch)
   }
 
   judgment = verdict.judge(tally, min_sample)
@@ -159,6 +174,14 @@ fn assess(survey: Survey, take cluster: Cluster, min_sample: MinSample) -> Findi
     verdict: judgment.verdict,
     withheld: judgment.withheld,
     flares: judgment.flares,
+  }
+}
+
+proof fn surplus_is_elsewhere(tally: Tally, outcomes: [Outcome], cavity: Size, batch: Size) {
+  require tally.counts_affected(outcomes) and batch < tally.batches.size
+
+  claim if tally.batches[batch].affected > in_pair(tally, cavity, batch).affected {
+    shows_elsewhere(outcomes, cavity, batch)
   }
 }
 

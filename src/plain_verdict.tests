@@ -54,7 +54,10 @@ fn stands_out(compared: [Contrast], group_count: Size) -> Bool {
 }
 
 pub fn leads(counts: Counts, cavity: Size, batch: Size) -> Bool {
-  stands_out(contrasts([counts[batch]], cavity), counts[batch].size)
+  row = counts[batch]
+  others = row[..cavity] + row[cavity + 1..]
+  (not others.is_empty() and others.all(rate => rate.affected == 0))
+    or stands_out(contrasts([row], cavity), row.size)
 }
 
 pub fn flares(counts: Counts) -> List<Flare> {

@@ -60,10 +60,13 @@ pub spec fn in_pair(tally: Tally, cavity: Size, batch: Size) -> Rate {
   tally.pairs.get((cavity, batch)) else Rate {}
 }
 
-// The cavity stands out from the other cavities on this batch's parts alone.
+// The survey has other cavities, and none has the flaw in this batch. Or the cavity stands out from
+// the others on this batch's parts alone.
 pub spec fn is_leader(tally: Tally, cavity: Size, batch: Size) -> Bool {
-  tally.batches.get(batch) is some(in_batch)
-    and is_high([against_rest(in_pair(tally, cavity, batch), in_batch)], tally.cavities.size)
+  in_batch = tally.batches.get(batch) else return false
+  rate = in_pair(tally, cavity, batch)
+  (tally.cavities.size >= 2 and rate.affected == in_batch.affected)
+    or is_high([against_rest(rate, in_batch)], tally.cavities.size)
 }
 
 // The cavity has the flaw twice in this batch, and stands out from the other cavities there, with

@@ -263,11 +263,13 @@ fn withhold(tally: Tally, batch: Size, min_sample: MinSample) -> Withheld? {
   Withheld { batch: Group { factor: :batch, number: batch }, leaders }
 }
 
-// Whether the cavity stands out from the other cavities on this batch's parts alone.
+// Whether no other cavity has the flaw in this batch, or the cavity stands out from them there.
 fn leads(tally: Tally, cavity: Size, batch: Size) -> Bool {
   claim result == is_leader(tally, cavity, batch)
 
-  stands_out([within_batch(tally, cavity, batch)], tally.cavities.size)
+  contrast = within_batch(tally, cavity, batch)
+  (tally.cavities.size >= 2 and contrast.others.affected == 0)
+    or stands_out([contrast], tally.cavities.size)
 }
 
 // Returns the flares by cavity, and then by batch.

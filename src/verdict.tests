@@ -193,7 +193,7 @@ test "in simulated surveys, the cause is found and the innocent are seldom blame
   expect bad_cavity.count(group => group == cavity(0)) == 200 and bad_cavity.size <= 204
 }
 
-test "a blamed batch has the flaw in cavities that don't stand out in it" (seed: u64) {
+test "a blamed batch has the flaw in cavities that don't lead it" (seed: u64) {
   var rng = random.new(seed)
   for _ in 0..20 {
     counts = plain_verdict.draw_counts(edit rng)
