@@ -265,3 +265,16 @@ test "a survey of one cavity can blame a batch" {
 
     """
 }
+
+test "a cavity with too few parts is named beside one that's blamed" {
+  rows = "0/100 0/100 100/100 29/29, 0/0 0/40 0/0 0/0, 0/10 0/10 10/10 0/0"
+  expect summary_of_counts([("F", rows)]) == """
+    399 parts (260 clean) from 4 cavities and 3 batches. Minimum sample: 30.
+
+    1. flash at column 1, row 1: follows cavity 3
+       139 flaws on 139 of 399 parts (34.8%)
+       cavity 3: 110 of 110 parts (100.0%); the rest: 29 of 289 parts (10.0%)
+       cavity 4 isn't blamed: too few parts to compare, 29 of 29 parts (100.0%)
+
+    """
+}
