@@ -109,6 +109,11 @@ fn passes(rows: Counts, column: Size, min_sample: Int) -> Bool {
     and compared.sum(each => each.others.inspected) >= min_sample
 }
 
+// Returns those that would pass if there were no minimum sample.
+pub fn suspects(counts: Counts) -> List<Group> {
+  groups_of(counts).filter(group => passes(columns_of(counts, group.factor), group.number, 0))
+}
+
 pub fn judge(counts: Counts, min_sample: Int) -> Judgment {
   groups = groups_of(counts)
   var blamed = List<Group>(), too_few = List<Group>(), withheld = List<Withheld>()

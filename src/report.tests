@@ -1,4 +1,6 @@
+import random
 import ./grid { Inspection, Pose }
+import ./plain_verdict
 import ./samples { counts_of, grid_of }
 
 fn percent_of(affected: Size, inspected: Size) -> Text { percent(Rate { affected, inspected }) }
@@ -277,4 +279,27 @@ test "a cavity with too few parts is named beside one that's blamed" {
        cavity 4 isn't blamed: too few parts to compare, 29 of 29 parts (100.0%)
 
     """
+}
+
+fn label(group: Group) -> Text {
+  if group.factor is :cavity { "cavity {group.number + 1}" } else { "batch B{group.number + 1}" }
+}
+
+test "each suspect has a line, and a flare has one just if its cavity has no other" (seed: u64) {
+  var rng = random.new(seed)
+  for _ in 0..5 {
+    counts = plain_verdict.draw_counts(edit rng)
+    rows = counts.map(row => row.map(rate => "{rate.affected}/{rate.inspected}").join(" "))
+    text = summary_of_counts([("F", rows.join(", "))])
+    flare_lines = text.lines().filter(line => line.contains("the rest of that batch"))
+    other_lines = text.lines().filter(line => not flare_lines.has(line))
+    for group in plain_verdict.suspects(counts) {
+      expect other_lines.any(line => line.starts_with("   {label(group)}"))
+    }
+
+    expected = plain_verdict.flares(counts)
+      .filter(flare => not other_lines.any(line => line.contains("cavity {flare.cavity + 1}")))
+      .map(flare => "   cavity {flare.cavity + 1} in batch B{flare.batch + 1}")
+    expect flare_lines.map(line => copy line.cut(':').0) == expected
+  }
 }

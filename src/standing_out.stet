@@ -201,6 +201,15 @@ pub spec fn passes_without_leaders(tally: Tally, batch: Size, min_sample: Int) -
     )
 }
 
+// It has the flaw twice and stands out like for like, on however few parts.
+pub spec fn is_suspect(tally: Tally, group: Group) -> Bool {
+  opaque
+  group_count = rates_of(tally, group.factor).size
+  group.number < group_count
+    and rate_of(tally, group).affected >= 2
+    and is_high(like_for_like(tally, group), group_count)
+}
+
 pub spec fn is_to_blame(tally: Tally, group: Group, min_sample: Int) -> Bool {
   opaque
   group_count = rates_of(tally, group.factor).size

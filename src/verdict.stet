@@ -38,6 +38,10 @@ pub spec fn Verdict.blames(self, group: Group) -> Bool {
   self is :follows(groups) and groups.has(group)
 }
 
+pub spec fn Judgment.names(self, group: Group) -> Bool {
+  @verdict.groups().has(group) or any each in @withheld { each.batch == group }
+}
+
 // A group has to have at least this many times the others' rate, or be this many percentage points
 // above it. In a large survey, even a trivial difference would be more than chance.
 const min_ratio = 2
@@ -95,6 +99,9 @@ pub fn judge(tally: Tally, min_sample: MinSample) -> Judgment {
   // A flaw never follows every part while a cavity or batch stands out, or a cavity flares.
   claim if result.verdict is :every_part { standing_out.is_even(tally) }
   claim if result.verdict is :every_part { standing_out.has_no_flare(tally) }
+
+  // No suspect goes unnamed, whatever else is blamed.
+  claim every group: Group { if standing_out.is_suspect(tally, group) { result.names(group) } }
 
   // Every flare is listed, whatever the verdict, and nothing else is.
   claim every flare: Flare {
