@@ -1,7 +1,6 @@
 # Notes
 
 ## Open questions
-- **Should a suspect be named when something else is blamed?** A cavity with the flaw on 29 of 29 parts, under a minimum of 30, isn't mentioned beside another that's blamed. It shows only in the maps.
 - **Should neighboring places be judged apart?** They're one spot if the cells between them reach a quarter of its height. So a cavity's own flaw beside a common one of the same kind, or its larger form of that flaw, can read as "every part". The cavity's map shows it.
 - **Should a file say where it ends?** A cut between two maps isn't noticed, nor an empty file among others. So if a pipe's writer fails midway, `report` judges the parts that came, and `pack` saves them over FILE, as in `show a.dm | pack - -o a.dm` with a damaged map. Only the writer's message says so. Noticing a cut needs a change of format.
 - **May a name have a full-width space?** The packed format allows one, but in a sheet it separates words. So `pack` can't read back what `show` prints for a tablet's batch 樹脂　A.
@@ -39,9 +38,10 @@
 - A cavity leads a batch if it stands out from the other cavities on that batch's parts alone, with the chance divided among all the survey's cavities and no minimum sample. In a survey of two or more cavities, it also leads a batch if no other cavity has the flaw in that batch.
 - A batch that would be blamed is compared again without its leading cavities' parts, in any batch. It's withheld unless it still passes, with the minimum sample, the flaw on two parts and the chance divided among all the survey's batches. A batch that has too few parts to begin with is never withheld.
 - Each withheld batch adds a line after the finding's rates, which names its leading cavities. Printed rates and maps still count all the parts.
+- Under a "follows" verdict, each cavity or batch that "too few parts to compare" would otherwise have named adds a line after the withheld batches', with its overall rate.
 - A cavity flares in a batch if it has the flaw on two or more parts there, and stands out high from the other cavities on that batch's parts alone. There's no minimum sample, and the chance is divided among all the survey's pairs of cavity and batch that have parts.
 - A flare turns "every part" into "no clear pattern". It changes no other verdict, and blames nothing.
-- Under any verdict, each flare adds a line after the withheld batches', unless the verdict or an "isn't blamed" line names its cavity. Flares go by cavity and then by batch, each as first seen.
+- Under any verdict, each flare adds a line after the "isn't blamed" lines, unless the verdict or one of those names its cavity. Flares go by cavity and then by batch, each as first seen.
 - If nothing is blamed, the flaw is undecided for the first of these that there are: those that stand out on too few parts, apart from withheld batches; the withheld batches and their leading cavities; those that stand out overall but not in the comparison above, as when a cavity had a batch to itself.
 - Cavities are named before batches, each in the order first seen.
 - "Every part" means that no cavity or batch stands out as high or low, either overall or in the comparison above, even by a single flaw. It doesn't mean that the rate is 100%. The flaw has to show in each cavity that has the minimum sample, and in two or more cavities and two or more batches that made most of the parts. Otherwise there's "no clear pattern".

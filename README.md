@@ -32,6 +32,10 @@ A survey of one cavity has no other to ask, so there a batch can be blamed for a
 
 A cavity or batch stands out with at least twice the others' rate, or a rate at least 25 percentage points above theirs, by more than chance explains. A smaller difference, such as 18% beside 10%, can still read as "every part". The rates above its maps show the difference.
 
+One that stands out on too few parts isn't blamed, but it's named even beside one that is:
+
+       cavity 4 isn't blamed: too few parts to compare, 29 of 29 parts (100.0%)
+
 A cavity *flares* if it has the flaw on two or more of one batch's parts, and stands out from the other cavities in that batch. That blames nothing, however few or many the parts, but it turns "every part" into "no clear pattern". Unless the verdict or an "isn't blamed" line names the cavity, it adds a line:
 
        cavity 3 in batch B12: 20 of 20 parts (100.0%); the rest of that batch: 28 of 140 parts (20.0%)
@@ -74,6 +78,7 @@ NOTES.md has the rules. The proofs cover calls that finish, and don't rule out a
 These are also proved, with the bars of twice the rate and 25 points compared exactly. They take the chance that luck did it as given, since working that out is only tested.
 
 - The cavities and batches that are blamed are just those that NOTES.md's rules blame, with the minimum sample on both sides of each comparison.
+- A cavity or batch that has the flaw twice and stands out high in the batches or cavities that it shared is always blamed, withheld or listed as having too few parts. That the report prints each of them is only tested.
 - A flaw never follows every part while a cavity or batch stands out, high or low, overall or in the batches or cavities that it shared, taken together.
 - A flaw never follows every part while a cavity flares in a batch. Every flare is found, and nothing else is taken for one. Which flares get a line, and in what order, is only tested.
 
@@ -82,7 +87,7 @@ src/layout.stet and src/standing_out.stet define a sound map and standing out fo
 ## What's only tested
 - The C module, which runs in a sandbox. It's compared with the new reader on generated maps, on every change of one byte in a sample, on maps with several kinds of damage, with and without a mended checksum, and on names that are nearly UTF-8. A script checks on samples that it stays inside its buffers. `verify` compares the two on your own files when you run it.
 - Finding the spots and working out the chances, against plain models. The level of stray marks, which a spot has to exceed, is tested on examples and on drawn flaws of every size.
-- Which verdict is given when nothing is blamed, and which batches are listed as withheld. Verdicts on generated surveys are compared with a plain model's.
+- Which verdict is given when nothing is blamed, and just which are listed as withheld or as having too few parts. Verdicts on generated surveys are compared with a plain model's.
 - That the right cause is blamed, on examples and on simulated surveys in which one cavity runs most of a bad batch. A verdict is statistical, so it can be a false alarm.
 - Reading sheets, wording the report and drawing maps. On generated surveys, the rates above the maps are compared with plain counts, and the whole report with that of the same parts held upright.
 

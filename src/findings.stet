@@ -11,6 +11,7 @@ pub data Finding {
   tally: Tally,
   verdict: Verdict,
   withheld: List<Withheld>,
+  too_few: List<Group>,
   flares: List<Flare>,
 }
 
@@ -173,6 +174,7 @@ fn assess(survey: Survey, take cluster: Cluster, min_sample: MinSample) -> Findi
     tally,
     verdict: judgment.verdict,
     withheld: judgment.withheld,
+    too_few: judgment.too_few,
     flares: judgment.flares,
   }
 }

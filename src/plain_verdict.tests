@@ -156,7 +156,7 @@ pub fn judge(counts: Counts, min_sample: Int) -> Judgment {
     spread(counts, min_sample)
   }
 
-  Judgment { verdict, withheld, flares: flares(counts) }
+  Judgment { verdict, withheld, too_few, flares: flares(counts) }
 }
 
 fn spread(counts: Counts, min_sample: Int) -> Verdict {

@@ -28,7 +28,7 @@ pub fn summary(survey: Survey, findings: [Finding], min_sample: MinSample) -> Te
 }
 
 fn describe(survey: Survey, finding: Finding) -> Text {
-  Finding { cluster, tally, verdict, withheld, flares } = finding
+  Finding { cluster, tally, verdict, withheld, too_few, flares } = finding
   flaws = cluster.sightings.size.with_noun("flaw", "flaws")
   var text = "{headline(survey, finding)}\n"
   text.add("   {flaws} on {parts_text(tally.overall)}\n")
@@ -43,7 +43,15 @@ fn describe(survey: Survey, finding: Finding) -> Text {
     text.add("   {name(survey, each.batch)} isn't blamed: too little evidence outside {leaders}\n")
   }
 
-  named = Set.of(verdict.groups() + withheld.flat_map(each => each.leaders))
+  // If nothing is blamed, the verdict itself names these.
+  if verdict is :follows(_) {
+    for group in too_few {
+      rate = parts_text(tally.rate(group))
+      text.add("   {name(survey, group)} isn't blamed: too few parts to compare, {rate}\n")
+    }
+  }
+
+  named = Set.of(verdict.groups() + withheld.flat_map(each => each.leaders) + too_few)
   for flare in flares {
     if not named.has(Group { factor: :cavity, number: flare.cavity }) {
       text.add("   {flare_text(survey, tally, flare)}\n")

@@ -281,6 +281,20 @@ test "a cavity with too few parts is named beside one that's blamed" {
     """
 }
 
+// Cavity 1 is always bad, and so are cavity 4 and B1, which are small. Cavity 2 breaks in B3, and
+// cavity 3 in B4. Many other batches keep either from moving its own rate much.
+test "withheld batches come first, then those with too few parts, and then the other flares" {
+  odd = "5/5 5/5 5/5 1/1 5/5, 10/20 2/20 2/20 9/9 2/20, 5/10 40/40 1/10 0/0 1/10"
+  rows = "{odd}, 20/40 4/40 10/10 0/0 4/40" + ", 10/20 2/20 2/20 0/0 2/20".repeat(40)
+  expect summary_of_counts([("F", rows)]).lines()[4..] == [
+    "   cavity 1: 440 of 875 parts (50.3%); the rest: 331 of 2,635 parts (12.6%)",
+    "   batch B3 isn't blamed: too little evidence outside cavity 2",
+    "   cavity 4 isn't blamed: too few parts to compare, 10 of 10 parts (100.0%)",
+    "   batch B1 isn't blamed: too few parts to compare, 21 of 21 parts (100.0%)",
+    "   cavity 3 in batch B4: 10 of 10 parts (100.0%); the rest of that batch: 28 of 120 parts (23.3%)",
+  ]
+}
+
 fn label(group: Group) -> Text {
   if group.factor is :cavity { "cavity {group.number + 1}" } else { "batch B{group.number + 1}" }
 }

@@ -24,7 +24,13 @@ pub data Withheld { batch: Group, leaders: List<Group> }
 // A cavity that has the flaw twice in one batch, and stands out from the other cavities there.
 pub data Flare { cavity: Size, batch: Size }
 
-pub data Judgment { verdict: Verdict, withheld: List<Withheld>, flares: List<Flare> }
+// The lists are whole, whichever verdict is given.
+pub data Judgment {
+  verdict: Verdict,
+  withheld: List<Withheld>,
+  too_few: List<Group>,  // These stand out, but not on the minimum sample.
+  flares: List<Flare>,
+}
 
 // Returns the cavities and batches that the verdict names.
 pub fn Verdict.groups(self) -> [Group] {
@@ -39,7 +45,7 @@ pub spec fn Verdict.blames(self, group: Group) -> Bool {
 }
 
 pub spec fn Judgment.names(self, group: Group) -> Bool {
-  @verdict.groups().has(group) or any each in @withheld { each.batch == group }
+  @verdict.blames(group) or @too_few.has(group) or any each in @withheld { each.batch == group }
 }
 
 // A group has to have at least this many times the others' rate, or be this many percentage points
@@ -101,7 +107,9 @@ pub fn judge(tally: Tally, min_sample: MinSample) -> Judgment {
   claim if result.verdict is :every_part { standing_out.has_no_flare(tally) }
 
   // No suspect goes unnamed, whatever else is blamed.
-  claim every group: Group { if standing_out.is_suspect(tally, group) { result.names(group) } }
+  claim every group: Group {
+    if standing_out.is_suspect(tally, group) { result.names(group) }
+  }
 
   // Every flare is listed, whatever the verdict, and nothing else is.
   claim every flare: Flare {
@@ -118,6 +126,14 @@ pub fn judge(tally: Tally, min_sample: MinSample) -> Judgment {
 
     invariant every group in blamed {
       tally.rate(group).inspected >= min_sample and tally.rate(group).affected >= 2
+    }
+
+    invariant every earlier in evidence[..done] {
+      if standing_out.is_suspect(tally, earlier.group) {
+        blamed.has(earlier.group)
+          or too_few.has(earlier.group)
+          or any held in withheld { held.batch == earlier.group }
+      }
     }
 
     rate = tally.rate(each.group)
@@ -144,7 +160,7 @@ pub fn judge(tally: Tally, min_sample: MinSample) -> Judgment {
     without_suspects(tally, evidence, flares, min_sample)
   }
 
-  Judgment { verdict, withheld, flares }
+  Judgment { verdict, withheld, too_few, flares }
 }
 
 // The verdict when no cavity or batch is a suspect.
@@ -235,6 +251,7 @@ fn gather(tally: Tally, factor: Factor) -> List<Evidence> {
 fn withhold(tally: Tally, batch: Size, min_sample: MinSample) -> Withheld? {
   claim (result is none) == standing_out.passes_without_leaders(tally, batch, min_sample)
   claim if result is none { shows_outside_each_cavity(tally, batch) }
+  claim if result is some(held) { held.batch == Group { factor: :batch, number: batch } }
 
   var leaders = List<Group>(), rest = tally.batches[batch], contrasts = List<Contrast>()
   for cavity, in_cavity in tally.cavities {

@@ -80,6 +80,7 @@ test "a batch that's too small to blame isn't looked into" {
   expect judge(tally_from(counts_of("0/14 0/14, 14/14 0/14")), 30) == Judgment {
     verdict: :too_few([cavity(0), batch(1)]),
     withheld: [],
+    too_few: [cavity(0), batch(1)],
     flares: [Flare { cavity: 0, batch: 1 }],
   }
 }
@@ -144,9 +145,9 @@ test "a batch isn't blamed for a cavity that ran it alone, or made a few of its 
   expect verdict_on(rows, 30) == :entangled([cavity(2), batch(0)])
 }
 
-// NOTES.md asks the owner about this one.
-test "one that has too few parts isn't named beside one that's blamed" {
+test "one that has too few parts is listed beside one that's blamed, but isn't blamed" {
   expect verdict_on("0/100 0/100 100/100 29/29", 30) == :follows([cavity(2)])
+  expect judge(tally_from(counts_of("0/100 0/100 100/100 29/29")), 30).too_few == [cavity(3)]
 }
 
 test "every part isn't said if one stands out by a single flaw" {
