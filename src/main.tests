@@ -82,10 +82,13 @@ test "show stops at a damaged map, and says where it is" with scenarios {
     write_file("cut", bytes_of("maps")[..40])
     expect run_command("show cut") == CommandResult {
       ..refused("cut: map 2, at byte 21: it's cut short"),
-      stdout: "part P1 cavity 1 batch B7\nSS.\n..K\n\n",
+      stdout: "part P1 cavity 1 batch B7\nSS.\n..K\n\nincomplete\n",
     }
 
-    expect run_command("show sheet") == refused("sheet: map 1, at byte 0: it isn't a defect map")
+    junk = refused("sheet: map 1, at byte 0: it isn't a defect map")
+    expect run_command("show sheet") == junk
+    expect run_command("show maps sheet")
+      == CommandResult { ..junk, stdout: "{two_parts}\nincomplete\n" }
   })
 }
 

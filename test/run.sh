@@ -18,6 +18,16 @@ test "$status $(cat errors)" = '1 defectmap: -: --out would overwrite the sheet'
 "$PROGRAM" pack - -o from_stdin < sheet
 cmp maps from_stdin
 
+# Repacking a file with a damaged map leaves it alone. Each of these 1,920 maps takes up 20 bytes.
+seq -f 'part %04g cavity 1 batch B' 1920 | sed 'a\
+S.' | "$PROGRAM" pack - -o damaged
+printf X | dd of=damaged bs=1 seek=$((433 * 20 + 9)) conv=notrunc 2> errors
+cp damaged before
+status=0
+"$PROGRAM" show damaged 2> errors | "$PROGRAM" pack - -o damaged 2> pack_errors || status=$?
+cmp before damaged
+test "$status $(cat errors)" = '1 defectmap: damaged: map 434, at byte 8660: its checksum is wrong'
+
 # Output that can't be written is an exit code of 2, for every command.
 for command in 'show maps' 'verify maps' 'report maps -n 1' 'pack sheet -o /dev/stdout'; do
   status=0
