@@ -160,6 +160,37 @@ test "a report counts no file that has a damaged map" (seed: u64) with scenarios
   })
 }
 
+// Returns one to four inputs. Half of them are sound, and the rest are damaged or can't be read.
+fn draw_inputs(edit rng: random.Rng) -> List<Text> {
+  write_file("folder/maps", bytes_of("maps"))
+  List.filled_by(1 + rng.below(4), at => match rng.below(8) {
+    0 => "missing"
+    1 => "folder"
+    2 | 3 => {
+      write_file("damaged{at}", damage(bytes_of("maps"), edit rng))
+      "damaged{at}"
+    }
+    else => "maps"
+  })
+}
+
+test "repacking saves all of show's input, or changes nothing" (seed: u64) with scenarios {
+  with_tool(() => {
+    expect run_command("pack sheet -o maps") == CommandResult {}
+    var rng = random.new(seed)
+    inputs = draw_inputs(edit rng)
+    shown = run_command("show {inputs.join(" ")} {["", "--upright"][rng.below(2)]}")
+    write_file("saved", "as it was")
+    repacked = run_command("pack - -o saved", input: shown.stdout)
+    if shown.exit_code == 0 {
+      expect repacked.exit_code == 0
+      expect bytes_of("saved").size == inputs.sum(path => bytes_of(path).size)
+    } else {
+      expect repacked.exit_code == 1 and read_file("saved") == "as it was"
+    }
+  })
+}
+
 test "a file that's cut between two maps reads as a shorter one" with scenarios {
   with_tool(() => {
     expect run_command("pack sheet -o maps") == CommandResult {}
