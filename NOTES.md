@@ -2,7 +2,7 @@
 
 ## Open questions
 - **Should neighboring places be judged apart?** They're one spot if the cells between them reach a quarter of its height. So a cavity's own flaw beside a common one of the same kind, or its larger form of that flaw, can read as "every part". The cavity's map shows it.
-- **Should a file say where it ends?** A cut between two maps isn't noticed, nor an empty file among others. So if a pipe's writer fails midway, `report` judges the parts that came, and `pack` saves them over FILE, as in `show a.dm | pack - -o a.dm` with a damaged map. Only the writer's message says so. Noticing a cut needs a change of format.
+- **Should a file say where it ends?** A cut between two maps isn't noticed, nor an empty file among others. Noticing a cut needs a change of format.
 - **May a name have a full-width space?** The packed format allows one, but in a sheet it separates words. So `pack` can't read back what `show` prints for a tablet's batch 樹脂　A.
 
 ## Rules that must always hold

@@ -115,10 +115,20 @@ fn each_inspection(files: Files, visit: fn(Inspection, Place) fails BadInput | i
 
 fn show(files: Files, is_upright: Bool) {
   io.with_stdout(add => {
+    var has_printed = false
     each_inspection(files, (inspection, _) => {
       view = if is_upright { inspection.view.upright().held(Pose {}) } else { inspection.view }
       add("{sheet.format(Inspection { ..inspection, view })}\n")
-    })
+      has_printed = true
+    }) catch stop {
+      // A pipe doesn't carry the exit code, so this line keeps `pack` from saving only some maps.
+      // If it can't be written either, the first failure is still the one to report.
+      if has_printed {
+        add("incomplete\n") catch _ {}
+      }
+
+      fail stop
+    }
   })
 }
 
