@@ -132,7 +132,9 @@ test "report prints nothing if any of its input is wrong" with scenarios {
     )
     expect run_command("report - -n 1", input: bytes_of("maps")[..40])
       == refused("-: map 2, at byte 21: it's cut short")
-    expect run_command("report - -n 1") == refused("there are no maps to report on")
+    expect run_command("report - -n 1") == refused("-: it's empty")
+    write_file("empty", "")
+    expect run_command("report maps empty -n 30") == refused("empty: it's empty")
     for arguments in ["report maps", "report maps -n 0", "report -n 1"] {
       expect run_command(arguments) is CommandResult { exit_code: 2, stdout: "", .. }
     }
