@@ -193,6 +193,26 @@ test "repacking saves all of show's input, or changes nothing" (seed: u64) with 
   })
 }
 
+test "each command stops at an empty input, wherever it is, and names it" with scenarios {
+  with_tool(() => {
+    command = each("report -n 1", "show", "verify")
+    (empty, at) = (each("empty", "-"), each(0..=2))
+    write_file("empty", "")
+    var inputs = List<Text>(), shown = ""
+    for day in 0..2 {
+      entry = "part P{day} cavity 1 batch 1\nS.\n\n"
+      expect run_command("pack - -o day{day}", input: entry) == CommandResult {}
+      inputs.push("day{day}")
+      if day < at { shown.add(entry) }
+    }
+
+    inputs.insert(at, empty)
+    stdout = if command == "show" and at > 0 { "{shown}incomplete\n" } else { "" }
+    expect run_command("{command} {inputs.join(" ")} missing")
+      == CommandResult { ..refused("{empty}: it's empty"), stdout }
+  })
+}
+
 test "a file that's cut between two maps reads as a shorter one" with scenarios {
   with_tool(() => {
     expect run_command("pack sheet -o maps") == CommandResult {}
