@@ -2,7 +2,7 @@
 
 ## Open questions
 - **Should neighboring places be judged apart?** They're one spot if the cells between them reach a quarter of its height. So a cavity's own flaw beside a common one of the same kind, or its larger form of that flaw, can read as "every part". The cavity's map shows it.
-- **Should a file say where it ends?** A cut between two maps isn't noticed, nor an empty file among others. Noticing a cut needs a change of format.
+- **Should a file say where it ends?** A cut between two maps isn't noticed. Noticing a cut needs a change of format.
 - **May a name have a full-width space?** The packed format allows one, but in a sheet it separates words. So `pack` can't read back what `show` prints for a tablet's batch 樹脂　A.
 
 ## Rules that must always hold
@@ -24,7 +24,7 @@
 - One run covers one design of part. Maps whose upright sizes differ are refused, and so is a part's name that appears twice.
 - A cell holds one kind of mark. A name has up to 255 bytes and no ASCII space, and in a sheet no space of any kind.
 - Full-width and half-width forms of a name are the same name, and so are the other forms that Unicode's NFKC merges, such as ③ and 3. Upper and lower case differ.
-- `report` prints nothing if any map is damaged. `show` prints the maps before it. `pack` and `report` refuse input that has no maps.
+- `report` prints nothing if any map is damaged. `show` prints the maps before it. `pack` refuses a sheet that has no maps.
 - `pack` refuses to overwrite its own sheet, whether that's named or redirected to standard input. It can't tell where a pipe's text came from.
 - A file doesn't say how many maps it has, so one that's cut exactly between two maps reads as a shorter file.
 - Columns and rows count from 1, at the top left of the upright part.

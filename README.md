@@ -50,7 +50,7 @@ A cavity *flares* if it has the flaw on two or more of one batch's parts, and st
 | `verify MAPS...` | Reads each map with both readers, and stops at the first cell on which they differ |
 | `pack SHEET -o FILE` | Packs a sheet with the C module, and replaces FILE |
 
-`-` reads standard input. The exit code is 1 if the input is wrong or the readers differ, and 2 for a wrong option or a file that can't be read or written. c/defect_map.h gives the packed format.
+`-` reads standard input. `report`, `show` and `verify` refuse an empty input on reaching it, and name it. The exit code is 1 if the input is wrong or the readers differ, and 2 for a wrong option or a file that can't be read or written. c/defect_map.h gives the packed format.
 
 If `show` has printed a map and then stops on input that's refused or can't be read, its output ends with the line `incomplete`. `pack` refuses that line, so `show a.dm | pack - -o a.dm` leaves a damaged file alone.
 
@@ -92,6 +92,7 @@ src/layout.stet and src/standing_out.stet define a sound map and standing out fo
 - Which verdict is given when nothing is blamed, and just which are listed as withheld or as having too few parts. Verdicts on generated surveys are compared with a plain model's.
 - That the right cause is blamed, on examples and on simulated surveys in which one cavity runs most of a bad batch. A verdict is statistical, so it can be a false alarm.
 - That `pack` saves all of `show`'s input or changes nothing, on drawn lists of sound, damaged and unreadable files.
+- That an empty input is refused, by each command and in each place among others.
 - Reading sheets, wording the report and drawing maps. On generated surveys, the rates above the maps are compared with plain counts, and the whole report with that of the same parts held upright.
 
 A report on a million parts of 24 by 16 cells took about a second and 230 MB.

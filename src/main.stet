@@ -102,6 +102,9 @@ fn each_packed(files: Files, read: fn([u8], Place) -> Size fails BadInput | io.E
       input.skip(size)
       number += 1
     }
+
+    // A copy that failed can leave an empty file, whose parts mustn't be left out unnoticed.
+    if number == 1 { fail BadInput { message: "{file.text()}: it's empty" } }
   }
 }
 
@@ -170,7 +173,6 @@ fn read_survey(files: Files) -> Survey {
     }
   })
 
-  if survey.parts.is_empty() { fail BadInput { message: "there are no maps to report on" } }
   survey
 }
 
