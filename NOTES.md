@@ -1,9 +1,7 @@
 # Notes
 
 ## Open questions
-- **Should neighboring places be judged apart?** They're one spot if the cells between them reach a quarter of its height. So a cavity's own flaw beside a common one of the same kind, or its larger form of that flaw, can read as "every part". The cavity's map shows it.
-- **Should a file say where it ends?** A cut between two maps isn't noticed. Noticing a cut needs a change of format.
-- **May a name have a full-width space?** The packed format allows one, but in a sheet it separates words. So `pack` can't read back what `show` prints for a tablet's batch 樹脂　A.
+- **Should a chance of exactly 1% always count?** The chance is worked out in floating point, so an exact tie can fall on either side of the bar. 2 of 2 beside 0 of 23, among three pairs of cavity and batch, is exactly 1% and doesn't flare. The usual bar is the same wherever it's used, so settling ties would change other verdicts too.
 
 ## Rules that must always hold
 1. Turning or mirroring a part and its marks together never changes the finding.
@@ -17,19 +15,18 @@
 9. A flaw never follows every part while a cavity flares in a batch.
 
 ## Other rules
-- The packed layout is our own, in c/defect_map.h. Files from another tablet program need converting.
+README.md has the limits that are left as they are.
+
 - Cells are compared in two ways: `verify` compares the new reader's with the C reader's, and `report` compares them across parts. Packing stays in C.
 - The way a part was held is saved with its map. Marks alone can't say which way up a part was, so a wrongly recorded turn isn't noticed.
 - Marks that meet only at a corner touch, so a diagonal scratch is one flaw.
 - One run covers one design of part. Maps whose upright sizes differ are refused, and so is a part's name that appears twice.
 - A cell holds one kind of mark. A name has up to 255 bytes and no ASCII space, and in a sheet no space of any kind.
-- Full-width and half-width forms of a name are the same name, and so are the other forms that Unicode's NFKC merges, such as ③ and 3. Upper and lower case differ.
 - `report` prints nothing if any map is damaged. `show` prints the maps before it. `pack` refuses a sheet that has no maps.
 - `pack` refuses to overwrite its own sheet, whether that's named or redirected to standard input. It can't tell where a pipe's text came from.
-- A file doesn't say how many maps it has, so one that's cut exactly between two maps reads as a shorter file.
 - Columns and rows count from 1, at the top left of the upright part.
 - A spot is a peak in one kind's combined map that's on two or more parts and more than stray marks explain, with the touching cells that are too and that reach a quarter of its height.
-- The level of stray marks is at least what the typical cell has from flaws that cover under a quarter of the grid. So a larger flaw that stays in one place isn't taken for strays unless it covers every cell, but three or more smaller ones that cover over half of the grid between them can read as "in no one spot".
+- The level of stray marks is at least what the typical cell has from flaws that cover under a quarter of the grid.
 - A flaw counts at each spot that it covers a cell of. A kind's other flaws are judged together, as "in no one spot", or listed as strays if only one part has them.
 - A rate counts parts, so a part with two flaws at a spot counts once.
 - A cavity is compared with the other cavities in the batches that they shared, and a batch with the other batches in each cavity. Both sides of that comparison need the minimum sample.

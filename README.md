@@ -36,11 +36,9 @@ One that stands out on too few parts isn't blamed, but it's named even beside on
 
        cavity 4 isn't blamed: too few parts to compare, 29 of 29 parts (100.0%)
 
-A cavity *flares* if it has the flaw on two or more of one batch's parts, and stands out from the other cavities in that batch. That blames nothing, however few or many the parts, but it turns "every part" into "no clear pattern". Unless the verdict or an "isn't blamed" line names the cavity, it adds a line:
+A cavity *flares* if it has the flaw on two or more of one batch's parts, and stands out from the other cavities in that batch. That needs no minimum sample and blames nothing, but it turns "every part" into "no clear pattern". Unless the verdict or an "isn't blamed" line names the cavity, it adds a line:
 
        cavity 3 in batch B12: 20 of 20 parts (100.0%); the rest of that batch: 28 of 140 parts (20.0%)
-
-"Every part" can hide a cavity's own flaw that's right beside a common one of the same kind.
 
 ## Commands
 | Command | What it does |
@@ -50,7 +48,7 @@ A cavity *flares* if it has the flaw on two or more of one batch's parts, and st
 | `verify MAPS...` | Reads each map with both readers, and stops at the first cell on which they differ |
 | `pack SHEET -o FILE` | Packs a sheet with the C module, and replaces FILE |
 
-`-` reads standard input. `report`, `show` and `verify` refuse an empty input on reaching it, and name it. The exit code is 1 if the input is wrong or the readers differ, and 2 for a wrong option or a file that can't be read or written. c/defect_map.h gives the packed format.
+`-` reads standard input. `report`, `show` and `verify` refuse an empty input on reaching it, and name it. The exit code is 1 if the input is wrong or the readers differ, and 2 for a wrong option or a file that can't be read or written.
 
 If `show` has printed a map and then stops on input that's refused or can't be read, its output ends with the line `incomplete`. `pack` refuses that line, so `show a.dm | pack - -o a.dm` leaves a damaged file alone.
 
@@ -62,6 +60,14 @@ A sheet has a heading for each part, and then its grid as it was held, up to 255
     K...
 
 `.` is a clean cell. The flaws are S short shot, F flash, K sink mark, B burn, W weld line, L flow mark, Y splay, V void, P black speck, R scratch, C crack and O other.
+
+## Limits
+- The packed format is our own, in c/defect_map.h. Files from another tablet program need converting.
+- A file doesn't say how many maps it has, so one that's cut exactly between two maps reads as a shorter file. Nor does a sheet say where it ends, so if a pipe's writer is killed, `pack` may save just the maps that came.
+- Neighboring places join into one spot if the cells between them reach a quarter of its height. So a cavity's own flaw beside a common one of the same kind, or its larger form of that flaw, can read as "every part". The cavity's map shows it.
+- A flaw that covers a quarter of the grid or more, and stays in one place, isn't taken for stray marks unless it covers every cell. But three or more smaller ones that cover over half of the grid between them can read as "in no one spot".
+- Full-width and half-width forms of a name are the same name, and so are the other forms that Unicode's NFKC merges, such as ③ and 3. Upper and lower case differ.
+- A packed name may have a full-width space, but in a sheet that separates words. So `pack` can't read back what `show` prints for a tablet's batch 樹脂　A.
 
 ## What's proved
 NOTES.md has the rules. The proofs cover calls that finish, and don't rule out a crash. They follow a map from its bytes to the verdicts, and stop before anything is printed.
