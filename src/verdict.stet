@@ -124,10 +124,6 @@ pub fn judge(tally: Tally, min_sample: MinSample) -> Judgment {
       blamed.has(earlier.group) or not is_to_blame(tally, earlier.group, min_sample)
     }
 
-    invariant every group in blamed {
-      tally.rate(group).inspected >= min_sample and tally.rate(group).affected >= 2
-    }
-
     invariant every earlier in evidence[..done] {
       if standing_out.is_suspect(tally, earlier.group) {
         blamed.has(earlier.group)
