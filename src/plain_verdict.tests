@@ -34,7 +34,7 @@ fn contrasts(rows: Counts, column: Size) -> List<Contrast> {
     .filter(each => each.group.inspected > 0 and each.others.inspected > 0)
 }
 
-fn total(rates: [Rate]) -> Rate {
+pub fn total(rates: [Rate]) -> Rate {
   Rate { affected: rates.sum(rate => rate.affected), inspected: rates.sum(rate => rate.inspected) }
 }
 

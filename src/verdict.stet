@@ -321,12 +321,12 @@ pub fn within_batch(tally: Tally, cavity: Size, batch: Size) -> Contrast {
   Contrast { group: rate, others: tally.batches[batch].without(rate) }
 }
 
-fn is_suspect(rate: Rate, like_for_like: [Contrast], group_count: Size) -> Bool {
+pub fn is_suspect(rate: Rate, like_for_like: [Contrast], group_count: Size) -> Bool {
   rate.affected >= 2 and stands_out(like_for_like, group_count)
 }
 
 // Parts that had nothing to be compared with are no evidence, so they don't make up the sample.
-fn is_enough(rate: Rate, contrasts: [Contrast], min_sample: MinSample) -> Bool {
+pub fn is_enough(rate: Rate, contrasts: [Contrast], min_sample: MinSample) -> Bool {
   rate.inspected >= min_sample
     and contrasts.sum(each => each.group.inspected) >= min_sample
     and contrasts.sum(each => each.others.inspected) >= min_sample
