@@ -175,3 +175,38 @@ fn spread(counts: Counts, min_sample: Int) -> Verdict {
 
   if is_everywhere { :every_part } else { :no_pattern }
 }
+
+// Judges just the rows and columns that have parts, with the cavities in the order first seen.
+pub fn judge_alone(counts: Counts, min_sample: Int) -> Verdict {
+  var cavities = List<Size>(), batches = List<Size>()
+  for batch, row in counts {
+    for cavity, rate in row {
+      if rate.inspected == 0 { continue }
+      _ = cavities.push_unique(cavity)
+      _ = batches.push_unique(batch)
+    }
+  }
+
+  own = batches.map(batch => cavities.map(cavity => counts[batch][cavity]))
+  found = judge(own, min_sample).verdict
+  named = found.groups().map(group => {
+    numbers = if group.factor is :cavity { cavities } else { batches }
+    Group { ..group, number: numbers[group.number] }
+  })
+
+  match found {
+    :follows(_) => :follows(named)
+    :too_few(_) => :too_few(named)
+    :entangled(_) => :entangled(named)
+    else => found
+  }
+}
+
+// Draws one file of a survey with 5 cavities and 4 batches. It may have no parts from some of them.
+pub fn draw_file(edit rng: random.Rng) -> Counts {
+  var counts = draw_counts(edit rng), columns = [0, 1, 2, 3, 4]
+  counts.grow_to(4, [])
+  rng.shuffle(edit counts)
+  if rng.below(2) == 0 { rng.shuffle(edit columns) }
+  counts.map(row => columns.map(column => row.get(column) else Rate {}))
+}

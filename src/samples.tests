@@ -1,7 +1,7 @@
 // Helpers that make grids and counts for the tests.
 import random
 import ./grid { Grid, Kind, Mark, Position }
-import ./rates { Rate }
+import ./rates { Outcome, Rate }
 
 // The grids are small, and two kinds are common, so that generated marks often touch.
 pub type SmallSide = Int where 1 <= it <= 7
@@ -44,6 +44,20 @@ pub fn counts_of(rows: Str) -> Counts {
     [affected, inspected] = cell.split('/').filter_map(text => text.to_int()) else panic("a typo")
     Rate { affected, inspected }
   }))
+}
+
+// Returns a part for each one that's counted, by batch and then by cavity.
+pub fn outcomes_from(counts: Counts) -> List<Outcome> {
+  var outcomes = List<Outcome>()
+  for batch, row in counts {
+    for cavity, rate in row {
+      for at in 0..rate.inspected {
+        outcomes.push(Outcome { cavity, batch, is_affected: at < rate.affected })
+      }
+    }
+  }
+
+  outcomes
 }
 
 // Returns the bytes after one to four kinds of damage, which may by luck undo each other.

@@ -1,25 +1,14 @@
 import random
 import ./plain_verdict
 import ./rates { Outcome }
-import ./samples { Counts, counts_of }
+import ./samples { Counts, counts_of, outcomes_from }
 
 fn tally_of(outcomes: [Outcome]) -> Tally {
   cavities = Set.of(outcomes.map(each => each.cavity)).size
   Tally.of(outcomes, cavities, Set.of(outcomes.map(each => each.batch)).size)
 }
 
-fn tally_from(counts: Counts) -> Tally {
-  var outcomes = List<Outcome>()
-  for batch, row in counts {
-    for cavity, rate in row {
-      for at in 0..rate.inspected {
-        outcomes.push(Outcome { cavity, batch, is_affected: at < rate.affected })
-      }
-    }
-  }
-
-  tally_of(outcomes)
-}
+fn tally_from(counts: Counts) -> Tally { tally_of(outcomes_from(counts)) }
 
 fn verdict_on(rows: Str, min_sample: MinSample) -> Verdict {
   judge(tally_from(counts_of(rows)), min_sample).verdict
