@@ -1,7 +1,7 @@
 # Notes
 
 ## Open questions
-- **Should a cavity that gets worse only within a set-apart batch keep a flaw from being `better`?** A cavity is compared without those parts, so today it doesn't. If three cavities go from 40 of 40 to 0 of 40 in that batch, and a fourth from 0 of 40 to 40 of 40, the batch is better and so is the flaw. Only the after line's "follows cavity 4" shows it.
+- **Should a cavity that gets worse only within a set-apart batch keep a flaw from being `better`?** A cavity is compared without those parts, so today it doesn't. If five cavities go from 40 of 40 to 0 of 40 in that batch, and a sixth from 0 of 40 to 40 of 40, the batch is better and so is the flaw. Only the after line's "follows cavity 6" shows it.
 - **Do the "two or more parts" of `better` and `worse` have to be in cavities that ran on both sides?** Today any of the comparison's parts count, as they do when `report` blames. It only matters if a single flawed part stands out, which takes about 100 times as many parts on the other side.
 
 ## Rules that must always hold

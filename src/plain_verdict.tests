@@ -39,7 +39,7 @@ pub fn total(rates: [Rate]) -> Rate {
 }
 
 // The weights are multiplied by all their denominators, so nothing is rounded.
-fn stands_out(compared: [Contrast], group_count: Size) -> Bool {
+pub fn stands_out(compared: [Contrast], group_count: Size) -> Bool {
   var scale = 1, weights = 0, inside = 0, outside = 0
   for each in compared { scale *= each.group.inspected + each.others.inspected }
   for Contrast { group, others } in compared {

@@ -1,0 +1,86 @@
+// Compares two files slowly and plainly, by NOTES.md's words. It shares nothing with
+// progress.stet but the test of chance.
+import ./chance { Contrast }
+import ./comparison { Change, Comparison }
+import ./plain_verdict { stands_out, total }
+import ./progress { Line, Progress, Result, Standing }
+import ./rates { Group, Rate }
+import ./samples { Counts }
+
+// Returns each of these cavities' rates, in these batches.
+fn rates_in(counts: Counts, cavities: [Size], batches: [Size]) -> List<Rate> {
+  cavities.map(cavity => total(batches.map(batch => counts[batch][cavity])))
+}
+
+fn compare(before: [Rate], after: [Rate], divisor: Size, min_sample: Int) -> Comparison {
+  falls = List
+    .filled_by(before.size, at => Contrast { group: before[at], others: after[at] })
+    .filter(each => each.group.inspected > 0 and each.others.inspected > 0)
+  rises = falls.map(each => Contrast { group: each.others, others: each.group })
+  var change: Change = :not_clear
+  if total(before).affected >= 2 and stands_out(falls, divisor) { change = :better }
+  if total(after).affected >= 2 and stands_out(rises, divisor) { change = :worse }
+  if [falls, rises].any(side => side.sum(each => each.group.inspected) < min_sample) {
+    change = :too_few
+  }
+
+  Comparison { before: total(before), after: total(after), change }
+}
+
+pub fn judge(before: Counts, after: Counts, min_sample: Int) -> Progress {
+  cavities: List<Size> = List.filled_by(before[0].size, number => number)
+  batches: List<Size> = List.filled_by(before.size, number => number)
+  files = [before, after].map(counts => Standing {
+    rate: total(rates_in(counts, cavities, batches)),
+    verdict: plain_verdict.judge_alone(counts, min_sample),
+  })
+
+  set_apart = batches.filter(number => files.any(file => {
+    file.verdict is :follows(groups) and groups.has(Group { factor: :batch, number })
+  }))
+
+  kept = batches.filter(batch => not set_apart.has(batch))
+  (was, now) = (rates_in(before, cavities, kept), rates_in(after, cavities, kept))
+  all_cavities = compare(was, now, 1, min_sample)
+  var lines = List<Line>()
+  for number in cavities {
+    comparison = compare([was[number]], [now[number]], cavities.size, min_sample)
+    lines.push(Line { group: Group { factor: :cavity, number }, comparison })
+  }
+
+  for number in set_apart {
+    comparison = compare(before[number], after[number], batches.size, min_sample)
+    lines.push(Line { group: Group { factor: :batch, number }, comparison })
+  }
+
+  compared = lines.map(line => line.comparison) + [all_cavities]
+  changes = compared.map(each => each.change)
+  is_undecided = compared.any(
+    each => each.change is :too_few and total([each.before, each.after]).affected > 1
+  )
+    or cavities.any(cavity => {
+      before.sum(row => row[cavity].affected) > 1
+        and after.sum(row => row[cavity].inspected) < min_sample
+    })
+
+  result: Result = if changes.has(:better) and changes.has(:worse) {
+    :mixed
+  } else if changes.has(:worse) {
+    :worse
+  } else if is_undecided {
+    :undecided
+  } else if changes.has(:better) {
+    :better
+  } else {
+    :not_clear
+  }
+
+  Progress {
+    before: files[0],
+    after: files[1],
+    set_apart: Set.of(set_apart),
+    all_cavities,
+    lines,
+    result,
+  }
+}

@@ -1,0 +1,103 @@
+import random
+import ./plain_progress
+import ./plain_verdict
+import ./samples { Counts, counts_of, outcomes_from }
+
+fn progress_from(before: Counts, after: Counts, min_sample: MinSample) -> Progress {
+  judge(outcomes_from(before), outcomes_from(after), before[0].size, before.size, min_sample)
+}
+
+fn progress_of(before: Str, after: Str) -> Progress {
+  progress_from(counts_of(before), counts_of(after), 30)
+}
+
+fn result_of(before: Str, after: Str) -> Result { progress_of(before, after).result }
+
+test result_of {
+  "20/40 0/40", "0/40 0/40"   => :better
+  "20/40 0/40", "19/40 0/40"  => :not_clear
+  "20/40 0/40", "0/40 20/40"  => :mixed
+  "20/40 0/40", "20/40 20/40" => :worse
+  "20/40 0/40", "0/0 20/40"   => :worse
+}
+
+test "blocking off a cavity that had the flaw twice is no repair" {
+  expect result_of("20/40 0/40", "0/0 0/40") == :undecided
+  expect result_of("20/40 2/40", "0/40 0/29") == :undecided
+  expect result_of("20/40 2/40", "0/40 0/30") == :better
+  expect result_of("20/40 1/40", "0/40 0/0") == :better
+}
+
+test "a comparison with too few parts counts its flaws before and after together" {
+  expect result_of("20/40 1/9", "0/40 1/40") == :undecided
+  expect result_of("20/40 0/0", "0/40 2/40") == :undecided
+  expect result_of("20/40 0/0", "0/40 1/40") == :better
+}
+
+test "a bad batch that ran out is no repair, and a new one makes no cavity worse" {
+  (with_bad, without) = ("0/40 0/40, 20/40 20/40", "0/40 0/40, 0/0 0/0")
+  expect result_of(with_bad, without) == :undecided
+  expect result_of(without, with_bad) == :undecided
+  expect result_of(with_bad, "0/40 0/40, 0/40 0/40") == :better
+}
+
+test "a cavity's flaws before and its sample after include set-apart parts" {
+  before = "0/40 0/40, 20/40 20/40"
+  expect result_of(before, "0/40 0/14, 0/40 0/15") == :undecided
+  expect result_of(before, "0/40 0/15, 0/40 0/15") == :better
+}
+
+test "only blamed batches are set apart, and their lines go as first seen" {
+  (clean, bad) = ("0/80 0/80", "40/40 40/40")
+  both = progress_of("{clean}, {clean}, {bad}", "{bad}, {clean}, {clean}")
+  expect both.lines[2..].map(line => (line.group.number, line.comparison.change))
+    == [(0, :worse), (2, :better)]
+  for row in ["9/9 9/9", "40/40 0/0"] {
+    found = progress_of("{clean}, {row}", "{clean}, {clean}")
+    expect found.before.verdict.groups().has(Group { factor: :batch, number: 1 })
+    expect found.set_apart.is_empty()
+  }
+}
+
+// NOTES.md asks the owner about this.
+test "a cavity isn't compared by itself within a batch that's set apart" {
+  (clean, bad) = ("0/40 ".repeat(5), "40/40 ".repeat(5))
+  found = progress_of("{clean} 0/40, {bad} 0/40", "{clean} 0/40, {clean} 40/40")
+  expect found.set_apart.keys() == [1]
+  expect found.after.verdict == :follows([Group { factor: :cavity, number: 5 }])
+  expect found.result == :better
+}
+
+// Half of the time, the parts after are those before, with some pairs mended or hardly run.
+fn draw_after(before: Counts, edit rng: random.Rng) -> Counts {
+  if rng.below(2) == 0 { return plain_verdict.draw_file(edit rng) }
+  before.map(row => row.map(rate => match rng.below(8) {
+    0 => rate
+    1 => Rate { inspected: min(rate.inspected, 1) }
+    else => Rate { ..rate, affected: 0 }
+  }))
+}
+
+test "each flaw's progress agrees with the plain one" (seed: u64) {
+  var rng = random.new(seed)
+  for _ in 0..10 {
+    before = plain_verdict.draw_file(edit rng)
+    after = draw_after(before, edit rng)
+    min_sample = 1 + rng.below(40)
+    expect progress_from(before, after, min_sample)
+      == plain_progress.judge(before, after, min_sample)
+  }
+}
+
+// This doesn't look at the rules. Each cavity keeps its rate, and only runs more, less or not at
+// all.
+test "changing how much each cavity runs is never better or worse" (seed: u64) {
+  var rng = random.new(seed)
+  quarters = List.filled_by(2 + rng.below(4), _ => rng.below(5))
+  files = List.filled_by(2, _ => List.filled_by(quarters.size, cavity => {
+    fours = max([0, 1, 10, 100][rng.below(4)], Int(cavity == 0))
+    Rate { affected: fours * quarters[cavity], inspected: fours * 4 }
+  }))
+
+  expect progress_from([files[0]], [files[1]], 1 + rng.below(40)).result is :undecided | :not_clear
+}
