@@ -47,7 +47,7 @@ spec fn is_affected(part: Int, sightings: [Sighting]) -> Bool {
   any sighting in sightings { sighting.part == part }
 }
 
-spec fn outcomes_of(survey: Survey, sightings: [Sighting]) -> [Outcome] {
+pub spec fn outcomes_of(survey: Survey, sightings: [Sighting]) -> [Outcome] {
   range_list(0, survey.parts.size).map(at => {
     Part { cavity, batch, .. } = survey.parts[at]
     Outcome { cavity, batch, is_affected: is_affected(at, sightings) }
@@ -191,6 +191,13 @@ fn count(survey: Survey, sightings: [Sighting]) -> Tally {
   claim counts_every_part(result, survey)
   claim result.counts_affected(outcomes_of(survey, sightings))
 
+  Tally.of(list_outcomes(survey, sightings), survey.cavities.list.size, survey.batches.list.size)
+}
+
+// Returns an outcome for each of the survey's parts, in their order.
+pub fn list_outcomes(survey: Survey, sightings: [Sighting]) -> List<Outcome> {
+  claim result == outcomes_of(survey, sightings)
+
   // A part with several of these flaws is still one affected part.
   var has_flaw = List.filled(survey.parts.size, false)
   for done, sighting in sightings {
@@ -206,6 +213,5 @@ fn count(survey: Survey, sightings: [Sighting]) -> Tally {
     outcomes.push(Outcome { cavity: part.cavity, batch: part.batch, is_affected: has_flaw[at] })
   }
 
-  prove outcomes == outcomes_of(survey, sightings)
-  Tally.of(outcomes, survey.cavities.list.size, survey.batches.list.size)
+  outcomes
 }

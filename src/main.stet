@@ -7,6 +7,8 @@ import ./drawing
 import ./findings
 import ./grid { Inspection, Pose }
 import ./packed
+import ./repair
+import ./repair_report
 import ./report
 import ./sheet
 import ./survey { Survey }
@@ -16,6 +18,7 @@ import ./verify
 // Traces recurring flaws on molded parts to a mold cavity or a material batch.
 type Command =
   | report(maps: Files, ReportOptions)  // say what each recurring flaw follows
+  | compare(before: cli.FileOrDash, after: cli.FileOrDash, CompareOptions)  // check a repair
   | pack(sheet: cli.FileOrDash, PackOptions)  // pack maps that are typed as text
   | show(maps: Files, ShowOptions)  // print packed maps as text
   | verify(maps: Files)  // check that the new reader and the C reader agree on every cell
@@ -25,6 +28,10 @@ type Files = List<cli.FileOrDash> where it.size > 0
 data ReportOptions {
   min_sample: MinSample,  // blame no cavity or batch on fewer parts than this
   all: Bool,              // draw every cavity and batch, however many there are
+}
+
+data CompareOptions {
+  min_sample: MinSample,  // call nothing better or worse on fewer parts than this
 }
 
 data PackOptions {
@@ -37,6 +44,7 @@ data ShowOptions {
 
 Command is cli.Cli
 ReportOptions is cli.Cli { min_sample as "-n --min-sample N" }
+CompareOptions is cli.Cli { min_sample as "-n --min-sample N" }
 ShowOptions is cli.Cli
 PackOptions is cli.Cli { out as "-o --out FILE" }
 
@@ -162,6 +170,11 @@ fn read_survey(files: Files) -> Survey {
   claim if succeeds { result.parts.size == packed.read.calls.size }
 
   var survey = Survey.new()
+  add_maps(edit survey, files)
+  survey
+}
+
+fn add_maps(edit survey: Survey, files: Files) {
   each_inspection(files, (inspection, place) => {
     survey.add(inspection) catch refusal {
       fail place.bad(match refusal {
@@ -172,8 +185,6 @@ fn read_survey(files: Files) -> Survey {
       })
     }
   })
-
-  survey
 }
 
 fn print_report(files: Files, options: ReportOptions) {
@@ -195,9 +206,25 @@ fn print_report(files: Files, options: ReportOptions) {
   })
 }
 
+fn print_comparison(before: cli.FileOrDash, after: cli.FileOrDash, min_sample: MinSample) {
+  // One survey has both files, so that they agree on the flaws and their spots.
+  var survey = read_survey([before])
+  before_size = survey.parts.size
+  add_maps(edit survey, [after])
+
+  found = findings.find(survey, min_sample)
+  checks = found
+    .filter(each => each.is_recurring())
+    .map(each => repair.check(survey, before_size, each.cluster, min_sample))
+  io.with_stdout(add => {
+    add(repair_report.summary(survey, before_size, found, checks, min_sample))
+  })
+}
+
 fn run(command: Command) {
   match command {
     :report(files, options) => print_report(files, options)
+    :compare(before, after, options) => print_comparison(before, after, options.min_sample)
     :pack(file, options) => pack(file, options.out.path())
     :show(files, options) => show(files, options.upright)
     :verify(files) => compare_readers(files)

@@ -257,9 +257,14 @@ fn draw_parts(edit rng: random.Rng) -> List<Drawn> {
   })
 }
 
-// This turns rows of text, so it shares nothing with grid.stet.
 fn sheet_entry(number: Int, part: Drawn, is_mirrored: Bool, quarter_turns: Int) -> Text {
-  var rows = part.rows.map(row => row.char_list().map(cell => "{cell}"))
+  held = as_held(part.rows, is_mirrored, quarter_turns)
+  "part {number} cavity {part.cavity} batch {part.batch} {held}"
+}
+
+// Returns the end of a heading, and the grid. This turns text, so it shares nothing with grid.stet.
+fn as_held(upright: [Text], is_mirrored: Bool, quarter_turns: Int) -> Text {
+  var rows = upright.map(row => row.char_list().map(cell => "{cell}"))
   if is_mirrored { rows = rows.map(row => row.reversed()) }
   for _ in 0..quarter_turns {
     rows = List.filled_by(rows[0].size, x => rows.reversed().map(row => row[x]))
@@ -267,7 +272,7 @@ fn sheet_entry(number: Int, part: Drawn, is_mirrored: Bool, quarter_turns: Int) 
 
   pose = "{if is_mirrored { "mirrored" } else { "" }} turned {90 * quarter_turns}"
   grid = rows.map(row => row.join("")).join("\n")
-  "part {number} cavity {part.cavity} batch {part.batch} {pose}\n{grid}\n"
+  "{pose}\n{grid}\n"
 }
 
 fn report_on(entries: [Text], options: Str) -> Text {
@@ -338,5 +343,148 @@ test "each printed rate is that of a plain count, with the clean parts" (seed: u
     }
 
     expect captions == expected
+  })
+}
+
+fn comparison_of(before: Str, after: Str, options: Str) -> Text {
+  expect run_command("pack - -o before", input: before) == CommandResult {}
+  expect run_command("pack - -o after", input: after) == CommandResult {}
+  result = run_command("compare before after {options}")
+  expect result.exit_code == 0 and result.stderr == ""
+  result.stdout
+}
+
+// Each cavity makes 20 parts of each batch, which are held in every way. A flaw is its letter, the
+// words that pick its cavity or batch, and how many of each 20 have it.
+fn trial(name: Str, cavities: [Int], batches: [Int], flaws: [(Str, Str, Int)]) -> Text {
+  var text = ""
+  for batch in batches {
+    for cavity in cavities {
+      source = "cavity {cavity} batch B{batch}"
+      for at in 0..20 {
+        letters = flaws.filter(flaw => source.contains(flaw.1) and at < flaw.2).map(flaw => flaw.0)
+        row = "F S K W L Y P C".words()
+          .map(letter => if letters.has(letter) { letter } else { "." })
+        text.add("part {name}{batch}-{cavity}-{at} {source} ")
+        text.add(as_held([row.join("")], at % 8 >= 4, at % 4))
+      }
+    }
+  }
+
+  text
+}
+
+fn before_repair() -> Text {
+  trial(
+    "A",
+    [1, 2, 3, 4],
+    [1, 2, 3, 4],
+    [
+      ("W", "", 8),
+      ("L", "", 4),
+      ("K", "cavity 2", 10),
+      ("F", "cavity 3", 12),
+      ("Y", "batch B1", 11),
+      ("P", "batch B2", 14),
+      ("C", "cavity 4 batch B1", 1),
+    ],
+  )
+}
+
+fn after_repair() -> Text {
+  trial(
+    "R",
+    [1, 2, 3, 4],
+    [2, 5, 6],
+    [("W", "", 7), ("L", "", 1), ("S", "cavity 1", 9), ("K", "cavity 4", 10)],
+  )
+}
+
+const repaired_output: Str = embed "golden/repaired.txt"
+const reversed_output: Str = embed "golden/reversed.txt"
+const blocked_output: Str = embed "golden/blocked.txt"
+
+test "compare says which flaws a repair made better or worse" with scenarios {
+  with_tool(() => {
+    expect comparison_of(before_repair(), after_repair(), "--min-sample 30") == repaired_output
+  })
+}
+
+test "compare can call a flaw worse, but not better, while each cavity is short of parts"
+    with scenarios {
+  with_tool(() => {
+    expect comparison_of(after_repair(), before_repair(), "-n 61") == reversed_output
+  })
+}
+
+test "compare doesn't take a blocked cavity or a change of batch for a repair" with scenarios {
+  with_tool(() => {
+    blocked = trial(
+      "K",
+      [5, 4, 2, 1],
+      [7, 8],
+      [
+        ("W", "cavity 4", 18),
+        ("W", "cavity 2", 8),
+        ("W", "cavity 1", 18),
+        ("P", "cavity 4 batch B8", 10),
+        ("P", "cavity 2 batch B8", 10),
+        ("P", "cavity 1 batch B8", 10),
+      ],
+    )
+    expect comparison_of(before_repair(), blocked, "-n 40") == blocked_output
+  })
+}
+
+test "a flaw recurs if it's on one part of each file" with scenarios {
+  with_tool(() => {
+    (first, second) = ("part 1 cavity 1 batch A\n", "part 2 cavity １ batch A\n")
+    expect comparison_of("{first}S..", "{second}...", "-n 1") == """
+      Before: 1 part (0 clean) from 1 cavity and 1 batch.
+      After: 1 part (1 clean) from 1 cavity and 1 batch.
+      Minimum sample: 1.
+
+      No flaw recurs.
+      Strays that don't recur: short shot.
+
+      """
+    expect comparison_of("{first}S..", "{second}S..", "-n 1").contains("""
+      1. short shot at column 1, row 1: no clear change
+         before: 1 of 1 part (100.0%)
+         after: 1 of 1 part (100.0%)
+         all cavities: no clear change
+         cavity 1: no clear change, 1 of 1 part (100.0%) to 1 of 1 part (100.0%)
+
+      """)
+  })
+}
+
+test "compare takes and refuses just the inputs that report does" with scenarios {
+  with_tool(() => {
+    _ = comparison_of(two_parts, "part P3 cavity 1 batch B7\n...\n...", "-n 1")
+    expect run_command("pack - -o tall", input: "part P4 cavity 1 batch B7\n.\n.")
+      == CommandResult {}
+    write_file("empty", "")
+    write_file("cut", bytes_of("before")[..40])
+    names = ["before", "after", "-", "tall", "empty", "cut", "missing"]
+    for first in names {
+      for second in names {
+        reported = run_command("report {first} {second} -n 1", input: bytes_of("after"))
+        compared = run_command("compare {first} {second} -n 1", input: bytes_of("after"))
+        if reported.exit_code == 0 {
+          expect compared.exit_code == 0
+          expect compared == run_command("compare {"{first} {second}".replace("-", "after")} -n 1")
+        } else {
+          expect compared == reported
+        }
+      }
+    }
+
+    expect run_command("compare before before -n 30")
+      == refused("before: map 1, at byte 0: part P1 was already counted")
+    expect run_command("compare before empty -n 30") == refused("empty: it's empty")
+    for rest in ["-n 1", "after", "after -n 0", "after tall -n 1", "after -n 1 --all"] {
+      expect run_command("compare before {rest}") is CommandResult { exit_code: 2, stdout: "", .. }
+    }
   })
 }

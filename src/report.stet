@@ -3,20 +3,27 @@ import printf
 import ./clusters { Cluster }
 import ./findings { Finding }
 import ./rates { Factor, Group, Rate, Tally }
-import ./survey { Survey }
+import ./survey { Part, Survey }
 import ./verdict { Flare, MinSample, Verdict }
 
 pub fn summary(survey: Survey, findings: [Finding], min_sample: MinSample) -> Text {
-  parts = survey.parts.size.with_noun("part", "parts")
-  cavities = survey.cavities.list.size.with_noun("cavity", "cavities")
-  batches = survey.batches.list.size.with_noun("batch", "batches")
-  clean = survey.parts.count(part => part.flaws.is_empty()).with_commas()
-  var text =
-    "{parts} ({clean} clean) from {cavities} and {batches}. Minimum sample: {min_sample}.\n\n"
+  parts = census(survey.parts, survey.cavities.list.size, survey.batches.list.size)
+  recurring = findings.filter(finding => finding.is_recurring()).map(each => describe(survey, each))
+  "{parts}. Minimum sample: {min_sample}.\n\n{list_flaws(recurring, findings)}"
+}
 
-  recurring = findings.filter(finding => finding.is_recurring())
+pub fn census(parts: [Part], cavity_count: Size, batch_count: Size) -> Text {
+  cavities = cavity_count.with_noun("cavity", "cavities")
+  batches = batch_count.with_noun("batch", "batches")
+  clean = parts.count(part => part.flaws.is_empty()).with_commas()
+  "{parts.size.with_noun("part", "parts")} ({clean} clean) from {cavities} and {batches}"
+}
+
+// Numbers the descriptions of the findings that recur, and names the other findings as strays.
+pub fn list_flaws(recurring: [Text], findings: [Finding]) -> Text {
+  var text = ""
   if recurring.is_empty() { text.add("No flaw recurs.\n") }
-  for at, finding in recurring { text.add("{at + 1}. {describe(survey, finding)}") }
+  for at, description in recurring { text.add("{at + 1}. {description}") }
 
   one_offs =
     findings.filter(finding => not finding.is_recurring()).map(each => each.cluster.kind.title)
@@ -73,7 +80,7 @@ pub fn headline(survey: Survey, finding: Finding) -> Text {
   "{title(survey, finding.cluster)}: {conclusion(survey, finding.verdict)}"
 }
 
-fn title(survey: Survey, cluster: Cluster) -> Text {
+pub fn title(survey: Survey, cluster: Cluster) -> Text {
   spot = cluster.spot else return "{cluster.kind.title} in no one spot"
   width = survey.grid_shape().width
   columns = span("column", spot.map(cell => cell % width))
@@ -88,7 +95,7 @@ pub fn span(noun: Str, positions: [Int]) -> Text {
   if first == last { "{noun} {first + 1}" } else { "{noun}s {first + 1}-{last + 1}" }
 }
 
-fn conclusion(survey: Survey, verdict: Verdict) -> Text {
+pub fn conclusion(survey: Survey, verdict: Verdict) -> Text {
   named = names(survey, verdict.groups())
   match verdict {
     :follows(_) => "follows {named}"
@@ -108,7 +115,7 @@ pub fn name(survey: Survey, group: Group) -> Text {
   printf.replace_control_chars("{group.factor.name} {survey.names(group.factor)[group.number]}")
 }
 
-fn parts_text(rate: Rate) -> Text {
+pub fn parts_text(rate: Rate) -> Text {
   "{rate.affected.with_commas()} of {rate.inspected.with_noun("part", "parts")} ({percent(rate)})"
 }
 

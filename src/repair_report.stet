@@ -1,0 +1,59 @@
+// Puts the check of a repair into words.
+import ./comparison { Comparison }
+import ./findings { Finding }
+import ./progress { Standing }
+import ./rates { Rate }
+import ./repair { Check }
+import ./report
+import ./survey { Part, Survey }
+import ./verdict { MinSample }
+
+// There's a check for each of the findings that recur.
+pub fn summary(
+  survey: Survey,
+  before_size: Size,
+  findings: [Finding],
+  checks: [Check],
+  min_sample: MinSample,
+) -> Text {
+  var text = "Before: {census(survey.parts[..before_size])}.\n"
+  text.add("After: {census(survey.parts[before_size..])}.\n")
+  text.add("Minimum sample: {min_sample}.\n\n")
+  text + report.list_flaws(checks.map(check => describe(survey, check)), findings)
+}
+
+fn census(parts: [Part]) -> Text {
+  cavities = Set.of(parts.map(part => part.cavity))
+  batches = Set.of(parts.map(part => part.batch))
+  report.census(parts, cavities.size, batches.size)
+}
+
+pub fn headline(survey: Survey, check: Check) -> Text {
+  "{report.title(survey, check.cluster)}: {check.progress.result.title}"
+}
+
+fn describe(survey: Survey, check: Check) -> Text {
+  var text = "{headline(survey, check)}\n"
+  text.add("   before: {standing_text(survey, check.progress.before)}\n")
+  text.add("   after: {standing_text(survey, check.progress.after)}\n")
+  text.add("   all cavities: {check.progress.all_cavities.change.title}\n")
+  for line in check.progress.lines {
+    text.add("   {report.name(survey, line.group)}: {comparison_text(line.comparison)}\n")
+  }
+
+  text
+}
+
+fn standing_text(survey: Survey, standing: Standing) -> Text {
+  rate = report.parts_text(standing.rate)
+  if standing.rate.affected < 2 { return rate }
+  "{rate}, {report.conclusion(survey, standing.verdict)}"
+}
+
+fn comparison_text(compared: Comparison) -> Text {
+  "{compared.change.title}, {side_text(compared.before)} to {side_text(compared.after)}"
+}
+
+fn side_text(rate: Rate) -> Text {
+  if rate.inspected == 0 { "no parts" } else { report.parts_text(rate) }
+}
