@@ -2,7 +2,9 @@
 import unicode
 import ./clusters { Sighting }
 import ./findings { Finding }
+import ./progress { Line, Progress }
 import ./rates { Factor, Group, Rate }
+import ./repair { Check }
 import ./report
 import ./spots { Heat }
 import ./survey { Survey }
@@ -31,23 +33,77 @@ data Window { columns: Range, rows: Range }
 type Panel = List<Text>
 
 pub fn draw(survey: Survey, finding: Finding, draws_all: Bool) -> Text {
-  shape = survey.grid_shape()
   sightings = finding.cluster.sightings
-  marks = sightings.flat_map(sighting => sighting.flaw_in(survey).marks)
-  window = Window {
-    columns: range(marks.map(mark => Int(mark.x)), shape.width),
-    rows: range(marks.map(mark => Int(mark.y)), shape.height),
-  }
-
-  columns = report.span("column", [window.columns.first, window.columns.last])
-  rows = report.span("row", [window.rows.first, window.rows.last])
-  var text = "Showing {columns}, {rows}.\n"
+  window = Window.around(sightings, survey)
+  var text = window.heading()
   text.add(side_by_side([panel("all parts", finding.tally.overall, sightings, survey, window)]))
   for factor in Factor.all {
     text.add(side_by_side(panels(survey, finding, factor, window, draws_all)))
   }
 
   text
+}
+
+// Draws before beside after, for all the parts and for each line that's better or worse.
+pub fn draw_repair(survey: Survey, before_size: Size, check: Check) -> Text {
+  Check { cluster, progress } = check
+  window = Window.around(cluster.sightings, survey)
+  before = cluster.sightings.filter(sighting => sighting.part < before_size)
+  after = cluster.sightings.filter(sighting => sighting.part >= before_size)
+  var text = window.heading()
+  text.add(side_by_side([
+    panel("all parts before", progress.before.rate, before, survey, window),
+    panel("all parts after", progress.after.rate, after, survey, window),
+  ]))
+
+  before_by_line = by_line(before, survey, progress)
+  after_by_line = by_line(after, survey, progress)
+  for Line { group, comparison } in progress.lines {
+    if comparison.change is :too_few | :not_clear { continue }
+    name = report.name(survey, group)
+    text.add(side_by_side([
+      panel("{name} before", comparison.before, before_by_line[group], survey, window),
+      panel("{name} after", comparison.after, after_by_line[group], survey, window),
+    ]))
+  }
+
+  text
+}
+
+// A part counts in its batch's line if that's set apart, and otherwise in its cavity's.
+fn by_line(
+  sightings: [Sighting],
+  survey: Survey,
+  progress: Progress,
+) -> Map<Group, List<Sighting>> {
+  var found = Map.of(progress.lines, line => (line.group, List<Sighting>()))
+  for sighting in sightings {
+    part = survey.parts[sighting.part]
+    group = if progress.set_apart.has(part.batch) {
+      Group { factor: :batch, number: part.batch }
+    } else {
+      Group { factor: :cavity, number: part.cavity }
+    }
+
+    found[group].push(sighting)
+  }
+
+  found
+}
+
+fn Window.around(sightings: [Sighting], survey: Survey) -> Window {
+  shape = survey.grid_shape()
+  marks = sightings.flat_map(sighting => sighting.flaw_in(survey).marks)
+  Window {
+    columns: range(marks.map(mark => Int(mark.x)), shape.width),
+    rows: range(marks.map(mark => Int(mark.y)), shape.height),
+  }
+}
+
+fn Window.heading(self) -> Text {
+  columns = report.span("column", [@columns.first, @columns.last])
+  rows = report.span("row", [@rows.first, @rows.last])
+  "Showing {columns}, {rows}.\n"
 }
 
 fn range(marked: [Int], side: Int) -> Range {

@@ -199,8 +199,7 @@ fn print_report(files: Files, options: ReportOptions) {
   io.with_stdout(add => {
     add(report.summary(survey, found, options.min_sample))
     for at, finding in found.filter(each => each.is_recurring()) {
-      if at == 0 { add("\n{drawing.legend}") }
-      add("\n== {at + 1}. {report.headline(survey, finding)}\n")
+      add(maps_heading(at, report.headline(survey, finding)))
       add(drawing.draw(survey, finding, options.all))
     }
   })
@@ -218,7 +217,17 @@ fn print_comparison(before: cli.FileOrDash, after: cli.FileOrDash, min_sample: M
     .map(each => repair.check(survey, before_size, each.cluster, min_sample))
   io.with_stdout(add => {
     add(repair_report.summary(survey, before_size, found, checks, min_sample))
+    for at, check in checks {
+      add(maps_heading(at, repair_report.headline(survey, check)))
+      add(drawing.draw_repair(survey, before_size, check))
+    }
   })
+}
+
+// The legend comes once, before the first flaw's maps.
+fn maps_heading(at: Size, headline: Str) -> Text {
+  legend = if at == 0 { "\n{drawing.legend}" } else { "" }
+  "{legend}\n== {at + 1}. {headline}\n"
 }
 
 fn run(command: Command) {

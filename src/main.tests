@@ -488,3 +488,89 @@ test "compare takes and refuses just the inputs that report does" with scenarios
     }
   })
 }
+
+test "a pair of maps is cropped to the marks of both files" with scenarios {
+  with_tool(() => {
+    before = "part 1 cavity 1 batch A\n{".".repeat(34)}S....."
+    after = "part 2 cavity 1 batch A\n{".".repeat(34)}..S..."
+    expect comparison_of(before, after, "-n 1").ends_with("""
+      Showing columns 33-39, row 1.
+
+      all parts before    all parts after
+      1/1 100.0%          1/1 100.0%
+      . . # . . . .       . . . . # . .
+
+      """)
+  })
+}
+
+// Returns a file of 4 cavities and 3 batches, with short shots from one cavity and from one batch.
+fn draw_trial(edit rng: random.Rng) -> List<Drawn> {
+  (bad_cavity, bad_batch) = (rng.below(4), rng.below(3))
+  List.filled_by(100 + rng.below(60), _ => {
+    (cavity, batch) = (rng.below(4), rng.below(3))
+    is_short = rng.below(20) < if cavity == bad_cavity or batch == bad_batch { 19 } else { 1 }
+    rows: List<Text> = [if is_short { "S.." } else { "..." }, ["...", ".FF", "..K"][rng.below(3)]]
+    Drawn { cavity, batch, rows }
+  })
+}
+
+// The parts are numbered from `first`. `pose` picks one of the 8 ways to hold each, and 0 is
+// upright.
+fn sheet_of(parts: [Drawn], first: Int, pose: fn() -> Int) -> Text {
+  var text = ""
+  for at, part in parts {
+    way = pose()
+    text.add(sheet_entry(first + at, part, way >= 4, way % 4))
+  }
+
+  text
+}
+
+test "the whole comparison is the same, however each part was held" (seed: u64) with scenarios {
+  with_tool(() => {
+    var rng = random.new(seed)
+    before = draw_trial(edit rng)
+    after = draw_trial(edit rng)
+    held_before = sheet_of(before, 0, () => rng.below(8))
+    held_after = sheet_of(after, 1000, () => rng.below(8))
+    expect comparison_of(held_before, held_after, "-n 10")
+      == comparison_of(sheet_of(before, 0, () => 0), sheet_of(after, 1000, () => 0), "-n 10")
+  })
+}
+
+test "each pair of maps is drawn from its line's parts, with the clean ones" (seed: u64)
+    with scenarios {
+  with_tool(() => {
+    var rng = random.new(seed)
+    before = draw_trial(edit rng)
+    after = draw_trial(edit rng)
+    text = comparison_of(sheet_of(before, 0, () => 0), sheet_of(after, 1000, () => 0), "-n 10")
+    sections = text.split_text(". short shot").list()
+    lines = sections[1].replace("\n   ", "|").lines()[0]
+    maps = sections[2].cut_text("\n== ").0
+
+    // Each caption's rate, and the shade of the first cell below it.
+    var captions = Map<Text, Text>(), shades = List<Text>()
+    names = lines.split('|')
+      .list()[4..]
+      .filter(line => line.contains(": better,") or line.contains(": worse,"))
+    for name in ["all parts"] + names.map(line => line.cut(':').0) {
+      for (side, parts) in [("before", before), ("after", after)] {
+        own = parts.filter(part => {
+          is_set_apart = lines.contains("|batch {part.batch}:")
+          name == "all parts"
+            or name == if is_set_apart { "batch {part.batch}" } else { "cavity {part.cavity}" }
+        })
+
+        captions["{name} {side}"] = caption_rate(own)
+        tenths = 10 * short_shots(own) / own.size
+        shades.push(if short_shots(own) == 0 { "." } else { "+123456789#"[tenths..tenths + 1] })
+      }
+    }
+
+    expect short_shot_captions(text) == captions
+    top_rows = maps.split_text("\n\n").list()[1..].map(pair => pair.lines()[2].words().list())
+    expect top_rows.flat_map(cells => [cells[0], cells[3]]).join("") == shades.join("")
+  })
+}

@@ -60,3 +60,72 @@ Minimum sample: 40.
    cavity 4: no clear change, 0 of 80 parts (0.0%) to 0 of 40 parts (0.0%)
    cavity 5: too few parts, no parts to 0 of 40 parts (0.0%)
 Strays that don't recur: crack.
+
+The maps are upright. Each cell shows the share of the map's parts that have the flaw there:
+. none   + under 10%   1-9 at least that many tenths   # all
+
+== 1. weld line at column 4, row 1: worse
+Showing columns 1-8, row 1.
+
+all parts before    all parts after
+128/320 40.0%       88/160 55.0%
+. . . 4 . . . .     . . . 5 . . . .
+
+cavity 1 before    cavity 1 after
+32/80 40.0%        36/40 90.0%
+. . . 4 . . . .    . . . 9 . . . .
+
+cavity 4 before    cavity 4 after
+32/80 40.0%        36/40 90.0%
+. . . 4 . . . .    . . . 9 . . . .
+
+== 2. black speck at column 7, row 1: undecided
+Showing columns 1-8, row 1.
+
+all parts before    all parts after
+56/320 17.5%        30/160 18.8%
+. . . . . . 1 .     . . . . . . 1 .
+
+== 3. flow mark at column 5, row 1: undecided
+Showing columns 1-8, row 1.
+
+all parts before    all parts after
+64/320 20.0%        0/160 0.0%
+. . . . 2 . . .     . . . . . . . .
+
+cavity 1 before    cavity 1 after
+16/80 20.0%        0/40 0.0%
+. . . . 2 . . .    . . . . . . . .
+
+cavity 2 before    cavity 2 after
+16/80 20.0%        0/40 0.0%
+. . . . 2 . . .    . . . . . . . .
+
+cavity 4 before    cavity 4 after
+16/80 20.0%        0/40 0.0%
+. . . . 2 . . .    . . . . . . . .
+
+== 4. flash at column 1, row 1: undecided
+Showing columns 1-8, row 1.
+
+all parts before    all parts after
+48/320 15.0%        0/160 0.0%
+1 . . . . . . .     . . . . . . . .
+
+== 5. splay at column 6, row 1: undecided
+Showing columns 1-8, row 1.
+
+all parts before    all parts after
+44/320 13.8%        0/160 0.0%
+. . . . . 1 . .     . . . . . . . .
+
+== 6. sink mark at column 3, row 1: better
+Showing columns 1-8, row 1.
+
+all parts before    all parts after
+40/320 12.5%        0/160 0.0%
+. . 1 . . . . .     . . . . . . . .
+
+cavity 2 before    cavity 2 after
+40/80 50.0%        0/40 0.0%
+. . 5 . . . . .    . . . . . . . .

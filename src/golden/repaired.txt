@@ -61,3 +61,75 @@ Minimum sample: 30.
    cavity 3: no clear change, 0 of 80 parts (0.0%) to 0 of 60 parts (0.0%)
    cavity 4: no clear change, 0 of 80 parts (0.0%) to 0 of 60 parts (0.0%)
 Strays that don't recur: crack.
+
+The maps are upright. Each cell shows the share of the map's parts that have the flaw there:
+. none   + under 10%   1-9 at least that many tenths   # all
+
+== 1. weld line at column 4, row 1: no clear change
+Showing columns 1-8, row 1.
+
+all parts before    all parts after
+128/320 40.0%       84/240 35.0%
+. . . 4 . . . .     . . . 3 . . . .
+
+== 2. flow mark at column 5, row 1: better
+Showing columns 1-8, row 1.
+
+all parts before    all parts after
+64/320 20.0%        12/240 5.0%
+. . . . 2 . . .     . . . . + . . .
+
+== 3. sink mark at column 3, row 1: mixed
+Showing columns 1-8, row 1.
+
+all parts before    all parts after
+40/320 12.5%        30/240 12.5%
+. . 1 . . . . .     . . 1 . . . . .
+
+cavity 2 before    cavity 2 after
+40/80 50.0%        0/60 0.0%
+. . 5 . . . . .    . . . . . . . .
+
+cavity 4 before    cavity 4 after
+0/80 0.0%          30/60 50.0%
+. . . . . . . .    . . 5 . . . . .
+
+== 4. black speck at column 7, row 1: better
+Showing columns 1-8, row 1.
+
+all parts before    all parts after
+56/320 17.5%        0/240 0.0%
+. . . . . . 1 .     . . . . . . . .
+
+batch B2 before    batch B2 after
+56/80 70.0%        0/80 0.0%
+. . . . . . 7 .    . . . . . . . .
+
+== 5. flash at column 1, row 1: better
+Showing columns 1-8, row 1.
+
+all parts before    all parts after
+48/320 15.0%        0/240 0.0%
+1 . . . . . . .     . . . . . . . .
+
+cavity 3 before    cavity 3 after
+48/80 60.0%        0/60 0.0%
+6 . . . . . . .    . . . . . . . .
+
+== 6. splay at column 6, row 1: undecided
+Showing columns 1-8, row 1.
+
+all parts before    all parts after
+44/320 13.8%        0/240 0.0%
+. . . . . 1 . .     . . . . . . . .
+
+== 7. short shot at column 2, row 1: worse
+Showing columns 1-8, row 1.
+
+all parts before    all parts after
+0/320 0.0%          27/240 11.3%
+. . . . . . . .     . 1 . . . . . .
+
+cavity 1 before    cavity 1 after
+0/80 0.0%          27/60 45.0%
+. . . . . . . .    . 4 . . . . . .

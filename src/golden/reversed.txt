@@ -61,3 +61,59 @@ Minimum sample: 61.
    cavity 3: too few parts, 0 of 60 parts (0.0%) to 0 of 80 parts (0.0%)
    cavity 4: too few parts, 0 of 60 parts (0.0%) to 0 of 80 parts (0.0%)
 Strays that don't recur: crack.
+
+The maps are upright. Each cell shows the share of the map's parts that have the flaw there:
+. none   + under 10%   1-9 at least that many tenths   # all
+
+== 1. weld line at column 4, row 1: undecided
+Showing columns 1-8, row 1.
+
+all parts before    all parts after
+84/240 35.0%        128/320 40.0%
+. . . 3 . . . .     . . . 4 . . . .
+
+== 2. flow mark at column 5, row 1: worse
+Showing columns 1-8, row 1.
+
+all parts before    all parts after
+12/240 5.0%         64/320 20.0%
+. . . . + . . .     . . . . 2 . . .
+
+== 3. sink mark at column 3, row 1: undecided
+Showing columns 1-8, row 1.
+
+all parts before    all parts after
+30/240 12.5%        40/320 12.5%
+. . 1 . . . . .     . . 1 . . . . .
+
+== 4. black speck at column 7, row 1: worse
+Showing columns 1-8, row 1.
+
+all parts before    all parts after
+0/240 0.0%          56/320 17.5%
+. . . . . . . .     . . . . . . 1 .
+
+batch B2 before    batch B2 after
+0/80 0.0%          56/80 70.0%
+. . . . . . . .    . . . . . . 7 .
+
+== 5. flash at column 1, row 1: worse
+Showing columns 1-8, row 1.
+
+all parts before    all parts after
+0/240 0.0%          48/320 15.0%
+. . . . . . . .     1 . . . . . . .
+
+== 6. splay at column 6, row 1: undecided
+Showing columns 1-8, row 1.
+
+all parts before    all parts after
+0/240 0.0%          44/320 13.8%
+. . . . . . . .     . . . . . 1 . .
+
+== 7. short shot at column 2, row 1: undecided
+Showing columns 1-8, row 1.
+
+all parts before    all parts after
+27/240 11.3%        0/320 0.0%
+. 1 . . . . . .     . . . . . . . .
