@@ -1,5 +1,5 @@
 # defectmap
-Traces a recurring flaw on molded parts to one mold cavity, one material batch or every part. It reads inspectors' packed grids, undoes the way each part was turned or mirrored, joins touching marks into flaws, and prints combined maps.
+Traces a recurring flaw on molded parts to one mold cavity, one material batch or every part. It reads inspectors' packed grids, undoes the way each part was turned or mirrored, joins touching marks into flaws, and prints combined maps. After a repair, it says whether each flaw is better or worse.
 
 ## Try it
 Build it with `stet release -o out/defectmap`, which needs a C compiler, and ship the whole of out/. The demo makes up 240 inspections, and needs Python.
@@ -23,6 +23,42 @@ Then each flaw has maps for all the parts, each cavity and each batch. A digit i
     . . . . . . . . . .    . . . . . . . . . .    . . . . . . . . 4 6    . . . . . . . . + +
     . . . . . . . . . .    . . . . . . . . . .    . . . . . . . . . 1    . . . . . . . . . +
 
+## Check a repair
+Mend cavity 3, and compare 240 new parts with the old ones:
+
+    python3 demo/sheet.py --repaired | out/defectmap pack - -o out/repaired.dm
+    out/defectmap compare out/demo.dm out/repaired.dm --min-sample 30
+
+The other flaws show no clear change, and the short shot reads:
+
+    3. short shot at columns 9-10, row 1: better
+       before: 43 of 240 parts (17.9%), follows cavity 3
+       after: 1 of 240 parts (0.4%)
+       all cavities: better
+       cavity 1: no clear change, 0 of 60 parts (0.0%) to 0 of 60 parts (0.0%)
+       cavity 2: no clear change, 0 of 60 parts (0.0%) to 0 of 60 parts (0.0%)
+       cavity 3: better, 41 of 60 parts (68.3%) to 1 of 60 parts (1.7%)
+       cavity 4: no clear change, 2 of 60 parts (3.3%) to 0 of 60 parts (0.0%)
+
+Pairs of maps follow, for all the parts and for each cavity or batch that's better or worse:
+
+    cavity 3 before        cavity 3 after
+    41/60 68.3%            1/60 1.7%
+    . . . . . . . . 4 6    . . . . . . . . . +
+    . . . . . . . . . 1    . . . . . . . . . .
+
+Each cavity is set against itself. A batch that either file's verdict blames is *set apart*: it gets a line of its own, and its parts are left out of the cavities' lines. A flaw's result is the first of these that fits:
+
+| Result | When |
+|-|-|
+| `mixed` | One line is better and another worse |
+| `worse` | Any line is worse |
+| `undecided` | A line with too few parts has the flaw on two or more, as when the bad batch ran out. Or a cavity had it on two or more parts and lacks the minimum sample after, as when it was blocked off |
+| `better` | Any line is better |
+| `no clear change` | Otherwise |
+
+A change of material that neither file's verdict blames can't be told from a repair.
+
 ## What a verdict can't tell
 Maps can't tell a cavity that broke during a batch from one that only that batch upsets. The report points at the cavity if the same material ran clean beside it, and is undecided if there's too little of that, as when the cavity ran the batch alone. Either way it adds a line such as:
 
@@ -44,11 +80,12 @@ A cavity *flares* if it has the flaw on two or more of one batch's parts, and st
 | Command | What it does |
 |-|-|
 | `report MAPS... --min-sample N [--all]` | Says what each recurring flaw follows, and draws its maps. With more than 8 cavities or batches, those with the lowest rates share a map, unless you give `--all` |
+| `compare BEFORE AFTER --min-sample N` | Reads the two files as `report` would, says whether each recurring flaw is better or worse, and draws its maps before and after |
 | `show MAPS... [--upright]` | Prints packed maps as a sheet, with the new reader that replaces the one in C |
 | `verify MAPS...` | Reads each map with both readers, and stops at the first cell on which they differ |
 | `pack SHEET -o FILE` | Packs a sheet with the C module, and replaces FILE |
 
-`-` reads standard input. `report`, `show` and `verify` refuse an empty input on reaching it, and name it. The exit code is 1 if the input is wrong or the readers differ, and 2 for a wrong option or a file that can't be read or written.
+`-` reads standard input. `report`, `compare`, `show` and `verify` refuse an empty input on reaching it, and name it. The exit code is 1 if the input is wrong or the readers differ, and 2 for a wrong option or a file that can't be read or written.
 
 If `show` has printed a map and then stops on input that's refused or can't be read, its output ends with the line `incomplete`. `pack` refuses that line, so `show a.dm | pack - -o a.dm` leaves a damaged file alone.
 
@@ -102,4 +139,4 @@ src/layout.stet and src/standing_out.stet define a sound map and standing out fo
 - That an empty input is refused, by each command and in each place among others.
 - Reading sheets, wording the report and drawing maps. On generated surveys, the rates above the maps are compared with plain counts, and the whole report with that of the same parts held upright.
 
-A report on a million parts of 24 by 16 cells took about a second and 230 MB.
+A report or a comparison on a million parts of 24 by 16 cells took about a second and 230 MB.

@@ -41,6 +41,11 @@ test "a bad batch that ran out is no repair, and a new one makes no cavity worse
   expect result_of(with_bad, "0/40 0/40, 0/40 0/40") == :better
 }
 
+// README.md gives this limit. A file of one batch has no other to blame it by.
+test "a change of material that neither verdict blames reads as a repair" {
+  expect result_of("20/40 20/40, 0/0 0/0", "0/0 0/0, 0/40 0/40") == :better
+}
+
 test "a cavity's flaws before and its sample after include set-apart parts" {
   before = "0/40 0/40, 20/40 20/40"
   expect result_of(before, "0/40 0/14, 0/40 0/15") == :undecided

@@ -10,6 +10,12 @@ report() {
   "$PROGRAM" report maps --min-sample 30
 }
 
+# Compares the last report's maps with those of a sheet with these arguments, after the repair.
+compare() {
+  python3 "$sheet" --repaired "$@" | "$PROGRAM" pack - -o repaired
+  cat repaired | "$PROGRAM" compare maps - --min-sample 30
+}
+
 expect_line() {
   grep -qxF -- "$2" "$1" || { echo "expected '$2' in $1, but got:"; head -20 "$1"; exit 1; }
 }
@@ -20,11 +26,17 @@ expect_line held '== 2. short shot at columns 9-10, row 1: follows cavity 3'
 expect_line held '   cavity 3: 41 of 60 parts (68.3%); the rest: 2 of 180 parts (1.1%)'
 expect_line held '3. splay in no one spot: follows batch B2'
 
+compare > compared
+expect_line compared '2. splay in no one spot: no clear change'
+expect_line compared '3. short shot at columns 9-10, row 1: better'
+expect_line compared '   cavity 3: better, 41 of 60 parts (68.3%) to 1 of 60 parts (1.7%)'
+
 # Python turned and mirrored these parts, so it checks that the program undoes that the right way.
 "$PROGRAM" show maps --upright > undone
 python3 "$sheet" --upright | diff - undone
 report --upright > upright
 diff held upright
+compare --upright | diff compared -
 
 # Each cavity has 60 parts.
 "$PROGRAM" report maps --min-sample 61 > strict
@@ -38,8 +50,12 @@ expect_line many '2. short shot at columns 23-24, rows 1-2: follows cavity 3'
 expect_line many '3. splay in no one spot: follows batch B2'
 test "$(grep -c 'batch B50' many)" -lt 4
 test "$("$PROGRAM" report maps --min-sample 30 --all | grep -c 'batch B50')" = 4
+compare 100000 24 16 50 > many_compared
+expect_line many_compared '2. short shot at columns 23-24, rows 1-2: better'
 
 # The largest grid.
 report 240 255 255 > large
 expect_line verified 'Both readers agree on 15,606,000 cells in 240 maps.'
 grep -q 'short shot at columns 254-255, .*: follows cavity 3$' large
+compare 240 255 255 > large_compared
+grep -q 'short shot at columns 254-255, .*: better$' large_compared

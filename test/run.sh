@@ -29,7 +29,9 @@ cmp before damaged
 test "$status $(cat errors)" = '1 defectmap: damaged: map 434, at byte 8660: its checksum is wrong'
 
 # Output that can't be written is an exit code of 2, for every command.
-for command in 'show maps' 'verify maps' 'report maps -n 1' 'pack sheet -o /dev/stdout'; do
+sed s/P1/P2/ sheet | "$PROGRAM" pack - -o after
+for command in 'show maps' 'verify maps' 'report maps -n 1' 'compare maps after -n 1' \
+  'pack sheet -o /dev/stdout'; do
   status=0
   "$PROGRAM" $command > /dev/full 2> errors || status=$?
   test "$status $(cat errors)" = '2 defectmap: "standard output": the disk is full' \
