@@ -120,6 +120,9 @@ NOTES.md has the rules. The proofs cover calls that finish, and don't rule out a
 - No cavity or batch is blamed unless it has at least the minimum sample of parts, and had the flaw on two or more.
 - A cavity isn't blamed unless it did worse than the other cavities in some batch, nor a batch unless it did worse than the other batches in some cavity.
 - With two or more cavities, a batch is never blamed for a flaw that it has in only one.
+- Each rate on a comparison's lines is out of all that line's parts, clean ones included: the whole file's, a cavity's outside the set-apart batches, or a batch's. Just the batches that either verdict blames are set apart.
+- Neither file's verdict blames a cavity or batch unless it has the minimum sample in that file.
+- A flaw is never called better while any cavity's or batch's line is worse, or while a cavity that had it on two or more parts before lacks the minimum sample after. Every cavity has a line.
 
 These are also proved, with the bars of twice the rate and 25 points compared exactly. They take the chance that luck did it as given, since working that out is only tested.
 
@@ -127,6 +130,7 @@ These are also proved, with the bars of twice the rate and 25 points compared ex
 - A cavity or batch that has the flaw twice and stands out high in the batches or cavities that it shared is always blamed, withheld or listed as having too few parts. That the report prints each of them is only tested.
 - A flaw never follows every part while a cavity or batch stands out, high or low, overall or in the batches or cavities that it shared, taken together.
 - A flaw never follows every part while a cavity flares in a batch. Every flare is found, and nothing else is taken for one. Which flares get a line, and in what order, is only tested.
+- A cavity's line is better, worse or has too few parts just when NOTES.md's rules say so of its rates. No comparison is better unless some cavity's own rate fell, nor worse unless one rose. That the comparisons of all cavities and of a set-apart batch are given the right rate for each cavity, and divide the chance by the right number, is only tested.
 
 src/layout.stet and src/standing_out.stet define a sound map and standing out for the proofs, apart from the code that they check.
 
@@ -135,6 +139,7 @@ src/layout.stet and src/standing_out.stet define a sound map and standing out fo
 - Finding the spots and working out the chances, against plain models. The level of stray marks, which a spot has to exceed, is tested on examples and on drawn flaws of every size.
 - Which verdict is given when nothing is blamed, and just which are listed as withheld or as having too few parts. Verdicts on generated surveys are compared with a plain model's.
 - That the right cause is blamed, on examples and on simulated surveys in which one cavity runs most of a bad batch. A verdict is statistical, so it can be a false alarm.
+- The rest of `compare`: each file's verdict, which batches get lines, and which result a flaw gets beyond the rule above. On generated pairs of files, these are compared with a plain model's, the maps with plain counts, and the whole output with that of the same parts held upright. Its refusals are compared with `report`'s.
 - That `pack` saves all of `show`'s input or changes nothing, on drawn lists of sound, damaged and unreadable files.
 - That an empty input is refused, by each command and in each place among others.
 - Reading sheets, wording the report and drawing maps. On generated surveys, the rates above the maps are compared with plain counts, and the whole report with that of the same parts held upright.

@@ -5,6 +5,13 @@ import ./verdict { MinSample, Verdict }
 // The tally and the verdict go by the whole survey's numbers. The judging doesn't, since a cavity
 // or batch that's only in another file mustn't divide the chance, or count as a second one.
 pub fn judge(tally: Tally, min_sample: MinSample) -> Verdict {
+  // Nothing is blamed on too few of this file's parts, or for a flaw that it didn't have twice.
+  claim if result is :follows(groups) {
+    every group in groups {
+      tally.rate(group).inspected >= min_sample and tally.rate(group).affected >= 2
+    }
+  }
+
   // The pairs are in the order that the file first has them, and so are these.
   cavities = Set.of(tally.pairs.keys().map(pair => pair.0)).keys()
   batches = Set.of(tally.pairs.keys().map(pair => pair.1)).keys()

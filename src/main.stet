@@ -175,6 +175,16 @@ fn read_survey(files: Files) -> Survey {
 }
 
 fn add_maps(edit survey: Survey, files: Files) {
+  // A survey that's extended keeps the same rules as one that's read whole.
+  claim before Survey.add(_, inspection) {
+    last packed.read returned reading and reading.inspection == inspection
+  }
+
+  claim if succeeds { packed.read never failed and Survey.add never failed }
+  claim if succeeds {
+    survey.parts.size == (old survey).parts.size + packed.read.calls.size
+  }
+
   each_inspection(files, (inspection, place) => {
     survey.add(inspection) catch refusal {
       fail place.bad(match refusal {
@@ -206,6 +216,14 @@ fn print_report(files: Files, options: ReportOptions) {
 }
 
 fn print_comparison(before: cli.FileOrDash, after: cli.FileOrDash, min_sample: MinSample) {
+  // The repair comes just after the first file's parts, and nothing is judged until both are read.
+  claim before repair.check(_, split, _, sample) {
+    sample == min_sample
+      and add_maps never failed
+      and last read_survey returned first
+      and split == first.parts.size
+  }
+
   // One survey has both files, so that they agree on the flaws and their spots.
   var survey = read_survey([before])
   before_size = survey.parts.size

@@ -27,6 +27,66 @@ pub data Progress {
   result: Result,
 }
 
+// The rate is out of all these parts, clean or not.
+spec fn is_rate_of(rate: Rate, parts: [Outcome]) -> Bool {
+  rate.inspected == parts.size and rate.affected == parts.count(each => each.is_affected)
+}
+
+// The rate is out of all a batch's parts, or all of a cavity's that aren't set apart.
+spec fn is_rate_in(rate: Rate, parts: [Outcome], group: Group, set_apart: Set<Size>) -> Bool {
+  opaque
+  kept = parts.filter(each => not set_apart.has(each.batch))
+  match group.factor {
+    :cavity => rate.inspected == kept.count(each => each.cavity == group.number)
+      and rate.affected == kept.count(each => each.cavity == group.number and each.is_affected)
+    :batch => rate.inspected == parts.count(each => each.batch == group.number)
+      and rate.affected == parts.count(each => each.batch == group.number and each.is_affected)
+  }
+}
+
+pub spec fn Progress.counts_every_part(self, before: [Outcome], after: [Outcome]) -> Bool {
+  is_rate_of(@before.rate, before) and is_rate_of(@after.rate, after) and every line in @lines {
+    is_rate_in(line.comparison.before, before, line.group, @set_apart)
+      and is_rate_in(line.comparison.after, after, line.group, @set_apart)
+  }
+}
+
+// Each cavity has a line, whose change follows from the rates on it.
+pub spec fn Progress.compares_each_cavity(self, cavity_count: Size, min_sample: Int) -> Bool {
+  cavity_count <= @lines.size and every number, line in @lines[..cavity_count] {
+    compared = line.comparison
+    line.group == Group { factor: :cavity, number }
+      and compared.is_by_the_rules([compared.before], [compared.after], cavity_count, min_sample)
+  }
+}
+
+// A flaw isn't better while a line is worse, or a cavity that had it twice lacks the sample after.
+pub spec fn Progress.is_no_false_repair(
+  self,
+  before: [Outcome],
+  after: [Outcome],
+  cavity_count: Size,
+  min_sample: Int,
+) -> Bool {
+  if @result is not :better { return true }
+  (every line in @lines { line.comparison.change is not :worse })
+    and every cavity in 0..cavity_count {
+      before.count(each => each.cavity == cavity and each.is_affected) < 2
+        or after.count(each => each.cavity == cavity) >= min_sample
+    }
+}
+
+spec fn parts_in(parts: [Outcome], group: Group) -> Int {
+  opaque
+  parts.count(each => each.group(group.factor).number == group.number)
+}
+
+spec fn blames_no_small_sample(verdict: Verdict, parts: [Outcome], min_sample: Int) -> Bool {
+  opaque
+  :follows(groups) = verdict else return true
+  every group in groups { parts_in(parts, group) >= min_sample }
+}
+
 // The counts are those of the two files together.
 pub fn judge(
   before: [Outcome],
@@ -35,8 +95,35 @@ pub fn judge(
   batch_count: Size,
   min_sample: MinSample,
 ) -> Progress {
+  claim result.counts_every_part(before, after)
+  claim result.compares_each_cavity(cavity_count, min_sample)
+  claim result.is_no_false_repair(before, after, cavity_count, min_sample)
+  claim blames_no_small_sample(result.before.verdict, before, min_sample)
+  claim blames_no_small_sample(result.after.verdict, after, min_sample)
+
+  // Just the batches that either verdict blames are set apart.
+  claim every number: Size {
+    batch = Group { factor: :batch, number }
+    result.set_apart.has(number)
+      == (result.before.verdict.blames(batch) or result.after.verdict.blames(batch))
+  }
+
   whole_before = Tally.of(before, cavity_count, batch_count)
   whole_after = Tally.of(after, cavity_count, batch_count)
+  prove every cavity in 0..cavity_count {
+    whole_before.cavities[cavity].affected
+        == before.count(each => each.cavity == cavity and each.is_affected)
+      and whole_after.cavities[cavity].inspected == after.count(each => each.cavity == cavity)
+  }
+
+  // This only keeps the proof quick.
+  prove every group: Group {
+    if group.number < whole_before.rates(group.factor).size {
+      whole_before.rate(group).inspected == parts_in(before, group)
+        and whole_after.rate(group).inspected == parts_in(after, group)
+    }
+  }
+
   verdict_before = alone.judge(whole_before, min_sample)
   verdict_after = alone.judge(whole_after, min_sample)
   set_apart = Set.of((blamed_batches(verdict_before) + blamed_batches(verdict_after)).sorted())
@@ -64,8 +151,14 @@ pub fn judge(
     ),
   })
 
+  prove every number in 0..batch_count {
+    batch = Group { factor: :batch, number }
+    is_rate_in(whole_before.batches[number], before, batch, set_apart)
+      and is_rate_in(whole_after.batches[number], after, batch, set_apart)
+  }
+
   lines = cavities + batches
-  result = conclude(
+  conclusion = conclude(
     [all_cavities] + lines.map(line => line.comparison),
     has_unchecked_cavity(whole_before, whole_after, min_sample),
   )
@@ -76,16 +169,25 @@ pub fn judge(
     set_apart,
     all_cavities,
     lines,
-    result,
+    result: conclusion,
   }
 }
 
 fn blamed_batches(verdict: Verdict) -> List<Size> {
+  claim every number: Size {
+    result.has(number) == verdict.blames(Group { factor: :batch, number })
+  }
+
   :follows(groups) = verdict else return []
   groups.filter(group => group.factor is :batch).map(group => group.number)
 }
 
 fn outside_batches(outcomes: [Outcome], batches: Set<Size>, cavity_count: Size) -> Sample {
+  claim result.cavities.size == cavity_count
+  claim every number, rate in result.cavities {
+    is_rate_in(rate, outcomes, Group { factor: :cavity, number }, batches)
+  }
+
   kept = outcomes.filter(each => not batches.has(each.batch))
   Sample { overall: rates.overall(kept), cavities: rates.by_group(kept, :cavity, cavity_count) }
 }
@@ -101,6 +203,12 @@ fn in_batch(tally: Tally, batch: Size) -> Sample {
 
 // Whether a cavity that had the flaw made too few parts afterward, as when it's been blocked off.
 fn has_unchecked_cavity(before: Tally, after: Tally, min_sample: MinSample) -> Bool {
+  require before.cavities.size == after.cavities.size
+
+  claim result == any cavity, rate in before.cavities {
+    rate.affected >= 2 and after.cavities[cavity].inspected < min_sample
+  }
+
   for cavity, rate in before.cavities {
     if rate.affected >= 2 and after.cavities[cavity].inspected < min_sample { return true }
   }

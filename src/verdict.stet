@@ -326,7 +326,7 @@ pub fn is_suspect(rate: Rate, like_for_like: [Contrast], group_count: Size) -> B
 }
 
 // Parts that had nothing to be compared with are no evidence, so they don't make up the sample.
-pub fn is_enough(rate: Rate, contrasts: [Contrast], min_sample: MinSample) -> Bool {
+fn is_enough(rate: Rate, contrasts: [Contrast], min_sample: MinSample) -> Bool {
   rate.inspected >= min_sample
     and contrasts.sum(each => each.group.inspected) >= min_sample
     and contrasts.sum(each => each.others.inspected) >= min_sample

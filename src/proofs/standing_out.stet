@@ -1,7 +1,7 @@
 // Why a group that did no worse in any comparison can't stand out from them together.
 part of standing_out
 
-spec fn is_no_worse(contrast: Contrast) -> Bool {
+pub spec fn is_no_worse(contrast: Contrast) -> Bool {
   Contrast { group, others } = contrast
   others.inspected > 0 and group.affected * others.inspected <= others.affected * group.inspected
 }
@@ -27,7 +27,7 @@ proof fn no_worse_than_rest(rate: Rate, among: Rate) {
   }
 }
 
-proof fn no_worse_is_not_high(contrasts: [Contrast], group_count: Size) {
+pub proof fn no_worse_is_not_high(contrasts: [Contrast], group_count: Size) {
   require every each in contrasts { is_no_worse(each) }
 
   claim not is_high(contrasts, group_count)
