@@ -1,4 +1,4 @@
-// Draws a finding's combined maps: one for all the parts, and one for each cavity and batch.
+// Draws a flaw's combined maps: for all the parts, and for its cavities and batches.
 import unicode
 import ./clusters { Sighting }
 import ./findings { Finding }
