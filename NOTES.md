@@ -1,8 +1,7 @@
 # Notes
 
 ## Open questions
-- **Should a cavity that gets worse only within a set-apart batch keep a flaw from being `better`?** A cavity is compared without those parts, so today it doesn't. If five cavities go from 40 of 40 to 0 of 40 in that batch, and a sixth from 0 of 40 to 40 of 40, the batch is better and so is the flaw. Only the after line's "follows cavity 6" shows it.
-- **Do the "two or more parts" of `better` and `worse` have to be in cavities that ran on both sides?** Today any of the comparison's parts count, as they do when `report` blames. It only matters if a single flawed part stands out, which takes about 100 times as many parts on the other side.
+None.
 
 ## Rules that must always hold
 1. Turning or mirroring a part and its marks together never changes the finding or the comparison.
@@ -14,7 +13,8 @@
 7. A flaw is never said to follow every part while a cavity or batch stands out, high or low.
 8. The new reader sees the same cells as the C reader, and a damaged map is refused and never counted.
 9. A flaw never follows every part while a cavity flares in a batch.
-10. A flaw is never called better while any cavity is worse, or while a cavity that had it on two or more parts before lacks my minimum sample after.
+10. A flaw is never called better while any cavity is worse, even within a set-apart batch, or while a cavity that had it on two or more parts before lacks my minimum sample after.
+11. No ignored cell is in a spot or shows a mark, and no mark outside the areas is lost.
 
 ## Other rules
 README.md has the limits that are left as they are.
@@ -47,12 +47,20 @@ README.md has the limits that are left as they are.
 - Both of those need the minimum sample outside the largest cavity, and outside the largest batch. Without that, the flaw is undecided.
 - A side of more than 32 cells is drawn only as far as 2 cells beyond the flaw's marks.
 
+### Ignoring an area
+- An area's numbers are ASCII digits, with no sign or space. One that's too large for any grid is still well formed, so it exits 1.
+- Areas are checked against the grid once all the input is read, so a file that's refused is reported first.
+- Marks in an area are left out before touching marks are joined. So a flaw that an area cuts in two is two flaws, and cells on opposite sides of an area don't touch.
+- In the rules for spots and stray marks, the grid is just the remaining cells. That goes for the typical cell, a quarter of the grid and the number of cells that the chance is divided among. Maps are still cropped by the whole grid's sides.
+- Each area has its own "Ignoring" line, even if it repeats another. A range of one, such as `3-3`, reads as "column 3".
+
 ### Comparing before and after
 - `compare` reads its two files as `report BEFORE AFTER` does, and takes that report's flaws, spots, numbering and strays. So a flaw that's on one part of each file recurs.
 - Each file is judged alone on those flaws, among just its own cavities and batches, which its verdict names in the order that it first has them. A batch that either verdict blames is set apart in both files. One that's withheld, or named in an undecided verdict, isn't.
-- The comparisons are: all cavities without the set-apart parts, with the chance undivided; each cavity without them, with the chance divided among the two files' cavities; and each set-apart batch, with the chance divided among the two files' batches. A name that's in both files counts once.
-- A comparison sets each cavity's parts after against its own before, weighted as above. It has too few parts unless both sides have the minimum sample in the cavities that have parts on both. Otherwise it's better if before has the flaw on two or more parts and stands out from after, worse the other way round, and else shows no clear change.
+- The comparisons are: all cavities without the set-apart parts, with the chance undivided; each cavity without them, with the chance divided among the two files' cavities; each set-apart batch, with the chance divided among the two files' batches; and each cavity within each set-apart batch, with the chance divided among the two files' pairs of cavity and batch that have parts. A name or a pair that's in both files counts once.
+- A comparison sets each cavity's parts after against its own before, weighted as above. It has too few parts unless both sides have the minimum sample in the cavities that have parts on both. Otherwise it's better if before has the flaw on two or more parts and stands out from after, worse the other way round, and else shows no clear change. Those two or more parts may be in cavities that ran on one side only.
+- A cavity within a set-apart batch counts only if it's worse. So it never makes a flaw better or undecided.
 - A flaw's result is the first that fits: mixed, if one comparison is better and another worse; worse, if any is; undecided; better, if any is; no clear change.
 - It's undecided if a comparison with too few parts has the flaw on two or more, before and after together, or if a cavity had it on two or more parts before and lacks the minimum sample after. Both of that cavity's counts include set-apart parts.
-- The before and after lines count the whole file, and add its verdict if the flaw is on two or more of its parts. Every cavity has a line, and then each set-apart batch, as first seen in the two files. A line counts all of its comparison's parts, even in cavities that ran on one side only.
+- The before and after lines count the whole file, and add its verdict if the flaw is on two or more of its parts. Every cavity has a line, and then each set-apart batch, as first seen in the two files. Then comes each cavity that's worse within such a batch, by cavity and then by batch. A line counts all of its comparison's parts, even in cavities that ran on one side only.
 - Each flaw has a pair of maps for the whole files, and then one for each line that's better or worse, in the lines' order and however many there are. They're all cropped alike, to both files' marks. A pair that's wider than the report's 100 columns has after below before.
