@@ -2,7 +2,7 @@
 import unicode
 import ./clusters { Sighting }
 import ./findings { Finding }
-import ./progress { Line, Progress }
+import ./progress { Line, PairLine, Progress }
 import ./rates { Factor, Group, Rate }
 import ./repair { Check }
 import ./report
@@ -67,6 +67,16 @@ pub fn draw_repair(survey: Survey, before_size: Size, check: Check) -> Text {
     ]))
   }
 
+  before_by_pair = by_pair(before, survey, progress.worse_pairs)
+  after_by_pair = by_pair(after, survey, progress.worse_pairs)
+  for PairLine { cavity, batch, comparison } in progress.worse_pairs {
+    name = report.pair_name(survey, cavity, batch)
+    text.add(side_by_side([
+      panel("{name} before", comparison.before, before_by_pair[(cavity, batch)], survey, window),
+      panel("{name} after", comparison.after, after_by_pair[(cavity, batch)], survey, window),
+    ]))
+  }
+
   text
 }
 
@@ -86,6 +96,20 @@ fn by_line(
     }
 
     found[group].push(sighting)
+  }
+
+  found
+}
+
+fn by_pair(
+  sightings: [Sighting],
+  survey: Survey,
+  lines: [PairLine],
+) -> Map<(Size, Size), List<Sighting>> {
+  var found = Map.of(lines, line => ((line.cavity, line.batch), List<Sighting>()))
+  for sighting in sightings {
+    part = survey.parts[sighting.part]
+    if edit found.get((part.cavity, part.batch)) is some(own) { own.push(sighting) }
   }
 
   found

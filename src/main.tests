@@ -436,6 +436,29 @@ test "compare doesn't take a blocked cavity or a change of batch for a repair" w
   })
 }
 
+test "a cavity that's worse within a set-apart batch has its own line and maps" with scenarios {
+  with_tool(() => {
+    flaws = [("F", "batch B2", 2), ("F", "cavity 1 batch B2", 12), ("F", "cavity 2 batch B2", 12)]
+    before = trial("A", [1, 2, 3], [1, 2], flaws)
+    after = trial("R", [1, 2, 3], [1, 2], [("F", "cavity 3 batch B2", 18)])
+    text = comparison_of(before, after, "-n 20")
+    expect text.contains("1. flash at column 1, row 1: worse\n") and text.contains("""
+         batch B2: no clear change, 26 of 60 parts (43.3%) to 18 of 60 parts (30.0%)
+         cavity 3 in batch B2: worse, 2 of 20 parts (10.0%) to 18 of 20 parts (90.0%)
+
+      The maps
+      """)
+    expect text.ends_with("""
+      2 . . . . . . .     1 . . . . . . .
+
+      cavity 3 in batch B2 before    cavity 3 in batch B2 after
+      2/20 10.0%                     18/20 90.0%
+      1 . . . . . . .                9 . . . . . . .
+
+      """)
+  })
+}
+
 test "a flaw recurs if it's on one part of each file" with scenarios {
   with_tool(() => {
     (first, second) = ("part 1 cavity 1 batch A\n", "part 2 cavity １ batch A\n")
@@ -560,6 +583,7 @@ test "each pair of maps is drawn from its line's parts, with the clean ones" (se
         own = parts.filter(part => {
           is_set_apart = lines.contains("|batch {part.batch}:")
           name == "all parts"
+            or name == "cavity {part.cavity} in batch {part.batch}"
             or name == if is_set_apart { "batch {part.batch}" } else { "cavity {part.cavity}" }
         })
 

@@ -3,7 +3,7 @@
 import ./chance { Contrast }
 import ./comparison { Change, Comparison }
 import ./plain_verdict { stands_out, total }
-import ./progress { Line, Progress, Result, Standing }
+import ./progress { Line, PairLine, Progress, Result, Standing }
 import ./rates { Group, Rate }
 import ./samples { Counts }
 
@@ -53,8 +53,20 @@ pub fn judge(before: Counts, after: Counts, min_sample: Int) -> Progress {
     lines.push(Line { group: Group { factor: :batch, number }, comparison })
   }
 
+  pair_count = batches.sum(batch => cavities.count(cavity => {
+    before[batch][cavity].inspected + after[batch][cavity].inspected > 0
+  }))
+
+  var worse_pairs = List<PairLine>()
+  for cavity in cavities {
+    for batch in set_apart {
+      comparison = compare([before[batch][cavity]], [after[batch][cavity]], pair_count, min_sample)
+      if comparison.change is :worse { worse_pairs.push(PairLine { cavity, batch, comparison }) }
+    }
+  }
+
   compared = lines.map(line => line.comparison) + [all_cavities]
-  changes = compared.map(each => each.change)
+  changes = compared.map(each => each.change) + worse_pairs.map(line => line.comparison.change)
   is_undecided = compared.any(
     each => each.change is :too_few and total([each.before, each.after]).affected > 1
   )
@@ -81,6 +93,7 @@ pub fn judge(before: Counts, after: Counts, min_sample: Int) -> Progress {
     set_apart: Set.of(set_apart),
     all_cavities,
     lines,
+    worse_pairs,
     result,
   }
 }

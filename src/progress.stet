@@ -18,12 +18,16 @@ pub data Standing { rate: Rate, verdict: Verdict }
 // The comparison of one cavity, or of one batch that's set apart.
 pub data Line { group: Group, comparison: Comparison }
 
+// The comparison of one cavity within one batch that's set apart.
+pub data PairLine { cavity: Size, batch: Size, comparison: Comparison }
+
 pub data Progress {
   before: Standing,
   after: Standing,
   set_apart: Set<Size>,  // Either verdict blames these batches, so no cavity answers for them.
   all_cavities: Comparison,
   lines: List<Line>,
+  worse_pairs: List<PairLine>,
   result: Result,
 }
 
@@ -134,8 +138,8 @@ pub fn judge(
   cavities = List.filled_by(cavity_count, number => Line {
     group: Group { factor: :cavity, number },
     comparison: compare(
-      in_cavity(kept_before, number),
-      in_cavity(kept_after, number),
+      one_cavity(kept_before.cavities[number]),
+      one_cavity(kept_after.cavities[number]),
       cavity_count,
       min_sample,
     ),
@@ -158,8 +162,9 @@ pub fn judge(
   }
 
   lines = cavities + batches
+  worse_pairs = find_worse_pairs(whole_before, whole_after, set_apart, min_sample)
   conclusion = conclude(
-    [all_cavities] + lines.map(line => line.comparison),
+    [all_cavities] + lines.map(line => line.comparison) + worse_pairs.map(line => line.comparison),
     has_unchecked_cavity(whole_before, whole_after, min_sample),
   )
 
@@ -169,6 +174,7 @@ pub fn judge(
     set_apart,
     all_cavities,
     lines,
+    worse_pairs,
     result: conclusion,
   }
 }
@@ -192,13 +198,33 @@ fn outside_batches(outcomes: [Outcome], batches: Set<Size>, cavity_count: Size) 
   Sample { overall: rates.overall(kept), cavities: rates.by_group(kept, :cavity, cavity_count) }
 }
 
-fn in_cavity(sample: Sample, cavity: Size) -> Sample {
-  Sample { overall: sample.cavities[cavity], cavities: [sample.cavities[cavity]] }
-}
+fn one_cavity(rate: Rate) -> Sample { Sample { overall: rate, cavities: [rate] } }
 
 fn in_batch(tally: Tally, batch: Size) -> Sample {
   cavities = List.filled_by(tally.cavities.size, cavity => tally.pair(cavity, batch))
   Sample { overall: tally.batches[batch], cavities }
+}
+
+// A batch's line can be better as a whole while one of its cavities gets worse. Returns those
+// cavities, by cavity and then by batch.
+fn find_worse_pairs(
+  before: Tally,
+  after: Tally,
+  set_apart: Set<Size>,
+  min_sample: MinSample,
+) -> List<PairLine> {
+  if set_apart.is_empty() { return [] }
+  pair_count = before.pairs.size + after.pairs.count((pair, _) => not before.pairs.has(pair))
+  var lines = List<PairLine>()
+  for (cavity, batch), rate in after.pairs {
+    if not set_apart.has(batch) { continue }
+    was = before.pair(cavity, batch)
+    comparison = compare(one_cavity(was), one_cavity(rate), pair_count, min_sample)
+    if comparison.change is :worse { lines.push(PairLine { cavity, batch, comparison }) }
+  }
+
+  lines.sort_by(line => (line.cavity, line.batch))
+  lines
 }
 
 // Whether a cavity that had the flaw made too few parts afterward, as when it's been blocked off.

@@ -64,13 +64,46 @@ test "only blamed batches are set apart, and their lines go as first seen" {
   }
 }
 
-// NOTES.md asks the owner about this.
-test "a cavity isn't compared by itself within a batch that's set apart" {
+fn worse_pairs_in(found: Progress) -> List<(Size, Size)> {
+  found.worse_pairs.map(line => (line.cavity, line.batch))
+}
+
+test "a cavity that gets worse within a batch that's set apart is worse" {
   (clean, bad) = ("0/40 ".repeat(5), "40/40 ".repeat(5))
   found = progress_of("{clean} 0/40, {bad} 0/40", "{clean} 0/40, {clean} 40/40")
   expect found.set_apart.keys() == [1]
   expect found.after.verdict == :follows([Group { factor: :cavity, number: 5 }])
-  expect found.result == :better
+  expect worse_pairs_in(found) == [(5, 1)] and found.result == :mixed
+}
+
+// The first batch is clean. The second is blamed, and has these rates in a sixth cavity.
+fn with_sixth_cavity(before: Str, after: Str, others_after: Str = "0/40 ") -> Result {
+  clean = "0/40 ".repeat(6)
+  result_of("{clean}, {"30/40 ".repeat(5)} {before}", "{clean}, {others_after.repeat(5)} {after}")
+}
+
+test "within a set-apart batch, a cavity counts only if it's worse, on the minimum sample" {
+  expect with_sixth_cavity("0/30", "30/30") == :mixed
+  expect with_sixth_cavity("0/29", "30/30") == :better
+  expect with_sixth_cavity("0/30", "29/29") == :better
+  expect with_sixth_cavity("0/0", "30/30") == :better
+  expect with_sixth_cavity("0/40", "40/40", "30/40 ") == :worse
+  expect with_sixth_cavity("40/40", "0/40", "30/40 ") == :not_clear
+}
+
+// The chance is 0.097%, which passes among 10 pairs and not among 11.
+test "a cavity's chance within a batch is divided among the pairs that either file has" {
+  before = "0/40 0/40 0/40, 9/30 9/30 0/30, 0/1 0/1 0/0, 0/0 0/0 0/0"
+  after = "0/40 0/40 0/40, 0/30 0/30 9/30, 0/0 0/1 0/1"
+  expect worse_pairs_in(progress_of(before, "{after}, 0/1 0/0 0/0")) == [(2, 1)]
+  expect worse_pairs_in(progress_of(before, "{after}, 0/1 0/1 0/0")) == []
+}
+
+test "cavities that are worse within batches go by cavity, and then by batch" {
+  (clean, bad) = ("0/80 ".repeat(4), "20/40 ".repeat(4))
+  moved = "20/40 40/40 20/40 40/40"
+  found = progress_of("{bad}, {clean}, {bad}, {clean}", "{moved}, {clean}, {moved}, {clean}")
+  expect worse_pairs_in(found) == [(1, 0), (1, 2), (3, 0), (3, 2)]
 }
 
 // Half of the time, the parts after are those before, with some pairs mended or hardly run.
@@ -92,6 +125,39 @@ test "each flaw's progress agrees with the plain one" (seed: u64) {
     expect progress_from(before, after, min_sample)
       == plain_progress.judge(before, after, min_sample)
   }
+}
+
+test "progress agrees with the plain one when the same pairs get new rates" (seed: u64) {
+  var rng = random.new(seed)
+  for _ in 0..10 {
+    before = plain_verdict.draw_file(edit rng)
+    after = before.map(row => row.map(rate => {
+      Rate { ..rate, affected: rate.inspected * rng.below(5) / 4 }
+    }))
+
+    min_sample = 1 + rng.below(20)
+    expect progress_from(before, after, min_sample)
+      == plain_progress.judge(before, after, min_sample)
+  }
+}
+
+// This doesn't look at the rules. The flaw is mended everywhere, but for one cavity in one batch.
+test "a flaw isn't better if a cavity goes from none to all in any batch" (seed: u64) {
+  var rng = random.new(seed)
+  (cavities, batches) = (3 + rng.below(6), 2 + rng.below(3))
+  (broken, bad_batch, size) = (rng.below(cavities), rng.below(batches), 30 + rng.below(30))
+  files = [false, true].map(is_after => List.filled_by(batches, batch => {
+    List.filled_by(cavities, cavity => {
+      is_bad = batch == bad_batch and (cavity == broken) == is_after
+      Rate { affected: if is_bad { size } else { 0 }, inspected: size }
+    })
+  }))
+
+  found = progress_from(files[0], files[1], 1 + rng.below(30))
+  expect found.result is :mixed | :worse
+
+  // With under six cavities, the flawed ones lead the batch, so it's withheld and not set apart.
+  expect worse_pairs_in(found) == if cavities >= 6 { [(broken, bad_batch)] } else { [] }
 }
 
 // This doesn't look at the rules. Each cavity keeps its rate, and only runs more, less or not at

@@ -41,6 +41,11 @@ fn describe(survey: Survey, check: Check) -> Text {
     text.add("   {report.name(survey, line.group)}: {comparison_text(line.comparison)}\n")
   }
 
+  for line in check.progress.worse_pairs {
+    pair = report.pair_name(survey, line.cavity, line.batch)
+    text.add("   {pair}: {comparison_text(line.comparison)}\n")
+  }
+
   text
 }
 

@@ -69,11 +69,10 @@ fn describe(survey: Survey, finding: Finding) -> Text {
 }
 
 fn flare_text(survey: Survey, tally: Tally, flare: Flare) -> Text {
-  cavity = name(survey, Group { factor: :cavity, number: flare.cavity })
-  batch = name(survey, Group { factor: :batch, number: flare.batch })
+  pair = pair_name(survey, flare.cavity, flare.batch)
   contrast = verdict.within_batch(tally, flare.cavity, flare.batch)
   rest = parts_text(contrast.others)
-  "{cavity} in {batch}: {parts_text(contrast.group)}; the rest of that batch: {rest}"
+  "{pair}: {parts_text(contrast.group)}; the rest of that batch: {rest}"
 }
 
 pub fn headline(survey: Survey, finding: Finding) -> Text {
@@ -113,6 +112,11 @@ fn names(survey: Survey, groups: [Group]) -> Text {
 
 pub fn name(survey: Survey, group: Group) -> Text {
   printf.replace_control_chars("{group.factor.name} {survey.names(group.factor)[group.number]}")
+}
+
+pub fn pair_name(survey: Survey, cavity: Size, batch: Size) -> Text {
+  cavity_name = name(survey, Group { factor: :cavity, number: cavity })
+  "{cavity_name} in {name(survey, Group { factor: :batch, number: batch })}"
 }
 
 pub fn parts_text(rate: Rate) -> Text {
