@@ -1,0 +1,42 @@
+// Areas of the upright part, as `--ignore` names them.
+
+// Some columns or some rows, with both ends included. They count from 0, as marks do.
+pub data Span { first: Size, last: Size } where first <= last
+
+// `typed` is for messages, since a number that's too large for a Size isn't kept exactly.
+pub data Area { columns: Span, rows: Span, typed: Text }
+
+pub Area is Shown {
+  fn text(self) -> Text { @typed }
+}
+
+pub Area is FromText {
+  misfit = "has to be COLUMNS,ROWS, each a number from 1 or a rising range, as in 3-4,1"
+
+  fn read(text: Str) -> Area? {
+    (columns, rows) = text.cut(',')
+    Area { columns: try read_span(columns), rows: try read_span(try rows), typed: text }
+  }
+}
+
+// A number that's too large for a Size is read as the largest one, which is beyond every grid too.
+fn read_span(text: Str) -> Span? {
+  (from, rest) = text.cut('-')
+  to = rest else from
+  (first, last) = (try from.parse_size_clamped(), try to.parse_size_clamped())
+  if first == 0 or magnitude(from) > magnitude(to) { return none }
+  Span { first: first - 1, last: last - 1 }
+}
+
+// Orders numbers by their digits, however many there are.
+fn magnitude(digits: Str) -> (Size, Str) {
+  significant = digits.trim_start_chars("0")
+  (significant.size, significant)
+}
+
+// Whether any of the areas has the cell.
+pub fn cover(areas: [Area], x: Int, y: Int) -> Bool {
+  areas.any(area => {
+    area.columns.first <= x <= area.columns.last and area.rows.first <= y <= area.rows.last
+  })
+}
