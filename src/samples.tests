@@ -1,5 +1,6 @@
 // Helpers that make grids and counts for the tests.
 import random
+import ./areas { Area }
 import ./grid { Grid, Kind, Mark, Position }
 import ./rates { Outcome, Rate }
 
@@ -33,6 +34,11 @@ pub fn grid_of(picture: Str) -> Grid {
   }
 
   Grid { width: rows[0].size, height: rows.size, marks }
+}
+
+// Reads areas with a space between them, such as "3-4,1 4,1-2".
+pub fn areas_of(text: Str) -> List<Area> {
+  text.words().map(word => Area.read(word) else panic("a typo"))
 }
 
 // One flaw's rates, with a row for each batch and a column for each cavity.

@@ -1,5 +1,6 @@
 // Brings the inspected parts into one upright view. Nothing later knows how a part was held.
 import unicode
+import ./areas { Area }
 import ./flaws { Flaw }
 import ./grid { Inspection, Side }
 import ./rates { Factor }
@@ -14,6 +15,7 @@ pub fn Shape.text(self) -> Text { "{@width} wide by {@height} high" }
 pub type Refusal = repeated_part | other_shape(expected: Shape, found: Shape)
 
 pub type Survey {
+  pub readonly ignored: List<Area> = [],
   pub readonly shape: Shape? = none,
   pub readonly parts: List<Part> = [],
   pub readonly cavities: Names = Names {},
@@ -60,7 +62,8 @@ fn normal_name(name: Str) -> Text {
   if name.is_ascii() { name } else { unicode.nfkc(name).trim() }
 }
 
-pub fn Survey.new() -> Survey { Survey {} }
+// The survey will leave out every mark in the ignored areas.
+pub fn Survey.new(take ignored: List<Area> = []) -> Survey { Survey { ignored } }
 
 pub fn Survey.grid_shape(self) -> Shape { @shape else panic("a survey with a part has a shape") }
 
@@ -76,7 +79,9 @@ pub fn Survey.add(edit self, inspection: Inspection) {
   claim if succeeds {
     @parts.size == (old @parts).size + 1
       and @parts[..@parts.size - 1] == old @parts
-      and @parts[@parts.size - 1].flaws == flaws.join(inspection.view.upright().marks)
+      and @parts[@parts.size - 1].flaws == flaws.join(
+        inspection.view.upright().marks.filter(mark => not areas.cover(@ignored, mark.x, mark.y))
+      )
   }
 
   // Its names lead to its cavity and its batch, and earlier parts keep theirs.
@@ -116,5 +121,9 @@ pub fn Survey.add(edit self, inspection: Inspection) {
   @shape = shape
   cavity = @cavities.number(normal_name(inspection.cavity))
   batch = @batches.number(normal_name(inspection.batch))
-  @parts.push(Part { cavity, batch, flaws: flaws.join(upright.marks) })
+
+  // This comes before joining, so that no flaw hangs together by an ignored cell.
+  var marks = take upright.marks
+  marks.retain(mark => not areas.cover(@ignored, mark.x, mark.y))
+  @parts.push(Part { cavity, batch, flaws: flaws.join(marks) })
 }

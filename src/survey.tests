@@ -1,5 +1,5 @@
 import ./grid { Pose }
-import ./samples { grid_of }
+import ./samples { areas_of, grid_of }
 
 fn inspected(part: Str, cavity: Str, picture: Str, pose: Pose = Pose {}) -> Inspection {
   Inspection { part, cavity, batch: "B", view: grid_of(picture).held(pose) }
@@ -11,6 +11,23 @@ test "parts come into one view however they were held" (pose: Pose) {
   survey.add(inspected("b", "1", "SS. ..K", pose))
   expect survey.shape == Shape { width: 3, height: 2 }
   expect survey.parts[0].flaws.size == 2 and survey.parts[1] == survey.parts[0]
+}
+
+// Returns the flaws of a part with these upright marks, which was held in this pose.
+fn flaws_left(picture: Str, ignored: Str, pose: Pose = Pose {}) -> List<Flaw> {
+  var survey = Survey.new(areas_of(ignored))
+  survey.add(inspected("a", "1", picture, pose))
+  survey.parts[0].flaws
+}
+
+test "every kind of mark is left out of an area of the upright part" (pose: Pose) {
+  expect flaws_left("KSFF .B.V", "2-3,1 2,1-2", pose) == flaws_left("K..F ...V", "")
+  expect flaws_left(".SF. .B..", "2-3,1 2,1-2", pose) == []
+}
+
+test "a flaw that an area cuts in two is two flaws" {
+  expect flaws_left("RRRRR", "3,1").map(flaw => flaw.marks.size) == [2, 2]
+  expect flaws_left("RRRRR ..R..", "3,1").map(flaw => flaw.marks.size) == [5]
 }
 
 test "clean parts are kept, and a full-width name is the same name" {
