@@ -80,6 +80,7 @@ pub fn sort_out(survey: Survey) -> List<Cluster> {
   claim every kind: Kind { has_all_of_kind(result, kind, survey) }
 
   shape = survey.shape else return []
+  ignored = survey.ignored_cells()
   by_kind = sightings_by_kind(survey)
   var found = List<Cluster>()
   for done, kind in Kind.all {
@@ -90,7 +91,7 @@ pub fn sort_out(survey: Survey) -> List<Cluster> {
     }
 
     if by_kind.get(kind) is some(sightings) {
-      found.append(clusters_of(kind, sightings, survey, shape))
+      found.append(clusters_of(kind, sightings, survey, shape, ignored))
     }
   }
 
@@ -129,7 +130,13 @@ fn sightings_by_kind(survey: Survey) -> Map<Kind, List<Sighting>> {
 }
 
 // A flaw that reaches several spots counts at each of them.
-fn clusters_of(kind: Kind, sightings: [Sighting], survey: Survey, shape: Shape) -> List<Cluster> {
+fn clusters_of(
+  kind: Kind,
+  sightings: [Sighting],
+  survey: Survey,
+  shape: Shape,
+  ignored: Set<Size>,
+) -> List<Cluster> {
   proved require survey.shape == shape
   proved require every each: Sighting {
     sightings.count_of(each) == Int(is_of_kind(each, kind, survey))
@@ -139,7 +146,7 @@ fn clusters_of(kind: Kind, sightings: [Sighting], survey: Survey, shape: Shape) 
   claim are_sorted_out(result, survey)
   claim has_all_of_kind(result, kind, survey)
 
-  var heat = Heat.new(shape)
+  var heat = Heat.new(shape, ignored)
   for sighting in sightings { heat.add(sighting.flaw_in(survey).marks) }
 
   peaks = heat.spots()

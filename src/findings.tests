@@ -1,11 +1,15 @@
 import random
 import ./grid { Grid, Inspection, Mark, Pose }
 import ./rates { Rate }
-import ./samples { Drawing, Tap, grid_of }
+import ./samples { Drawing, Tap, areas_of, grid_of }
 
 // Part n comes from cavity n % 4 and from batch n / 4 % 3.
 fn survey_of(part_count: Int, grid_for: fn(Int) -> Grid) -> Survey {
-  var survey = Survey.new()
+  survey_ignoring("", part_count, grid_for)
+}
+
+fn survey_ignoring(areas: Str, part_count: Int, grid_for: fn(Int) -> Grid) -> Survey {
+  var survey = Survey.new(areas_of(areas))
   for n in 0..part_count {
     view = grid_for(n).held(Pose { is_mirrored: n % 2 == 1, quarter_turns: n / 5 % 4 })
     survey.add(Inspection { part: "{n}", cavity: "{n % 4}", batch: "{n / 4 % 3}", view })
@@ -143,4 +147,61 @@ test "turning all the parts changes no conclusion" (
   // No flaw is left out of the findings.
   sighted = Set.of(find(survey, 3).flat_map(each => each.cluster.sightings))
   expect sighted.size == survey.parts.sum(part => part.flaws.size)
+}
+
+fn spots_of(survey: Survey) -> List<List<Size>> {
+  find(survey, 3).map(each => each.cluster.spot?.sorted() else [])
+}
+
+test "a large area doesn't make spots of the strays beside it" {
+  grids = List.filled_by(120, n => {
+    Grid { width: 20, height: 2, marks: [Mark { x: n % 3, y: n % 2, kind: :black_speck }] }
+  })
+
+  expect spots_of(survey_of(120, n => grids[n])) == [[0, 1, 2, 20, 21, 22]]
+  expect spots_of(survey_ignoring("4-20,1-2", 120, n => grids[n])) == [[]]
+}
+
+test "a flaw's size is set against the remaining cells" {
+  expect spots_of(survey_of(12, _ => grid_of("KK.KK.KK."))) == [[]]
+  expect spots_of(survey_ignoring("9,1", 12, _ => grid_of("KK.KK.KK."))) == [[0, 1], [3, 4], [6, 7]]
+  expect spots_of(survey_ignoring("2-9,1", 12, _ => grid_of("KK.KK.KK."))) == [[]]
+}
+
+test "a spot doesn't reach across an area, and its cells keep their numbers" {
+  expect spots_of(survey_ignoring("3,1", 12, _ => grid_of(".KKKK... ........"))) == [[1], [3, 4]]
+}
+
+// Returns grids of one size, with a common flaw, one from a single cavity, and many strays or few.
+fn draw_grids(edit rng: random.Rng, width: Int, height: Int) -> List<Grid> {
+  common = draw_patch(edit rng, 0, width, height)
+  in_one_cavity = draw_patch(edit rng, 0, width, height)
+  strays = rng.below(6)
+  List.filled_by(48, n => {
+    var marks = if n % 3 == 0 { copy common } else { [] }
+    if n % 4 == 1 { marks.extend(in_one_cavity) }
+    for _ in 0..strays {
+      kind = [Kind.burn, :splay][rng.below(2)]
+      marks.push(Mark { x: rng.below(width), y: rng.below(height), kind })
+    }
+
+    // A cell holds one mark.
+    Grid { width, height, marks: Map.of(marks, mark => ((mark.x, mark.y), mark)).values() }
+  })
+}
+
+test "ignoring the grid's edges is the same as cutting them off" (seed: u64) {
+  var rng = random.new(seed)
+  (width, height) = (2 + rng.below(6), 2 + rng.below(6))
+  (left, rows) = (1 + rng.below(width - 1), 1 + rng.below(height - 1))
+  grids = draw_grids(edit rng, width, height)
+  cut = grids.map(grid => {
+    kept = grid.marks.filter(mark => mark.x >= left and mark.y < rows)
+    marks = kept.map(mark => Mark { ..mark, x: mark.x - left })
+    Grid { width: width - left, height: rows, marks }
+  })
+
+  edges = "1-{left},1-{height} 1-{width},{rows + 1}-{height}"
+  expect conclusions(survey_ignoring(edges, 48, n => grids[n]))
+    == conclusions(survey_of(48, n => cut[n]))
 }

@@ -7,17 +7,23 @@ import ./grid { Mark }
 import ./survey { Shape }
 
 // A combined map. `counts` has the number of parts that are marked in each cell, row by row.
-// `small_counts` has just the flaws that cover under a quarter of the grid.
-pub type Heat { pub readonly shape: Shape, pub readonly counts: List<Int>, small_counts: List<Int> }
+// `small_counts` has just the flaws that cover under a quarter of the grid. Spots are found as if
+// the grid didn't have the `ignored` cells.
+pub type Heat {
+  pub readonly shape: Shape,
+  pub readonly ignored: Set<Size>,
+  pub readonly counts: List<Int>,
+  small_counts: List<Int>,
+}
 
 // The cells of a spot, as positions in `Heat.counts`.
 pub type Spot = List<Size>
 
-pub fn Heat.new(shape: Shape) -> Heat {
+pub fn Heat.new(shape: Shape, take ignored: Set<Size> = Set()) -> Heat {
   claim result.shape == shape
 
   clean = List.filled(shape.width * shape.height, 0)
-  Heat { shape, counts: clean, small_counts: clean }
+  Heat { shape, ignored, counts: clean, small_counts: clean }
 }
 
 pub fn Heat.cell(self, mark: Mark) -> Size { mark.y * @shape.width + mark.x }
@@ -26,7 +32,7 @@ pub fn Heat.cell(self, mark: Mark) -> Size { mark.y * @shape.width + mark.x }
 pub fn Heat.add(edit self, marks: [Mark]) {
   claim @shape == old @shape
 
-  is_small = 4 * marks.size < @counts.size
+  is_small = 4 * marks.size < @counts.size - @ignored.size
   for mark in marks {
     @counts[@cell(mark)] += 1
     if is_small { @small_counts[@cell(mark)] += 1 }
@@ -50,7 +56,7 @@ pub fn Heat.spots(self) -> List<Spot> {
   floor = @floor()
   var peaks = List<Size>()
   for cell, count in @counts {
-    if count >= floor { peaks.push(cell) }
+    if count >= floor and not @ignored.has(cell) { peaks.push(cell) }
   }
 
   // Each cell goes to the highest peak that reaches it.
@@ -88,7 +94,7 @@ fn Heat.spread(self, peak: Size, level: Int, edit owners: [Size?]) -> Spot? {
     for cell in @neighbors(cells[next]) {
       if owners[cell] is some(owner) {
         if owner != peak { is_slope = true }
-      } else if @counts[cell] >= level {
+      } else if @counts[cell] >= level and not @ignored.has(cell) {
         owners[cell] = peak
         cells.push(cell)
       }
@@ -115,15 +121,27 @@ fn Heat.neighbors(self, cell: Size) -> List<Size> {
 // strays' level is the mean of the cells that are below the floor, so that a strong spot can't hide
 // a weak one. The two depend on each other, so the floor rises until it settles.
 fn Heat.floor(self) -> Int {
+  counts = @remaining(@counts)
+
   // Starting from the median keeps cells that are off the part from setting the strays' level. It's
   // the small flaws' median, or a flaw over half of the grid would be taken for that level.
-  median = @small_counts.sorted()[(@counts.size - 1) / 2]
-  lowest = @counts.min() else panic("a grid has a cell")
+  median = @remaining(@small_counts).sorted()[(counts.size - 1) / 2]
+  lowest = counts.min() else panic("a grid has a cell")
   var floor = max(2, max(median, lowest) + 1)
   loop {
-    background = @counts.filter(count => count < floor)
-    needed = chance.unlikely_count(F64(background.sum()) / F64(background.size), @counts.size)
+    background = counts.filter(count => count < floor)
+    needed = chance.unlikely_count(F64(background.sum()) / F64(background.size), counts.size)
     if needed <= floor { return floor }
     floor = needed
   }
+}
+
+// Returns the counts of the cells that aren't ignored.
+fn Heat.remaining(self, counts: [Int]) -> List<Int> {
+  var kept = List<Int>()
+  for cell, count in counts {
+    if not @ignored.has(cell) { kept.push(count) }
+  }
+
+  kept
 }

@@ -2,7 +2,7 @@ import random
 
 fn heat_of(width: Int, counts: [Int]) -> Heat {
   shape = Shape { width, height: counts.size / width }
-  Heat { shape, counts: copy counts, small_counts: copy counts }
+  Heat { shape, ignored: Set(), counts: copy counts, small_counts: copy counts }
 }
 
 // Puts the counts at the start of a long, clean row, and returns each spot's columns.
@@ -77,4 +77,20 @@ test "spots are those of a plain model" (bumps: Bumps) {
   }
 
   expect heat.spots().map(spot => spot.sorted()).sorted() == expected.keys().sorted()
+}
+
+test "the strays' level is that of a grid of just the remaining cells" (seed: u64) {
+  var rng = random.new(seed)
+  (top, share) = (1 + rng.below(30), rng.below(10))
+  var counts = List.filled(48, 0), remaining = List<Int>(), ignored = Set<Size>()
+  for cell in 0..48 {
+    if cell != 20 and rng.below(10) < share {
+      _ = ignored.add(cell)
+    } else {
+      counts[cell] = rng.below(top)
+      remaining.push(counts[cell])
+    }
+  }
+
+  expect Heat { ..heat_of(8, counts), ignored }.floor() == heat_of(1, remaining).floor()
 }

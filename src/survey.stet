@@ -67,6 +67,17 @@ pub fn Survey.new(take ignored: List<Area> = []) -> Survey { Survey { ignored } 
 
 pub fn Survey.grid_shape(self) -> Shape { @shape else panic("a survey with a part has a shape") }
 
+// Returns the grid's cells that are in an ignored area, numbered row by row.
+pub fn Survey.ignored_cells(self) -> Set<Size> {
+  Shape { width, height } = @grid_shape()
+  var cells = Set<Size>()
+  for cell in 0..width * height {
+    if areas.cover(@ignored, cell % width, cell / width) { _ = cells.add(cell) }
+  }
+
+  cells
+}
+
 pub fn Survey.names(self, factor: Factor) -> [Text] {
   match factor {
     :cavity => @cavities.list
