@@ -2,6 +2,7 @@
 import cli
 import io
 import system
+import ./areas { Area }
 import ./c_module { CModule, RawMap }
 import ./drawing
 import ./findings
@@ -28,10 +29,12 @@ type Files = List<cli.FileOrDash> where it.size > 0
 data ReportOptions {
   min_sample: MinSample,  // blame no cavity or batch on fewer parts than this
   all: Bool,              // draw every cavity and batch, however many there are
+  ignore: List<Area>,     // leave out the marks in this area of the upright part, such as 3-4,1
 }
 
 data CompareOptions {
   min_sample: MinSample,  // call nothing better or worse on fewer parts than this
+  ignore: List<Area>,     // leave out the marks in this area of the upright part, such as 3-4,1
 }
 
 data PackOptions {
@@ -43,8 +46,15 @@ data ShowOptions {
 }
 
 Command is cli.Cli
-ReportOptions is cli.Cli { min_sample as "-n --min-sample N" }
-CompareOptions is cli.Cli { min_sample as "-n --min-sample N" }
+
+ReportOptions is cli.Cli {
+  min_sample as "-n --min-sample N", ignore as "--ignore COLUMNS,ROWS"
+}
+
+CompareOptions is cli.Cli {
+  min_sample as "-n --min-sample N", ignore as "--ignore COLUMNS,ROWS"
+}
+
 ShowOptions is cli.Cli
 PackOptions is cli.Cli { out as "-o --out FILE" }
 
@@ -160,7 +170,7 @@ fn compare_readers(files: Files) {
   io.with_stdout(add => add("Both readers agree on {compared}.\n"))
 }
 
-fn read_survey(files: Files) -> Survey {
+fn read_survey(files: Files, ignored: List<Area>) -> Survey {
   // Just the maps that the reader accepts are counted, and one that's refused ends the survey.
   claim before Survey.add(_, inspection) {
     last packed.read returned reading and reading.inspection == inspection
@@ -169,7 +179,7 @@ fn read_survey(files: Files) -> Survey {
   claim if succeeds { packed.read never failed and Survey.add never failed }
   claim if succeeds { result.parts.size == packed.read.calls.size }
 
-  var survey = Survey.new()
+  var survey = Survey.new(ignored)
   add_maps(edit survey, files)
   survey
 }
@@ -197,6 +207,24 @@ fn add_maps(edit survey: Survey, files: Files) {
   })
 }
 
+// The areas have to be on the survey's grid, and leave some of it.
+fn check_areas(survey: Survey) {
+  shape = survey.grid_shape()
+  for area in survey.ignored {
+    if area.columns.last >= shape.width or area.rows.last >= shape.height {
+      fail BadInput {
+        message: "--ignore {area} reaches beyond the upright grid, which is {shape.text()}",
+      }
+    }
+  }
+
+  if survey.ignored_cells().size == shape.width * shape.height {
+    fail BadInput {
+      message: "--ignore leaves no cell of the upright grid, which is {shape.text()}",
+    }
+  }
+}
+
 fn print_report(files: Files, options: ReportOptions) {
   claim before findings.find(survey, min_sample) {
     min_sample == options.min_sample
@@ -204,7 +232,8 @@ fn print_report(files: Files, options: ReportOptions) {
       and identical(whole, survey)
   }
 
-  survey = read_survey(files)
+  survey = read_survey(files, options.ignore)
+  check_areas(survey)
   found = findings.find(survey, options.min_sample)
   io.with_stdout(add => {
     add(report.summary(survey, found, options.min_sample))
@@ -215,20 +244,22 @@ fn print_report(files: Files, options: ReportOptions) {
   })
 }
 
-fn print_comparison(before: cli.FileOrDash, after: cli.FileOrDash, min_sample: MinSample) {
+fn print_comparison(before: cli.FileOrDash, after: cli.FileOrDash, options: CompareOptions) {
   // The repair comes just after the first file's parts, and nothing is judged until both are read.
   claim before repair.check(_, split, _, sample) {
-    sample == min_sample
+    sample == options.min_sample
       and add_maps never failed
       and last read_survey returned first
       and split == first.parts.size
   }
 
   // One survey has both files, so that they agree on the flaws and their spots.
-  var survey = read_survey([before])
+  var survey = read_survey([before], options.ignore)
   before_size = survey.parts.size
   add_maps(edit survey, [after])
+  check_areas(survey)
 
+  min_sample = options.min_sample
   found = findings.find(survey, min_sample)
   checks = found
     .filter(each => each.is_recurring())
@@ -251,7 +282,7 @@ fn maps_heading(at: Size, headline: Str) -> Text {
 fn run(command: Command) {
   match command {
     :report(files, options) => print_report(files, options)
-    :compare(before, after, options) => print_comparison(before, after, options.min_sample)
+    :compare(before, after, options) => print_comparison(before, after, options)
     :pack(file, options) => pack(file, options.out.path())
     :show(files, options) => show(files, options.upright)
     :verify(files) => compare_readers(files)

@@ -18,7 +18,7 @@ pub fn summary(
 ) -> Text {
   var text = "Before: {census(survey.parts[..before_size])}.\n"
   text.add("After: {census(survey.parts[before_size..])}.\n")
-  text.add("Minimum sample: {min_sample}.\n\n")
+  text.add("{report.settings(survey, min_sample)}\n")
   text + report.list_flaws(checks.map(check => describe(survey, check)), findings)
 }
 

@@ -9,7 +9,19 @@ import ./verdict { Flare, MinSample, Verdict }
 pub fn summary(survey: Survey, findings: [Finding], min_sample: MinSample) -> Text {
   parts = census(survey.parts, survey.cavities.list.size, survey.batches.list.size)
   recurring = findings.filter(finding => finding.is_recurring()).map(each => describe(survey, each))
-  "{parts}. Minimum sample: {min_sample}.\n\n{list_flaws(recurring, findings)}"
+  "{parts}. {settings(survey, min_sample)}\n{list_flaws(recurring, findings)}"
+}
+
+// The minimum sample, and then a line for each ignored area.
+pub fn settings(survey: Survey, min_sample: MinSample) -> Text {
+  var text = "Minimum sample: {min_sample}.\n"
+  for area in survey.ignored {
+    columns = span("column", [area.columns.first, area.columns.last])
+    rows = span("row", [area.rows.first, area.rows.last])
+    text.add("Ignoring {columns}, {rows}.\n")
+  }
+
+  text
 }
 
 pub fn census(parts: [Part], cavity_count: Size, batch_count: Size) -> Text {
