@@ -34,8 +34,17 @@ fn magnitude(digits: Str) -> (Size, Str) {
   (significant.size, significant)
 }
 
+spec fn Span.has(self, position: Int) -> Bool { position >= @first and position <= @last }
+
+// The cell is in one of the areas. This is for claims alone, so keep it apart from `cover`.
+pub spec fn is_ignored(areas: [Area], x: Int, y: Int) -> Bool {
+  any area in areas { area.columns.has(x) and area.rows.has(y) }
+}
+
 // Whether any of the areas has the cell.
 pub fn cover(areas: [Area], x: Int, y: Int) -> Bool {
+  claim result == is_ignored(areas, x, y)
+
   areas.any(area => {
     area.columns.first <= x <= area.columns.last and area.rows.first <= y <= area.rows.last
   })

@@ -65,6 +65,12 @@ pub spec fn has_all_of_kind(found: [Cluster], kind: Kind, survey: Survey) -> Boo
   }
 }
 
+// No ignored cell is in the cluster's spot.
+pub spec fn Cluster.avoids_areas(self, survey: Survey) -> Bool {
+  spot = @spot else return true
+  every cell in spot { not survey.ignores(cell) }
+}
+
 pub proof fn order_is_ignored(found: [Cluster], sorted: [Cluster], survey: Survey) {
   require every cluster in found { sorted.has(cluster) }
   require every cluster in sorted { found.has(cluster) }
@@ -78,6 +84,7 @@ pub proof fn order_is_ignored(found: [Cluster], sorted: [Cluster], survey: Surve
 pub fn sort_out(survey: Survey) -> List<Cluster> {
   claim are_sorted_out(result, survey)
   claim every kind: Kind { has_all_of_kind(result, kind, survey) }
+  claim every cluster in result { cluster.avoids_areas(survey) }
 
   shape = survey.shape else return []
   ignored = survey.ignored_cells()
@@ -138,11 +145,12 @@ fn clusters_of(
   ignored: Set<Size>,
 ) -> List<Cluster> {
   proved require survey.shape == shape
+  proved require every cell: Size { ignored.has(cell) == survey.ignores(cell) }
   proved require every each: Sighting {
     sightings.count_of(each) == Int(is_of_kind(each, kind, survey))
   }
 
-  claim every cluster in result { cluster.kind == kind }
+  claim every cluster in result { cluster.kind == kind and cluster.avoids_areas(survey) }
   claim are_sorted_out(result, survey)
   claim has_all_of_kind(result, kind, survey)
 

@@ -120,6 +120,8 @@ pub fn find(survey: Survey, min_sample: MinSample) -> List<Finding> {
     has_all_of_kind(result.map(finding => finding.cluster), kind, survey)
   }
 
+  claim every finding in result { finding.cluster.avoids_areas(survey) }
+
   found = clusters.sort_out(survey)
   spec unsorted = found
   var findings = List<Finding>()

@@ -177,7 +177,9 @@ fn read_survey(files: Files, ignored: List<Area>) -> Survey {
   }
 
   claim if succeeds { packed.read never failed and Survey.add never failed }
-  claim if succeeds { result.parts.size == packed.read.calls.size }
+  claim if succeeds {
+    result.parts.size == packed.read.calls.size and result.ignored == ignored
+  }
 
   var survey = Survey.new(ignored)
   add_maps(edit survey, files)
@@ -194,6 +196,8 @@ fn add_maps(edit survey: Survey, files: Files) {
   claim if succeeds {
     survey.parts.size == (old survey).parts.size + packed.read.calls.size
   }
+
+  claim survey.ignored == (old survey).ignored
 
   each_inspection(files, (inspection, place) => {
     survey.add(inspection) catch refusal {
@@ -228,6 +232,7 @@ fn check_areas(survey: Survey) {
 fn print_report(files: Files, options: ReportOptions) {
   claim before findings.find(survey, min_sample) {
     min_sample == options.min_sample
+      and survey.ignored == options.ignore
       and last read_survey returned whole
       and identical(whole, survey)
   }
@@ -246,8 +251,9 @@ fn print_report(files: Files, options: ReportOptions) {
 
 fn print_comparison(before: cli.FileOrDash, after: cli.FileOrDash, options: CompareOptions) {
   // The repair comes just after the first file's parts, and nothing is judged until both are read.
-  claim before repair.check(_, split, _, sample) {
+  claim before repair.check(survey, split, _, sample) {
     sample == options.min_sample
+      and survey.ignored == options.ignore
       and add_maps never failed
       and last read_survey returned first
       and split == first.parts.size

@@ -20,7 +20,7 @@ pub type Heat {
 pub type Spot = List<Size>
 
 pub fn Heat.new(shape: Shape, take ignored: Set<Size> = Set()) -> Heat {
-  claim result.shape == shape
+  claim result.shape == shape and result.ignored == old ignored
 
   clean = List.filled(shape.width * shape.height, 0)
   Heat { shape, ignored, counts: clean, small_counts: clean }
@@ -30,7 +30,7 @@ pub fn Heat.cell(self, mark: Mark) -> Size { mark.y * @shape.width + mark.x }
 
 // Adds the marks of one flaw.
 pub fn Heat.add(edit self, marks: [Mark]) {
-  claim @shape == old @shape
+  claim @shape == old @shape and identical(@ignored, old @ignored)
 
   is_small = 4 * marks.size < @counts.size - @ignored.size
   for mark in marks {
@@ -52,6 +52,9 @@ pub spec fn are_apart(spots: [Spot]) -> Bool {
 // a quarter of its height. The quarter keeps a faint trail from joining two peaks into one spot.
 pub fn Heat.spots(self) -> List<Spot> {
   claim are_apart(result)
+  claim every spot in result {
+    every cell in spot { not @ignored.has(cell) }
+  }
 
   floor = @floor()
   var peaks = List<Size>()
@@ -84,7 +87,7 @@ fn Heat.spread(self, peak: Size, level: Int, edit owners: [Size?]) -> Spot? {
     every cell in spot {
       cell < owners.size
         and owners[cell] is not none
-        and (cell == peak or (old owners)[cell] is none)
+        and (cell == peak or ((old owners)[cell] is none and not @ignored.has(cell)))
     }
   }
 

@@ -1,8 +1,8 @@
 // Brings the inspected parts into one upright view. Nothing later knows how a part was held.
 import unicode
-import ./areas { Area }
+import ./areas { Area, is_ignored }
 import ./flaws { Flaw }
-import ./grid { Inspection, Side }
+import ./grid { Inspection, Mark, Side }
 import ./rates { Factor }
 
 // `cavity` and `batch` are positions in the survey's lists of names.
@@ -28,6 +28,14 @@ pub type Survey {
     part.cavity < @cavities.list.size and part.batch < @batches.list.size
   }
   claim (@shape is none) == @parts.is_empty()
+  claim every part in @parts { has_no_ignored_mark(part.flaws, @ignored) }
+
+spec fn has_no_ignored_mark(found: [Flaw], ignored: [Area]) -> Bool {
+  opaque
+  every flaw in found {
+    every mark in flaw.marks { not is_ignored(ignored, mark.x, mark.y) }
+  }
+}
 
 // Numbers names in the order that they're first seen.
 pub type Names { pub readonly list: List<Text> = [], numbers: Map<Text, Size> = Map() }
@@ -67,8 +75,17 @@ pub fn Survey.new(take ignored: List<Area> = []) -> Survey { Survey { ignored } 
 
 pub fn Survey.grid_shape(self) -> Shape { @shape else panic("a survey with a part has a shape") }
 
+// The cell, numbered row by row, is on the grid and in an ignored area.
+pub spec fn Survey.ignores(self, cell: Size) -> Bool {
+  @shape is some(shape)
+    and cell < shape.width * shape.height
+    and is_ignored(@ignored, cell % shape.width, cell / shape.width)
+}
+
 // Returns the grid's cells that are in an ignored area, numbered row by row.
 pub fn Survey.ignored_cells(self) -> Set<Size> {
+  claim every cell: Size { result.has(cell) == @ignores(cell) }
+
   Shape { width, height } = @grid_shape()
   var cells = Set<Size>()
   for cell in 0..width * height {
@@ -90,10 +107,11 @@ pub fn Survey.add(edit self, inspection: Inspection) {
   claim if succeeds {
     @parts.size == (old @parts).size + 1
       and @parts[..@parts.size - 1] == old @parts
-      and @parts[@parts.size - 1].flaws == flaws.join(
-        inspection.view.upright().marks.filter(mark => not areas.cover(@ignored, mark.x, mark.y))
-      )
+      and @parts[@parts.size - 1].flaws
+        == remaining_flaws(inspection.view.upright().marks, @ignored)
   }
+
+  claim @ignored == old @ignored
 
   // Its names lead to its cavity and its batch, and earlier parts keep theirs.
   claim if succeeds {
@@ -132,9 +150,20 @@ pub fn Survey.add(edit self, inspection: Inspection) {
   @shape = shape
   cavity = @cavities.number(normal_name(inspection.cavity))
   batch = @batches.number(normal_name(inspection.batch))
+  @parts.push(Part { cavity, batch, flaws: remaining_flaws(take upright.marks, @ignored) })
+}
 
-  // This comes before joining, so that no flaw hangs together by an ignored cell.
-  var marks = take upright.marks
-  marks.retain(mark => not areas.cover(@ignored, mark.x, mark.y))
-  @parts.push(Part { cavity, batch, flaws: flaws.join(marks) })
+// Marks are left out before they're joined, so that no flaw hangs together by an ignored cell.
+fn remaining_flaws(take marks: List<Mark>, ignored: [Area]) -> List<Flaw> {
+  claim result == flaws.join((old marks).filter(mark => not is_ignored(ignored, mark.x, mark.y)))
+
+  // No mark in an area is kept, and none outside the areas is lost or counted twice.
+  claim has_no_ignored_mark(result, ignored)
+  claim every mark: Mark {
+    result.sum(flaw => flaw.marks.count_of(mark))
+      == if is_ignored(ignored, mark.x, mark.y) { 0 } else { (old marks).count_of(mark) }
+  }
+
+  marks.retain(mark => not areas.cover(ignored, mark.x, mark.y))
+  flaws.join(marks)
 }
