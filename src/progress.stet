@@ -64,7 +64,59 @@ pub spec fn Progress.compares_each_cavity(self, cavity_count: Size, min_sample: 
   }
 }
 
-// A flaw isn't better while a line is worse, or a cavity that had it twice lacks the sample after.
+// The rate is out of all of a cavity's parts from one batch.
+spec fn is_pair_rate(rate: Rate, parts: [Outcome], cavity: Size, batch: Size) -> Bool {
+  opaque
+  rate.inspected == parts.count(each => each.cavity == cavity and each.batch == batch)
+    and rate.affected
+      == parts.count(each => each.cavity == cavity and each.batch == batch and each.is_affected)
+}
+
+spec fn pairs_in(parts: [Outcome]) -> SpecSet<(Size, Size)> {
+  SpecSet.of(parts.map(each => (each.cavity, each.batch)))
+}
+
+// By NOTES.md's rules, a cavity with these two rates is worse.
+spec fn is_worse(before: Rate, after: Rate, group_count: Size, min_sample: Int) -> Bool {
+  Comparison { before, after, change: :worse }.is_by_the_rules(
+    [before],
+    [after],
+    group_count,
+    min_sample,
+  )
+}
+
+// The lines are for just the cavities that are worse within a set-apart batch, with their own
+// rates. The chance is divided among the pairs that have parts in either file.
+pub spec fn are_worse_pairs(
+  lines: [PairLine],
+  set_apart: Set<Size>,
+  before: [Outcome],
+  after: [Outcome],
+  min_sample: Int,
+) -> Bool {
+  opaque
+  pair_count = Size.of(pairs_in(before).union(pairs_in(after)).size()) else return false
+  (every line in lines {
+    compared = line.comparison
+    set_apart.has(line.batch)
+      and compared.change is :worse
+      and is_pair_rate(compared.before, before, line.cavity, line.batch)
+      and is_pair_rate(compared.after, after, line.cavity, line.batch)
+      and is_worse(compared.before, compared.after, pair_count, min_sample)
+  })
+    and every cavity: Size, batch: Size, was: Rate, now: Rate {
+      if set_apart.has(batch)
+          and is_pair_rate(was, before, cavity, batch)
+          and is_pair_rate(now, after, cavity, batch)
+          and is_worse(was, now, pair_count, min_sample) {
+        any line in lines { line.cavity == cavity and line.batch == batch }
+      }
+    }
+}
+
+// A flaw isn't better while a line is worse, even one within a batch, or a cavity that had it twice
+// lacks the sample after.
 pub spec fn Progress.is_no_false_repair(
   self,
   before: [Outcome],
@@ -74,6 +126,7 @@ pub spec fn Progress.is_no_false_repair(
 ) -> Bool {
   if @result is not :better { return true }
   (every line in @lines { line.comparison.change is not :worse })
+    and @worse_pairs.is_empty()
     and every cavity in 0..cavity_count {
       before.count(each => each.cavity == cavity and each.is_affected) < 2
         or after.count(each => each.cavity == cavity) >= min_sample
@@ -101,6 +154,7 @@ pub fn judge(
 ) -> Progress {
   claim result.counts_every_part(before, after)
   claim result.compares_each_cavity(cavity_count, min_sample)
+  claim are_worse_pairs(result.worse_pairs, result.set_apart, before, after, min_sample)
   claim result.is_no_false_repair(before, after, cavity_count, min_sample)
   claim blames_no_small_sample(result.before.verdict, before, min_sample)
   claim blames_no_small_sample(result.after.verdict, after, min_sample)
@@ -119,6 +173,8 @@ pub fn judge(
         == before.count(each => each.cavity == cavity and each.is_affected)
       and whole_after.cavities[cavity].inspected == after.count(each => each.cavity == cavity)
   }
+
+  prove has_pairs_of(whole_before, before) and has_pairs_of(whole_after, after)
 
   // This only keeps the proof quick.
   prove every group: Group {
@@ -163,10 +219,10 @@ pub fn judge(
 
   lines = cavities + batches
   worse_pairs = find_worse_pairs(whole_before, whole_after, set_apart, min_sample)
-  conclusion = conclude(
-    [all_cavities] + lines.map(line => line.comparison) + worse_pairs.map(line => line.comparison),
-    has_unchecked_cavity(whole_before, whole_after, min_sample),
-  )
+  compared =
+    [all_cavities] + lines.map(line => line.comparison) + worse_pairs.map(line => line.comparison)
+  prove if not worse_pairs.is_empty() { compared[1 + lines.size].change is :worse }
+  conclusion = conclude(compared, has_unchecked_cavity(whole_before, whole_after, min_sample))
 
   Progress {
     before: Standing { rate: whole_before.overall, verdict: verdict_before },
@@ -213,18 +269,102 @@ fn find_worse_pairs(
   set_apart: Set<Size>,
   min_sample: MinSample,
 ) -> List<PairLine> {
+  claim every line in result { line.comparison.change is :worse }
+  claim every was: [Outcome], now: [Outcome] {
+    if has_pairs_of(before, was) and has_pairs_of(after, now) {
+      are_worse_pairs(result, set_apart, was, now, min_sample)
+    }
+  } by {
+    if has_pairs_of(before, was) and has_pairs_of(after, now) {
+      pairs_are_counted(before, after, was, now)
+      prove every cavity: Size, batch: Size, rate: Rate {
+        is_pair_rate(rate, was, cavity, batch) == (rate == before.pair(cavity, batch))
+      } by {
+        prove is_pair_rate(before.pair(cavity, batch), was, cavity, batch)
+      }
+
+      prove every cavity: Size, batch: Size, rate: Rate {
+        is_pair_rate(rate, now, cavity, batch) == (rate == after.pair(cavity, batch))
+      } by {
+        prove is_pair_rate(after.pair(cavity, batch), now, cavity, batch)
+      }
+    }
+  }
+
   if set_apart.is_empty() { return [] }
-  pair_count = before.pairs.size + after.pairs.count((pair, _) => not before.pairs.has(pair))
+  pair_count = count_pairs(before, after)
   var lines = List<PairLine>()
   for (cavity, batch), rate in after.pairs {
+    invariant every line in lines {
+      compared = line.comparison
+      set_apart.has(line.batch)
+        and compared.change is :worse
+        and compared.before == before.pair(line.cavity, line.batch)
+        and compared.after == after.pair(line.cavity, line.batch)
+        and is_worse(compared.before, compared.after, pair_count, min_sample)
+    }
+
+    invariant every c: Size, b: Size {
+      if set_apart.has(b)
+          and not _rest.has((c, b))
+          and is_worse(before.pair(c, b), after.pair(c, b), pair_count, min_sample) {
+        any line in lines { line.cavity == c and line.batch == b }
+      }
+    }
+
     if not set_apart.has(batch) { continue }
-    was = before.pair(cavity, batch)
-    comparison = compare(one_cavity(was), one_cavity(rate), pair_count, min_sample)
+    earlier = before.pair(cavity, batch)
+    comparison = compare(one_cavity(earlier), one_cavity(rate), pair_count, min_sample)
     if comparison.change is :worse { lines.push(PairLine { cavity, batch, comparison }) }
   }
 
   lines.sort_by(line => (line.cavity, line.batch))
   lines
+}
+
+fn count_pairs(before: Tally, after: Tally) -> Size {
+  claim result == SpecSet.of(before.pairs.keys()).union(SpecSet.of(after.pairs.keys())).size()
+
+  pairs = Set.of(before.pairs.keys() + after.pairs.keys())
+  prove SpecSet.of(pairs.keys())
+    == SpecSet.of(before.pairs.keys()).union(SpecSet.of(after.pairs.keys()))
+  pairs.size
+}
+
+// The tally has the rate of each pair that these parts have, and no other pair.
+spec fn has_pairs_of(tally: Tally, parts: [Outcome]) -> Bool {
+  opaque
+  (every _, rate in tally.pairs { rate.inspected > 0 }) and every cavity: Size, batch: Size {
+    is_pair_rate(tally.pair(cavity, batch), parts, cavity, batch)
+  }
+}
+
+proof fn has_same_pairs(tally: Tally, parts: [Outcome]) {
+  require has_pairs_of(tally, parts)
+
+  claim pairs_in(parts) == SpecSet.of(tally.pairs.keys())
+
+  prove every cavity: Size, batch: Size {
+    tally.pairs.has((cavity, batch))
+      == any each in parts { each.cavity == cavity and each.batch == batch }
+  } by {
+    prove is_pair_rate(tally.pair(cavity, batch), parts, cavity, batch)
+  }
+
+  prove every each in parts { tally.pairs.has((each.cavity, each.batch)) }
+  prove every pair, _ in tally.pairs { pairs_in(parts).has(pair) }
+}
+
+proof fn pairs_are_counted(before: Tally, after: Tally, was: [Outcome], now: [Outcome]) {
+  require has_pairs_of(before, was) and has_pairs_of(after, now)
+
+  claim pairs_in(was).union(pairs_in(now)).size()
+    == SpecSet.of(before.pairs.keys()).union(SpecSet.of(after.pairs.keys())).size()
+
+  has_same_pairs(before, was)
+  has_same_pairs(after, now)
+  prove pairs_in(was).union(pairs_in(now))
+    == SpecSet.of(before.pairs.keys()).union(SpecSet.of(after.pairs.keys()))
 }
 
 // Whether a cavity that had the flaw made too few parts afterward, as when it's been blocked off.
