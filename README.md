@@ -47,7 +47,13 @@ Pairs of maps follow, for all the parts and for each cavity or batch that's bett
     . . . . . . . . 4 6    . . . . . . . . . +
     . . . . . . . . . 1    . . . . . . . . . .
 
-Each cavity is set against itself. A batch that either file's verdict blames is *set apart*: it gets a line of its own, and its parts are left out of the cavities' lines. A flaw's result is the first of these that fits:
+Each cavity is set against itself. A batch that either file's verdict blames is *set apart*: it gets a line of its own, and its parts are left out of the cavities' lines. A cavity that's worse within such a batch gets a line and a pair of maps too:
+
+       cavity 4 in batch B2: worse, 0 of 12 parts (0.0%) to 12 of 12 parts (100.0%)
+
+That takes the minimum sample of its parts from that batch, both before and after. With fewer it has no line, and doesn't keep the flaw from being better.
+
+A flaw's result is the first of these that fits:
 
 | Result | When |
 |-|-|
@@ -58,6 +64,19 @@ Each cavity is set against itself. A batch that either file's verdict blames is 
 | `no clear change` | Otherwise |
 
 A change of material that neither file's verdict blames can't be told from a repair.
+
+## Ignore an area
+To leave out a place where marks don't matter, such as a gate's scar, give `report` or `compare` its columns and rows. Each is a number or a range, counted from 1 on the upright part. This leaves out the demo's weld line:
+
+    out/defectmap report out/demo.dm --min-sample 30 --ignore 3,4-6
+
+Each area adds a line after the minimum sample's:
+
+    Ignoring column 3, rows 4-6.
+
+`--ignore` may be repeated, and areas may overlap. Every kind of mark in those cells is left out, and a part with no other marks is clean. Spots are found as if the grid had only the remaining cells. Rows and columns keep their numbers, and maps draw an ignored cell as `.`.
+
+A malformed area, a 0 or a backward range exits with 2. An area that reaches beyond the upright grid, or areas that leave no cell, exit with 1.
 
 ## What a verdict can't tell
 Maps can't tell a cavity that broke during a batch from one that only that batch upsets. The report points at the cavity if the same material ran clean beside it, and is undecided if there's too little of that, as when the cavity ran the batch alone. Either way it adds a line such as:
@@ -79,8 +98,8 @@ A cavity *flares* if it has the flaw on two or more of one batch's parts, and st
 ## Commands
 | Command | What it does |
 |-|-|
-| `report MAPS... --min-sample N [--all]` | Says what each recurring flaw follows, and draws its maps. With more than 8 cavities or batches, those with the lowest rates share a map, unless you give `--all` |
-| `compare BEFORE AFTER --min-sample N` | Reads the two files as `report` would, says whether each recurring flaw is better or worse, and draws its maps before and after |
+| `report MAPS... --min-sample N [--all] [--ignore COLUMNS,ROWS]...` | Says what each recurring flaw follows, and draws its maps. With more than 8 cavities or batches, those with the lowest rates share a map, unless you give `--all` |
+| `compare BEFORE AFTER --min-sample N [--ignore COLUMNS,ROWS]...` | Reads the two files as `report` would, says whether each recurring flaw is better or worse, and draws its maps before and after |
 | `show MAPS... [--upright]` | Prints packed maps as a sheet, with the new reader that replaces the one in C |
 | `verify MAPS...` | Reads each map with both readers, and stops at the first cell on which they differ |
 | `pack SHEET -o FILE` | Packs a sheet with the C module, and replaces FILE |
@@ -112,17 +131,18 @@ NOTES.md has the rules. The proofs cover calls that finish, and don't rule out a
 
 - The new reader accepts just the maps that c/defect_map.h allows, with a right checksum, and gives exactly their names, orientation and marks. Its checksum can't catch every possible damage, and stepping from one map in a file to the next is only tested.
 - `report` counts each map that it reads once, and judges nothing if one is refused. Adding a part to the count fails just if its name is repeated or its shape differs. That the command gets through a sound file is only tested.
-- However a part was held, undoing that gives back exactly its upright marks, and its flaws are made from those. That the whole report is the same after packing, and that turns go clockwise, are only tested.
+- However a part was held, undoing that gives back exactly its upright marks, and its flaws are made from those that aren't ignored. That the whole report is the same after packing, and that turns go clockwise, are only tested.
 - Marks are in one flaw just when they're of one kind and a chain of touching marks of that kind joins them. No mark is lost, added or counted twice.
+- No flaw has a mark in an ignored area, no spot has an ignored cell, and no mark outside the areas is lost. Reading the areas from the command line, refusing them and drawing the maps are only tested.
 - A part's names lead to its own cavity and batch, and two ASCII names are the same only if they're spelled the same. Which other names are the same, such as full-width ones, is only tested.
 - A finding has just the flaws of its kind that cover a cell of its spot, or with no spot, those that cover none. No flaw is left out. Where the spots are is only tested.
 - A finding's rate, overall, in each cavity, in each batch and in each cavity within a batch, is the parts that have one of its flaws out of all those parts, clean ones included.
 - No cavity or batch is blamed unless it has at least the minimum sample of parts, and had the flaw on two or more.
 - A cavity isn't blamed unless it did worse than the other cavities in some batch, nor a batch unless it did worse than the other batches in some cavity.
 - With two or more cavities, a batch is never blamed for a flaw that it has in only one.
-- Each rate on a comparison's lines is out of all that line's parts, clean ones included: the whole file's, a cavity's outside the set-apart batches, or a batch's. Just the batches that either verdict blames are set apart.
+- Each rate on a comparison's lines is out of all that line's parts, clean ones included: the whole file's, a cavity's outside the set-apart batches, a batch's, or a cavity's within a batch. Just the batches that either verdict blames are set apart.
 - Neither file's verdict blames a cavity or batch unless it has the minimum sample in that file.
-- A flaw is never called better while any cavity's or batch's line is worse, or while a cavity that had it on two or more parts before lacks the minimum sample after. Every cavity has a line.
+- A flaw is never called better while any line is worse, whether it's a cavity's, a batch's or that of a cavity within a set-apart batch, or while a cavity that had it on two or more parts before lacks the minimum sample after. Every cavity has a line.
 
 These are also proved, with the bars of twice the rate and 25 points compared exactly. They take the chance that luck did it as given, since working that out is only tested.
 
@@ -131,12 +151,14 @@ These are also proved, with the bars of twice the rate and 25 points compared ex
 - A flaw never follows every part while a cavity or batch stands out, high or low, overall or in the batches or cavities that it shared, taken together.
 - A flaw never follows every part while a cavity flares in a batch. Every flare is found, and nothing else is taken for one. Which flares get a line, and in what order, is only tested.
 - A cavity's line is better, worse or has too few parts just when NOTES.md's rules say so of its rates. No comparison is better unless some cavity's own rate fell, nor worse unless one rose. That the comparisons of all cavities and of a set-apart batch are given the right rate for each cavity, and divide the chance by the right number, is only tested.
+- A cavity has a line within a set-apart batch just when those rules make it worse there, with the chance divided among the two files' pairs of cavity and batch. The order of those lines, and printing them, are only tested.
 
 src/layout.stet and src/standing_out.stet define a sound map and standing out for the proofs, apart from the code that they check.
 
 ## What's only tested
 - The C module, which runs in a sandbox. It's compared with the new reader on generated maps, on every change of one byte in a sample, on maps with several kinds of damage, with and without a mended checksum, and on names that are nearly UTF-8. A script checks on samples that it stays inside its buffers. `verify` compares the two on your own files when you run it.
 - Finding the spots and working out the chances, against plain models. The level of stray marks, which a spot has to exceed, is tested on examples and on drawn flaws of every size.
+- That spots are found as if the grid had only the cells that aren't ignored. On generated surveys, ignoring the grid's edges is compared with cutting them off, and a report with that of the same parts wiped clean in the areas.
 - Which verdict is given when nothing is blamed, and just which are listed as withheld or as having too few parts. Verdicts on generated surveys are compared with a plain model's.
 - That the right cause is blamed, on examples and on simulated surveys in which one cavity runs most of a bad batch. A verdict is statistical, so it can be a false alarm.
 - The rest of `compare`: each file's verdict, which batches get lines, and which result a flaw gets beyond the rule above. On generated pairs of files, these are compared with a plain model's, the maps with plain counts, and the whole output with that of the same parts held upright. Its refusals are compared with `report`'s.

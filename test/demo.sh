@@ -31,6 +31,13 @@ expect_line compared '2. splay in no one spot: no clear change'
 expect_line compared '3. short shot at columns 9-10, row 1: better'
 expect_line compared '   cavity 3: better, 41 of 60 parts (68.3%) to 1 of 60 parts (1.7%)'
 
+# Ignoring the weld line's cells leaves the other flaws.
+"$PROGRAM" report maps --min-sample 30 --ignore 3,4-6 > ignoring
+expect_line ignoring 'Ignoring column 3, rows 4-6.'
+expect_line ignoring '1. short shot at columns 9-10, row 1: follows cavity 3'
+expect_line ignoring '2. splay in no one spot: follows batch B2'
+test "$(grep -c 'weld line' ignoring)" = 0
+
 # Python turned and mirrored these parts, so it checks that the program undoes that the right way.
 "$PROGRAM" show maps --upright > undone
 python3 "$sheet" --upright | diff - undone
@@ -59,3 +66,8 @@ expect_line verified 'Both readers agree on 15,606,000 cells in 240 maps.'
 grep -q 'short shot at columns 254-255, .*: follows cavity 3$' large
 compare 240 255 255 > large_compared
 grep -q 'short shot at columns 254-255, .*: better$' large_compared
+
+# An area for each of its columns but the last ten.
+"$PROGRAM" compare maps repaired --min-sample 30 $(seq -f '--ignore=%g,1-255' 245) > large_ignoring
+grep -q '^1. short shot at columns 254-255, .*: better$' large_ignoring
+test "$(grep -c '^Ignoring' large_ignoring) $(grep -c 'weld line' large_ignoring)" = '245 0'
