@@ -127,31 +127,40 @@ A sheet has a heading for each part, and then its grid as it was held, up to 255
 - A packed name may have a full-width space, but in a sheet that separates words. So `pack` can't read back what `show` prints for a tablet's batch 樹脂　A.
 
 ## What's proved
-NOTES.md has the rules. The proofs cover calls that finish, and don't rule out a crash. They follow a map from its bytes to the verdicts, and stop before anything is printed.
+NOTES.md has the rules. The proofs follow a map from its bytes to the verdicts. They cover calls that finish, and don't rule out a crash.
 
-- The new reader accepts just the maps that c/defect_map.h allows, with a right checksum, and gives exactly their names, orientation and marks. Its checksum can't catch every possible damage, and stepping from one map in a file to the next is only tested.
-- `report` counts each map that it reads once, and judges nothing if one is refused. Adding a part to the count fails just if its name is repeated or its shape differs. That the command gets through a sound file is only tested.
-- However a part was held, undoing that gives back exactly its upright marks, and its flaws are made from those that aren't ignored. That the whole report is the same after packing, and that turns go clockwise, are only tested.
+The rules below rest on three jobs that are only tested:
+- **Finding the spots.** A rule about a flaw holds for the marks as they were grouped. If a cavity's own flaw gets no spot of its own, it's judged with others of its kind, and can read as "every part" or `better`.
+- **Working out the chance that luck did it.** Standing out, flaring, `better` and `worse` all depend on that.
+- **Printing** the answers, putting their lines in order and drawing the maps.
+
+### Reading and counting
+- The new reader accepts just the maps that c/defect_map.h allows, with a right checksum, and gives exactly their names, orientation and marks. A checksum can't catch every possible damage.
+- `report` counts each map that it reads once, and judges nothing if one is refused. Counting a part fails just if its name is repeated or its shape differs. That the command gets through a sound file, from one map to the next, is only tested.
+- However a part was held, undoing that gives back exactly its upright marks. That turns go clockwise, that mirroring is left to right, and that the whole report is the same however parts were held are only tested.
 - Marks are in one flaw just when they're of one kind and a chain of touching marks of that kind joins them. No mark is lost, added or counted twice.
-- No flaw has a mark in an ignored area, no spot has an ignored cell, and no mark outside the areas is lost. Reading the areas from the command line, refusing them and drawing the maps are only tested.
-- A part's names lead to its own cavity and batch, and two ASCII names are the same only if they're spelled the same. Which other names are the same, such as full-width ones, is only tested.
-- A finding has just the flaws of its kind that cover a cell of its spot, or with no spot, those that cover none. No flaw is left out. Where the spots are is only tested.
-- A finding's rate, overall, in each cavity, in each batch and in each cavity within a batch, is the parts that have one of its flaws out of all those parts, clean ones included.
-- No cavity or batch is blamed unless it has at least the minimum sample of parts, and had the flaw on two or more.
+- No flaw has a mark in an ignored area, no spot has an ignored cell, and no mark outside the areas is lost. Reading the areas from the command line, and refusing bad ones, are only tested.
+- Each part counts under its own cavity and batch, and two ASCII names are the same only if they're spelled the same. Which other names are the same, such as full-width ones, is only tested.
+- Each flaw counts at every spot of its kind that it covers a cell of, and at no other. If it covers none, it counts as "in no one spot".
+- A report's rates are out of all the parts, clean ones included. That holds overall, in each cavity, in each batch and in each cavity within a batch.
+
+### The verdicts of `report`
+- The cavities and batches that are blamed are just those that NOTES.md's rules blame. The bars of twice the rate and 25 points are compared exactly.
+- No cavity or batch is blamed unless it had the flaw on two or more parts, and both it and those it's compared with have the minimum sample.
 - A cavity isn't blamed unless it did worse than the other cavities in some batch, nor a batch unless it did worse than the other batches in some cavity.
 - With two or more cavities, a batch is never blamed for a flaw that it has in only one.
-- Each rate on a comparison's lines is out of all that line's parts, clean ones included: the whole file's, a cavity's outside the set-apart batches, a batch's, or a cavity's within a batch. Just the batches that either verdict blames are set apart.
-- Neither file's verdict blames a cavity or batch unless it has the minimum sample in that file.
-- A flaw is never called better while any line is worse, whether it's a cavity's, a batch's or that of a cavity within a set-apart batch, or while a cavity that had it on two or more parts before lacks the minimum sample after. Every cavity has a line.
+- A cavity that has the flaw on two or more parts, and stands out high in the batches that it shared, is never passed over. It's blamed, or listed as having too few parts. The same goes for a batch, which may also be withheld. Which reason is given for not blaming it is only tested.
+- A flaw never follows every part while a cavity or batch stands out, high or low. That holds both overall and across the batches or cavities that it shared.
+- A flaw never follows every part while a cavity flares in a batch. Every flare is found, and nothing else is taken for one. Which flares get a line is only tested.
 
-These are also proved, with the bars of twice the rate and 25 points compared exactly. They take the chance that luck did it as given, since working that out is only tested.
-
-- The cavities and batches that are blamed are just those that NOTES.md's rules blame, with the minimum sample on both sides of each comparison.
-- A cavity or batch that has the flaw twice and stands out high in the batches or cavities that it shared is always blamed, withheld or listed as having too few parts. That the report prints each of them is only tested.
-- A flaw never follows every part while a cavity or batch stands out, high or low, overall or in the batches or cavities that it shared, taken together.
-- A flaw never follows every part while a cavity flares in a batch. Every flare is found, and nothing else is taken for one. Which flares get a line, and in what order, is only tested.
-- A cavity's line is better, worse or has too few parts just when NOTES.md's rules say so of its rates. No comparison is better unless some cavity's own rate fell, nor worse unless one rose. That the comparisons of all cavities and of a set-apart batch are given the right rate for each cavity, and divide the chance by the right number, is only tested.
-- A cavity has a line within a set-apart batch just when those rules make it worse there, with the chance divided among the two files' pairs of cavity and batch. The order of those lines, and printing them, are only tested.
+### The results of `compare`
+- Each rate is out of all its line's parts, clean ones included. A cavity's own line leaves out the set-apart batches, which are just those that either file's verdict blames.
+- Neither file's verdict blames a cavity or batch unless it has the minimum sample in that file. The other rules for verdicts are only tested here, and so is taking the two files in the right order.
+- Every cavity has a line, which is better, worse or has too few parts just when NOTES.md's rules say so of its rates. For the lines of all cavities and of a set-apart batch, that's only tested.
+- No line is better unless some cavity's own rate fell, nor worse unless one rose. That the lines of all cavities and of a set-apart batch are given the right rate for each cavity is only tested.
+- A cavity has a line within a set-apart batch just when those rules make it worse there. That takes the minimum sample of its parts from that batch, both before and after.
+- A flaw is never called better while the line of a cavity, a batch or a cavity within a batch is worse. It can be while a cavity gets worse on too few of a set-apart batch's parts to have a line.
+- A flaw is never called better while a cavity that had it on two or more parts before lacks the minimum sample after.
 
 src/layout.stet and src/standing_out.stet define a sound map and standing out for the proofs, apart from the code that they check.
 
