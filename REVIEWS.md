@@ -1,5 +1,70 @@
 # Reviews
 
+## 2027-01-09, second review, of commit 1fde161
+The code is as it was for the first review, below, whose bugs are still open. This one adds a bug, shows that the first review's bug 2 is wider than it says, and has three gaps for the owner to decide. The minimum sample is 30 throughout.
+
+### Bug 3. A large flaw whose size varies is taken for stray marks
+Four cavities made 60 parts each. Cavity 3 has a short shot on 12 parts. It always starts at the left end, and reaches across 3 to 8 of the 10 columns. Each cavity also has a stray mark on 15 other parts, which makes one to a cell.
+
+    python3 - <<'END' | tmp/main pack - -o tmp/short.dm
+    for n in range(240):
+        cavity, i = n % 4 + 1, n // 4
+        rows = [["."] * 10 for _ in range(6)]
+        if cavity == 3 and i < 12:
+            reach = 3 + i // 2
+            for row in rows: row[:reach] = "S" * reach
+        elif n >= 180: rows[n % 6][n // 6 - 30] = "S"
+        print(f"part P{n} cavity {cavity} batch B{i % 2 + 1}", *map("".join, rows), sep="\n")
+    END
+    tmp/main report tmp/short.dm -n 30
+
+**Right answer:** `short shot at columns 1-6, rows 1-6: follows cavity 3`, with 21 of 60 parts beside 27 of 180. Each cell of columns 1-3 has 13 marks, where strays give 1, so NOTES.md makes that a spot. README.md also says that a flaw over a quarter of the grid that stays in one place "isn't taken for stray marks unless it covers every cell". The program gives this answer if all 12 are the same size (`reach = 6`).
+
+**What it did:** it has one finding, with no spot, and names no cavity.
+
+    1. short shot in no one spot: follows every part, whatever its cavity or batch
+
+The place is lost even with no strays. Twelve short shots that reach 3, 3, 4, 4, 5, 5, 6, 6, 7, 7, 8 and 9 columns, with every other part clean, read as `in no one spot: follows cavity 3`, though all of them cover the same 18 cells.
+
+### Bug 2 again. It also hides a cavity's flaw on a round part, which fills 78% of its grid
+A quarter of 20,000 parts have a stray speck anywhere on the disc. Cavity 3 also has a speck at column 6, row 6, on 2% of its parts.
+
+    python3 - <<'END' | tmp/main pack - -o tmp/round.dm
+    import random
+    pick = random.Random(1).random
+    disc = [(x, y) for x in range(12) for y in range(12) if (x - 5.5) ** 2 + (y - 5.5) ** 2 <= 36]
+    for n in range(20000):
+        rows = [["."] * 12 for _ in range(12)]
+        if pick() < 0.25:
+            x, y = disc[int(pick() * len(disc))]
+            rows[y][x] = "P"
+        if n % 4 == 2 and pick() < 0.02: rows[5][5] = "P"
+        print(f"part P{n} cavity {n % 4 + 1} batch B{n // 10000 + 1}", *map("".join, rows), sep="\n")
+    END
+    tmp/main report tmp/round.dm -n 30
+
+**Right answer:** `black speck at column 6, row 6: follows cavity 3`, with 103 of 5,000 parts beside 37 of 15,000. The program gives this answer if the 32 corner cells, which have no marks, are ignored.
+
+**What it did:** it names no cavity, here or with any of the seeds 2 to 10. Three of those add small spots where there are only strays, such as `black speck at column 1, row 8`.
+
+    1. black speck at columns 1-12, rows 1-12: follows every part, whatever its cavity or batch
+    2. black speck in no one spot: follows every part, whatever its cavity or batch
+
+A ring and an L, which each fill two thirds of the grid, lost such a flaw in 11 and 10 of 12 surveys of 8,000 parts. So a fix has to cover more than parts that fill under half.
+
+### For the owner to decide
+Each of these follows NOTES.md's rules, so none is counted as a bug. The grid is 10 by 6, and the strays are spread evenly.
+
+1. **Should a long "before" file be able to hide a flaw that the repair caused?** Spots are found in both files together. Before, 3,000 of 10,000 parts have a stray speck. In a trial of 240 parts after, the only marks are at column 4, row 3, on 20 of cavity 3's 60 parts. `report` on the trial gives that spot, and `follows cavity 3`. But `compare` has just `black speck in no one spot: better`, with no line worse, and only its after line says "follows cavity 3". With 1,000 parts before, at the same rate, it adds `black speck at column 4, row 3: worse`.
+2. **Should a cavity's own spot be lost because the mold has many cavities?** Spots are found in all the cavities together. Each made 100 parts, 30 of them with a stray speck, and cavity 3 has 15 more at one cell. With 4 cavities, that spot `follows cavity 3`. With 32, the only finding is `in no one spot: follows every part`, though that cell is marked on 16 of cavity 3's 100 parts and on 15 of the other 3,100.
+3. **Should a second bad cavity be named when a worse one is blamed?** At one spot, cavity 3 has flash on 100 of 100 parts, cavity 4 on 50 of 100, and cavities 1 and 2 on none. The verdict is `follows cavity 3`, and only the maps show cavity 4, since "the others" that it's compared with include cavity 3. Once cavity 3 is clean, the same parts of cavity 4 are blamed.
+
+### What else was tried, with no bug found
+- `report` on 1,347 random surveys of up to 11 cavities and 10 batches, some of which never ran together. Each verdict agreed with a model written from NOTES.md. All 12,827 maps agreed with plain counts, including shared and cropped ones, and with `--all`.
+- `pack`, `verify`, `show` and a piped `report` on 500,000 maps, each in 2 s or less, and 200,000 thin rings on a grid of 128 by 128.
+- `pack` interrupted and killed over a saved file, which stayed whole, though the kill left a hidden temporary file. `pack` to standard output, to a folder, to a missing folder and over a private file, and with standard input closed.
+- The program run through a link on the PATH, and without its C module, which it reports.
+
 ## 2027-01-09, of commit 48f0d38
 Two bugs, both in where spots are found, and one gap for the owner to decide. The minimum sample is 30 throughout.
 
