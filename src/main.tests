@@ -755,3 +755,63 @@ test "marks in the areas change nothing, and maps show just the other marks" (se
     expect shown_cells(text) == marked
   })
 }
+
+// A run is a cavity, a batch and a number of parts. `rows_of` is given a cavity, a batch and a
+// part's position in their run. The parts are held in every way.
+fn sheet_of_runs(
+  name: Str,
+  runs: [(Int, Int, Int)],
+  rows_of: fn(Int, Int, Int) -> List<Text>,
+) -> Text {
+  var text = ""
+  for (cavity, batch, size) in runs {
+    for at in 0..size {
+      text.add("part {name}{cavity}-{batch}-{at} cavity {cavity} batch B{batch} ")
+      text.add(as_held(rows_of(cavity, batch, at), at % 8 >= 4, at % 4))
+    }
+  }
+
+  text
+}
+
+// Five cavities run batch B1, and three of them make as many parts from B2.
+fn full_runs() -> List<(Int, Int, Int)> { List.filled_by(8, at => (at % 5 + 1, at / 5 + 1, 40)) }
+
+// Batch B2 has splay, burns and flow marks. Every part has a weld line, which runs on in two.
+fn before_small_runs() -> Text {
+  sheet_of_runs("A", full_runs() + [(4, 2, 12)], (cavity, batch, at) => {
+    last: Text = match (cavity, batch) {
+      (1..=3, 2) if at < 20 => "Y.B.L.."
+      (4, 2) if at < 6 => "....L.."
+      else => "......."
+    }
+
+    match (cavity, batch, at) {
+      (1, 1, 0) => ["WWWWW..", ".......", ".......", last]
+      (2, 1, 0) => ["WWWW...", "....W..", ".......", last]
+      else => ["WWW....", ".......", ".......", last]
+    }
+  })
+}
+
+// Only the two small runs of B2 still have its flaws.
+fn after_small_runs() -> Text {
+  sheet_of_runs("Z", full_runs() + [(4, 2, 12), (5, 2, 20)], (cavity, batch, at) => {
+    last: Text = match (cavity, batch) {
+      (4, 2) => if at < 8 { "Y...L.." } else { "Y......" }
+      (5, 2) => if at < 1 { "..B.L.." } else { "..B...." }
+      else => "......."
+    }
+
+    ["WWW....", ".......", ".......", last]
+  })
+}
+
+const small_runs_output: Str = embed "golden/small_runs.txt"
+
+test "a repair is undecided while a cavity goes bad on a few parts of a set-apart batch"
+    with scenarios {
+  with_tool(() => {
+    expect comparison_of(before_small_runs(), after_small_runs(), "-n 30") == small_runs_output
+  })
+}
