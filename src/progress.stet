@@ -117,8 +117,39 @@ pub spec fn are_worse_pairs(
     }
 }
 
-// A flaw isn't better while a line is worse, even one within a batch, or a cavity that had it twice
-// lacks the sample after.
+// A cavity with these two rates lacks the sample on one side, has the flaw twice after, and had no
+// parts before or now has twice the rate or 25 points more.
+spec fn is_doubtful(was: Rate, now: Rate, min_sample: Int) -> Bool {
+  opaque
+  (earlier, later) = (was.affected * now.inspected, now.affected * was.inspected)
+  (was.inspected < min_sample or now.inspected < min_sample)
+    and now.affected >= 2
+    and (was.inspected == 0
+      or later >= 2 * earlier
+      or 4 * (later - earlier) >= was.inspected * now.inspected)
+}
+
+// Each cavity that's doubtful within a set-apart batch has one of the lines.
+spec fn has_each_doubtful_pair(
+  lines: [PairLine],
+  set_apart: Set<Size>,
+  before: [Outcome],
+  after: [Outcome],
+  min_sample: Int,
+) -> Bool {
+  opaque
+  every cavity: Size, batch: Size, was: Rate, now: Rate {
+    if set_apart.has(batch)
+        and is_pair_rate(was, before, cavity, batch)
+        and is_pair_rate(now, after, cavity, batch)
+        and is_doubtful(was, now, min_sample) {
+      any line in lines { line.cavity == cavity and line.batch == batch }
+    }
+  }
+}
+
+// A flaw isn't better while a line is worse, even one within a batch, or a cavity is doubtful
+// within a set-apart batch, or a cavity that had it twice lacks the sample after.
 pub spec fn Progress.is_no_false_repair(
   self,
   before: [Outcome],
@@ -129,6 +160,7 @@ pub spec fn Progress.is_no_false_repair(
   if @result is not :better { return true }
   (every line in @lines { line.comparison.change is not :worse })
     and @worse_pairs.is_empty()
+    and has_each_doubtful_pair([], @set_apart, before, after, min_sample)
     and every cavity in 0..cavity_count {
       before.count(each => each.cavity == cavity and each.is_affected) < 2
         or after.count(each => each.cavity == cavity) >= min_sample

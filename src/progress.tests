@@ -160,6 +160,21 @@ test "a flaw isn't better if a cavity goes from none to all in any batch" (seed:
   expect worse_pairs_in(found) == if cavities >= 6 { [(broken, bad_batch)] } else { [] }
 }
 
+// This doesn't look at the rules either. The cavity may have few parts of the bad batch, or be new
+// to it.
+test "a flaw isn't better if a cavity goes to all in a mended batch, on any sample" (seed: u64) {
+  var rng = random.new(seed)
+  others = 3 + rng.below(4)
+  clean = "0/40 ".repeat(others)
+  (was, now) = ([0, 1, 12, 29, 30, 50][rng.below(6)], [2, 3, 12, 29, 30, 50][rng.below(6)])
+  found = progress_of(
+    "{clean} 0/40, {"20/40 ".repeat(others)} 0/{was}",
+    "{clean} 0/40, {clean} {now}/{now}",
+  )
+  expect found.set_apart.keys() == [1]
+  expect found.result == if min(was, now) < 30 { :undecided } else { :mixed }
+}
+
 // This doesn't look at the rules. Each cavity keeps its rate, and only runs more, less or not at
 // all.
 test "changing how much each cavity runs is never better or worse" (seed: u64) {
