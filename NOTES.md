@@ -13,7 +13,7 @@ None.
 7. A flaw is never said to follow every part while a cavity or batch stands out, high or low.
 8. The new reader sees the same cells as the C reader, and a damaged map is refused and never counted.
 9. A flaw never follows every part while a cavity flares in a batch.
-10. A flaw is never called better while any cavity is worse, even within a set-apart batch, or while a cavity that had it on two or more parts before lacks my minimum sample after.
+10. A flaw is never called better while any cavity is worse, even within a set-apart batch, or while a cavity is doubtful within such a batch, or while a cavity that had it on two or more parts before lacks my minimum sample after.
 11. No ignored cell is in a spot or shows a mark, and no mark outside the areas is lost.
 
 ## Other rules
@@ -59,8 +59,10 @@ README.md has the limits that are left as they are.
 - Each file is judged alone on those flaws, among just its own cavities and batches, which its verdict names in the order that it first has them. A batch that either verdict blames is set apart in both files. One that's withheld, or named in an undecided verdict, isn't.
 - The comparisons are: all cavities without the set-apart parts, with the chance undivided; each cavity without them, with the chance divided among the two files' cavities; each set-apart batch, with the chance divided among the two files' batches; and each cavity within each set-apart batch, with the chance divided among the two files' pairs of cavity and batch that have parts. A name or a pair that's in both files counts once.
 - A comparison sets each cavity's parts after against its own before, weighted as above. It has too few parts unless both sides have the minimum sample in the cavities that have parts on both. Otherwise it's better if before has the flaw on two or more parts and stands out from after, worse the other way round, and else shows no clear change. Those two or more parts may be in cavities that ran on one side only.
-- A cavity within a set-apart batch counts only if it's worse. So it never makes a flaw better or undecided.
+- A cavity within a set-apart batch counts only if it's worse or doubtful. So it never makes a flaw better.
+- It's doubtful there if it lacks the minimum sample before or after, has the flaw on two or more parts after, and had no parts before or now has at least twice its earlier rate or at least 25 points more. Chance plays no part.
 - A flaw's result is the first that fits: mixed, if one comparison is better and another worse; worse, if any is; undecided; better, if any is; no clear change.
 - It's undecided if a comparison with too few parts has the flaw on two or more, before and after together, or if a cavity had it on two or more parts before and lacks the minimum sample after. Both of that cavity's counts include set-apart parts.
+- A flaw that would be better is undecided if a cavity is doubtful. Only then does each doubtful pair get a line, after the batches', by cavity and then by batch.
 - The before and after lines count the whole file, and add its verdict if the flaw is on two or more of its parts. Every cavity has a line, and then each set-apart batch, as first seen in the two files. Then comes each cavity that's worse within such a batch, by cavity and then by batch. A line counts all of its comparison's parts, even in cavities that ran on one side only.
 - Each flaw has a pair of maps for the whole files, and then one for each line that's better or worse, in the lines' order and however many there are. They're all cropped alike, to both files' marks. A pair that's wider than the report's 100 columns has after below before.

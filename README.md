@@ -51,7 +51,9 @@ Each cavity is set against itself. A batch that either file's verdict blames is 
 
        cavity 4 in batch B2: worse, 0 of 12 parts (0.0%) to 12 of 12 parts (100.0%)
 
-That takes the minimum sample of its parts from that batch, both before and after. With fewer it has no line, and doesn't keep the flaw from being better.
+That takes the minimum sample of its parts from that batch, both before and after. With fewer, it's *doubtful* if it has the flaw on two or more parts there after, and had no parts there before or now has at least twice its earlier rate or 25 points more. Chance plays no part. A flaw that would be better is then undecided, and only in that event does the cavity get a line, with no maps:
+
+       cavity 5 in batch B2: too few parts, no parts to 20 of 20 parts (100.0%)
 
 A flaw's result is the first of these that fits:
 
@@ -59,7 +61,7 @@ A flaw's result is the first of these that fits:
 |-|-|
 | `mixed` | One line is better and another worse |
 | `worse` | Any line is worse |
-| `undecided` | A line with too few parts has the flaw on two or more, as when the bad batch ran out. Or a cavity had it on two or more parts and lacks the minimum sample after, as when it was blocked off |
+| `undecided` | A line with too few parts has the flaw on two or more, as when the bad batch ran out. Or a cavity had it on two or more parts and lacks the minimum sample after, as when it was blocked off. Or it would be better, but a cavity is doubtful |
 | `better` | Any line is better |
 | `no clear change` | Otherwise |
 
@@ -158,8 +160,9 @@ The rules below rest on three jobs that are only tested:
 - Neither file's verdict blames a cavity or batch unless it has the minimum sample in that file. The other rules for verdicts are only tested here, and so is taking the two files in the right order.
 - Every cavity has a line, which is better, worse or has too few parts just when NOTES.md's rules say so of its rates. For the lines of all cavities and of a set-apart batch, that's only tested.
 - No line is better unless some cavity's own rate fell, nor worse unless one rose. That the lines of all cavities and of a set-apart batch are given the right rate for each cavity is only tested.
-- A cavity has a line within a set-apart batch just when those rules make it worse there. That takes the minimum sample of its parts from that batch, both before and after.
-- A flaw is never called better while the line of a cavity, a batch or a cavity within a batch is worse. It can be while a cavity gets worse on too few of a set-apart batch's parts to have a line.
+- A cavity has a `worse` line within a set-apart batch just when those rules make it worse there. That takes the minimum sample of its parts from that batch, both before and after.
+- A flaw is never called better while the line of a cavity, a batch or a cavity within a batch is worse.
+- A flaw is never called better while a cavity is doubtful within a set-apart batch. Which doubtful cavities get a line, and that no other cavity holds a flaw back, are only tested.
 - A flaw is never called better while a cavity that had it on two or more parts before lacks the minimum sample after.
 
 src/layout.stet and src/standing_out.stet define a sound map and standing out for the proofs, apart from the code that they check.

@@ -27,6 +27,19 @@ fn compare(before: [Rate], after: [Rate], divisor: Size, min_sample: Int) -> Com
   Comparison { before: total(before), after: total(after), change }
 }
 
+fn is_doubtful(before: Rate, after: Rate, min_sample: Int) -> Bool {
+  if [before, after].all(rate => rate.inspected >= min_sample) or after.affected < 2 {
+    return false
+  }
+
+  if before.inspected == 0 { return true }
+
+  // Both rates are whole numbers of this many.
+  whole = 4 * before.inspected * after.inspected
+  [was, now] = [before, after].map(rate => whole * rate.affected / rate.inspected) else panic("two")
+  now >= 2 * was or now >= was + whole / 4
+}
+
 pub fn judge(before: Counts, after: Counts, min_sample: Int) -> Progress {
   cavities: List<Size> = List.filled_by(before[0].size, number => number)
   batches: List<Size> = List.filled_by(before.size, number => number)
@@ -75,7 +88,7 @@ pub fn judge(before: Counts, after: Counts, min_sample: Int) -> Progress {
         and after.sum(row => row[cavity].inspected) < min_sample
     })
 
-  result: Result = if changes.has(:better) and changes.has(:worse) {
+  var result: Result = if changes.has(:better) and changes.has(:worse) {
     :mixed
   } else if changes.has(:worse) {
     :worse
@@ -87,6 +100,19 @@ pub fn judge(before: Counts, after: Counts, min_sample: Int) -> Progress {
     :not_clear
   }
 
+  var doubtful_pairs = List<PairLine>()
+  for cavity in cavities {
+    for batch in set_apart {
+      (earlier, later) = (before[batch][cavity], after[batch][cavity])
+      if result is :better and is_doubtful(earlier, later, min_sample) {
+        comparison = compare([earlier], [later], pair_count, min_sample)
+        doubtful_pairs.push(PairLine { cavity, batch, comparison })
+      }
+    }
+  }
+
+  if not doubtful_pairs.is_empty() { result = :undecided }
+
   Progress {
     before: files[0],
     after: files[1],
@@ -94,6 +120,7 @@ pub fn judge(before: Counts, after: Counts, min_sample: Int) -> Progress {
     all_cavities,
     lines,
     worse_pairs,
+    doubtful_pairs,
     result,
   }
 }

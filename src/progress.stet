@@ -30,6 +30,7 @@ pub data Progress {
   all_cavities: Comparison,
   lines: List<Line>,
   worse_pairs: List<PairLine>,
+  doubtful_pairs: List<PairLine>,  // But for these, the flaw would be better.
   result: Result,
 }
 
@@ -257,6 +258,11 @@ pub fn judge(
     [all_cavities] + lines.map(line => line.comparison) + worse_pairs.map(line => line.comparison)
   prove if not worse_pairs.is_empty() { compared[1 + lines.size].change is :worse }
   conclusion = conclude(compared, has_unchecked_cavity(whole_before, whole_after, min_sample))
+  doubtful_pairs = if conclusion is :better {
+    find_doubtful_pairs(whole_before, whole_after, set_apart, min_sample)
+  } else {
+    []
+  }
 
   Progress {
     before: Standing { rate: whole_before.overall, verdict: verdict_before },
@@ -265,7 +271,8 @@ pub fn judge(
     all_cavities,
     lines,
     worse_pairs,
-    result: conclusion,
+    doubtful_pairs,
+    result: if doubtful_pairs.is_empty() { conclusion } else { :undecided },
   }
 }
 
@@ -311,17 +318,8 @@ fn find_worse_pairs(
   } by {
     if has_pairs_of(before, was) and has_pairs_of(after, now) {
       pairs_are_counted(before, after, was, now)
-      prove every cavity: Size, batch: Size, rate: Rate {
-        is_pair_rate(rate, was, cavity, batch) == (rate == before.pair(cavity, batch))
-      } by {
-        prove is_pair_rate(before.pair(cavity, batch), was, cavity, batch)
-      }
-
-      prove every cavity: Size, batch: Size, rate: Rate {
-        is_pair_rate(rate, now, cavity, batch) == (rate == after.pair(cavity, batch))
-      } by {
-        prove is_pair_rate(after.pair(cavity, batch), now, cavity, batch)
-      }
+      has_pair_rates(before, was)
+      has_pair_rates(after, now)
     }
   }
 
@@ -354,6 +352,56 @@ fn find_worse_pairs(
 
   lines.sort_by(line => (line.cavity, line.batch))
   lines
+}
+
+// Returns the cavities that may have gone bad within a set-apart batch, on too few parts to
+// compare. They go by cavity and then by batch.
+fn find_doubtful_pairs(
+  before: Tally,
+  after: Tally,
+  set_apart: Set<Size>,
+  min_sample: MinSample,
+) -> List<PairLine> {
+  claim every was: [Outcome], now: [Outcome] {
+    if has_pairs_of(before, was) and has_pairs_of(after, now) {
+      has_each_doubtful_pair(result, set_apart, was, now, min_sample)
+    }
+  } by {
+    if has_pairs_of(before, was) and has_pairs_of(after, now) {
+      has_pair_rates(before, was)
+      has_pair_rates(after, now)
+    }
+  }
+
+  var lines = List<PairLine>()
+  for (cavity, batch), rate in after.pairs {
+    invariant every c: Size, b: Size {
+      if set_apart.has(b)
+          and not _rest.has((c, b))
+          and is_doubtful(before.pair(c, b), after.pair(c, b), min_sample) {
+        any line in lines { line.cavity == c and line.batch == b }
+      }
+    }
+
+    earlier = before.pair(cavity, batch)
+    if set_apart.has(batch) and rose_on_few_parts(earlier, rate, min_sample) {
+      comparison = Comparison { before: earlier, after: rate, change: :too_few }
+      lines.push(PairLine { cavity, batch, comparison })
+    }
+  }
+
+  lines.sort_by(line => (line.cavity, line.batch))
+  lines
+}
+
+// Chance plays no part. With no parts before, both products are 0, so any rate after counts.
+fn rose_on_few_parts(before: Rate, after: Rate, min_sample: MinSample) -> Bool {
+  claim result == is_doubtful(before, after, min_sample)
+
+  if min(before.inspected, after.inspected) >= min_sample or after.affected < 2 { return false }
+  (was, now) = (Int(before.affected) * after.inspected, Int(after.affected) * before.inspected)
+  now >= verdict.min_ratio * was
+    or 100 * (now - was) >= verdict.min_points * before.inspected * after.inspected
 }
 
 fn count_pairs(before: Tally, after: Tally) -> Size {

@@ -82,13 +82,41 @@ fn with_sixth_cavity(before: Str, after: Str, others_after: Str = "0/40 ") -> Re
   result_of("{clean}, {"30/40 ".repeat(5)} {before}", "{clean}, {others_after.repeat(5)} {after}")
 }
 
-test "within a set-apart batch, a cavity counts only if it's worse, on the minimum sample" {
+test "within a set-apart batch, a cavity is worse only on the minimum sample, and never better" {
   expect with_sixth_cavity("0/30", "30/30") == :mixed
-  expect with_sixth_cavity("0/29", "30/30") == :better
-  expect with_sixth_cavity("0/30", "29/29") == :better
-  expect with_sixth_cavity("0/0", "30/30") == :better
+  expect with_sixth_cavity("0/29", "30/30") == :undecided
+  expect with_sixth_cavity("0/30", "29/29") == :undecided
+  expect with_sixth_cavity("0/0", "30/30") == :undecided
   expect with_sixth_cavity("0/40", "40/40", "30/40 ") == :worse
   expect with_sixth_cavity("40/40", "0/40", "30/40 ") == :not_clear
+}
+
+test "on too few parts, it takes two flaws and twice the rate, 25 points more or no parts before" {
+  for (before, after) in [("0/0", "2/40"), ("0/9", "2/40"), ("2/20", "4/20"), ("10/20", "15/20")] {
+    expect with_sixth_cavity(before, after) == :undecided
+  }
+
+  for (before, after) in [("0/0", "1/1"), ("0/30", "2/30"), ("2/20", "4/21"), ("10/20", "20/27")] {
+    expect with_sixth_cavity(before, after) == :better
+  }
+}
+
+fn doubtful_pairs_in(before: Str, after: Str) -> List<(Size, Size)> {
+  progress_of(before, after).doubtful_pairs.map(line => (line.cavity, line.batch))
+}
+
+test "doubtful cavities go by cavity and then batch, and only if the flaw would be better" {
+  (clean, bad) = ("0/200 ".repeat(5), "0/9 0/0 20/40 20/40 20/40")
+  before = "{bad}, {clean}, {bad}"
+  mended = "2/9 2/9 0/40 0/40 0/40"
+  expect doubtful_pairs_in(before, "{mended}, {clean}, {mended}")
+    == [(0, 0), (0, 2), (1, 0), (1, 2)]
+
+  // These show no clear change, are undecided anyway, and are mixed.
+  same = "2/9 2/9 20/40 20/40 20/40"
+  expect doubtful_pairs_in(before, "{same}, {clean}, {same}") == []
+  expect doubtful_pairs_in(before, "{mended}, {clean}, {"0/0 ".repeat(5)}") == []
+  expect doubtful_pairs_in(before, "{mended}, 40/200 {"0/200 ".repeat(4)}, {mended}") == []
 }
 
 // The chance is 0.097%, which passes among 10 pairs and not among 11.
@@ -172,7 +200,14 @@ test "a flaw isn't better if a cavity goes to all in a mended batch, on any samp
     "{clean} 0/40, {clean} {now}/{now}",
   )
   expect found.set_apart.keys() == [1]
-  expect found.result == if min(was, now) < 30 { :undecided } else { :mixed }
+
+  // A large bad cavity can keep the batch's own line from being better.
+  expect found.result == match (min(was, now) < 30, found.lines[others + 1].comparison.change) {
+    (true, :better) => :undecided
+    (true, _) => :not_clear
+    (false, :better) => :mixed
+    (false, _) => :worse
+  }
 }
 
 // This doesn't look at the rules. Each cavity keeps its rate, and only runs more, less or not at

@@ -41,7 +41,7 @@ fn describe(survey: Survey, check: Check) -> Text {
     text.add("   {report.name(survey, line.group)}: {comparison_text(line.comparison)}\n")
   }
 
-  for line in check.progress.worse_pairs {
+  for line in check.progress.worse_pairs + check.progress.doubtful_pairs {
     pair = report.pair_name(survey, line.cavity, line.batch)
     text.add("   {pair}: {comparison_text(line.comparison)}\n")
   }

@@ -50,8 +50,8 @@ pub spec fn Judgment.names(self, group: Group) -> Bool {
 
 // A group has to have at least this many times the others' rate, or be this many percentage points
 // above it. In a large survey, even a trivial difference would be more than chance.
-const min_ratio = 2
-const min_points = 25
+pub const min_ratio = 2
+pub const min_points = 25
 
 // `like_for_like` compares a cavity with the others in each batch that they shared, or a batch with
 // the others in each cavity. So a cavity isn't blamed for having run a bad batch.

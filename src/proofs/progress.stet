@@ -1,4 +1,4 @@
-// Why the two files' tallies have as many pairs of cavity and batch as their parts do.
+// Why the two files' tallies have the same pairs of cavity and batch as their parts do.
 part of progress
 
 // The tally has the rate of each pair that these parts have, and no other pair.
@@ -6,6 +6,16 @@ spec fn has_pairs_of(tally: Tally, parts: [Outcome]) -> Bool {
   opaque
   (every _, rate in tally.pairs { rate.inspected > 0 }) and every cavity: Size, batch: Size {
     is_pair_rate(tally.pair(cavity, batch), parts, cavity, batch)
+  }
+}
+
+proof fn has_pair_rates(tally: Tally, parts: [Outcome]) {
+  require has_pairs_of(tally, parts)
+
+  claim every cavity: Size, batch: Size, rate: Rate {
+    is_pair_rate(rate, parts, cavity, batch) == (rate == tally.pair(cavity, batch))
+  } by {
+    prove is_pair_rate(tally.pair(cavity, batch), parts, cavity, batch)
   }
 }
 
