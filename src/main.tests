@@ -815,3 +815,11 @@ test "a repair is undecided while a cavity goes bad on a few parts of a set-apar
     expect comparison_of(before_small_runs(), after_small_runs(), "-n 30") == small_runs_output
   })
 }
+
+const ignored_weld_output: Str = embed "golden/ignored_weld.txt"
+
+test "ignoring a cell that a weld line runs through adds no second weld line" with scenarios {
+  with_tool(() => {
+    expect report_on([before_small_runs()], "-n 30 --ignore 4,1") == ignored_weld_output
+  })
+}
