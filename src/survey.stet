@@ -157,6 +157,9 @@ pub fn Survey.add(edit self, inspection: Inspection) {
 fn remaining_flaws(take marks: List<Mark>, ignored: [Area]) -> List<Flaw> {
   claim result == flaws.join((old marks).filter(mark => not is_ignored(ignored, mark.x, mark.y)))
 
+  // Ignoring an area never adds to a part's flaws.
+  claim result.size <= flaws.join(old marks).size
+
   // No mark in an area is kept, and none outside the areas is lost or counted twice.
   claim has_no_ignored_mark(result, ignored)
   claim every mark: Mark {

@@ -1,5 +1,5 @@
 import ./grid { Pose }
-import ./samples { areas_of, grid_of }
+import ./samples { Drawing, Tap, areas_of, grid_of }
 
 fn inspected(part: Str, cavity: Str, picture: Str, pose: Pose = Pose {}) -> Inspection {
   Inspection { part, cavity, batch: "B", view: grid_of(picture).held(pose) }
@@ -28,6 +28,23 @@ test "every kind of mark is left out of an area of the upright part" (pose: Pose
 test "a flaw that an area cuts in two is two flaws" {
   expect flaws_left("RRRRR", "3,1").map(flaw => flaw.marks.size) == [2, 2]
   expect flaws_left("RRRRR ..R..", "3,1").map(flaw => flaw.marks.size) == [5]
+}
+
+test "ignoring cells takes marks from flaws, and never parts or joins them" (
+  drawing: Drawing,
+  cells: List<Tap>,
+  pose: Pose,
+) {
+  ignored = Drawing { ..drawing, taps: cells }.grid().marks.map(mark => (mark.x, mark.y))
+  typed = ignored.map(((x, y)) => "{x + 1},{y + 1}").join(" ")
+  [whole, left] = ["", typed[..]].map(text => {
+    var survey = Survey.new(areas_of(text))
+    survey.add(Inspection { part: "a", cavity: "1", batch: "B", view: drawing.grid().held(pose) })
+    survey.parts[0].flaws.map(flaw => flaw.marks.map(mark => (mark.x, mark.y)).sorted())
+  }) else panic("there are two")
+
+  kept = whole.map(flaw => flaw.filter(cell => not ignored.has(cell)))
+  expect left.sorted() == kept.filter(flaw => not flaw.is_empty()).sorted()
 }
 
 test "clean parts are kept, and a full-width name is the same name" {
