@@ -15,6 +15,7 @@ None.
 9. A flaw never follows every part while a cavity flares in a batch.
 10. A flaw is never called better while any cavity is worse, even within a set-apart batch, or while a cavity is doubtful within such a batch, or while a cavity that had it on two or more parts before lacks my minimum sample after.
 11. No ignored cell is in a spot or shows a mark, and no mark outside the areas is lost.
+12. Ignoring an area never adds to a part's flaws.
 
 ## Other rules
 README.md has the limits that are left as they are.
@@ -50,7 +51,7 @@ README.md has the limits that are left as they are.
 ### Ignoring an area
 - An area's numbers are ASCII digits, with no sign or space. One that's too large for any grid is still well formed, so it exits 1.
 - Areas are checked against the grid once all the input is read, so a file that's refused is reported first.
-- Marks in an area are left out before touching marks are joined. So a flaw that an area cuts in two is two flaws, and cells on opposite sides of an area don't touch.
+- Marks that touch on the part stay one flaw, even if only ignored marks join them. Its size, spots and maps come from its remaining marks. A spot doesn't reach across an area, so such a flaw can count at a spot on each side.
 - In the rules for spots and stray marks, the grid is just the remaining cells. That goes for the typical cell, a quarter of the grid and the number of cells that the chance is divided among. Maps are still cropped by the whole grid's sides.
 - Each area has its own "Ignoring" line, even if it repeats another. A range of one, such as `3-3`, reads as "column 3".
 

@@ -76,7 +76,7 @@ Each area adds a line after the minimum sample's:
 
     Ignoring column 3, rows 4-6.
 
-`--ignore` may be repeated, and areas may overlap. Every kind of mark in those cells is left out, and a part with no other marks is clean. Spots are found as if the grid had only the remaining cells. Rows and columns keep their numbers, and maps draw an ignored cell as `.`.
+`--ignore` may be repeated, and areas may overlap. Every kind of mark in those cells is left out, and a part with no other marks is clean. A flaw that runs through an area stays one flaw, whose size, spots and maps come from its remaining marks. Spots are found as if the grid had only the remaining cells. Rows and columns keep their numbers, and maps draw an ignored cell as `.`.
 
 A malformed area, a 0 or a backward range exits with 2. An area that reaches beyond the upright grid, or areas that leave no cell, exit with 1.
 
@@ -140,8 +140,8 @@ The rules below rest on three jobs that are only tested:
 - The new reader accepts just the maps that c/defect_map.h allows, with a right checksum, and gives exactly their names, orientation and marks. A checksum can't catch every possible damage.
 - `report` counts each map that it reads once, and judges nothing if one is refused. Counting a part fails just if its name is repeated or its shape differs. That the command gets through a sound file, from one map to the next, is only tested.
 - However a part was held, undoing that gives back exactly its upright marks. That turns go clockwise, that mirroring is left to right, and that the whole report is the same however parts were held are only tested.
-- Marks are in one flaw just when they're of one kind and a chain of touching marks of that kind joins them. No mark is lost, added or counted twice.
-- No flaw has a mark in an ignored area, no spot has an ignored cell, and no mark outside the areas is lost. Reading the areas from the command line, and refusing bad ones, are only tested.
+- Marks are in one flaw just when they're of one kind and a chain of touching marks of that kind joins them, even through an ignored area. No mark is lost, added or counted twice.
+- No flaw has a mark in an ignored area, no spot has an ignored cell, and no mark outside the areas is lost. Ignoring an area never adds to a part's flaws. Reading the areas from the command line, and refusing bad ones, are only tested.
 - Each part counts under its own cavity and batch, and two ASCII names are the same only if they're spelled the same. Which other names are the same, such as full-width ones, is only tested.
 - Each flaw counts at every spot of its kind that it covers a cell of, and at no other. If it covers none, it counts as "in no one spot".
 - A report's rates are out of all the parts, clean ones included. That holds overall, in each cavity, in each batch and in each cavity within a batch.
@@ -170,7 +170,7 @@ src/layout.stet and src/standing_out.stet define a sound map and standing out fo
 ## What's only tested
 - The C module, which runs in a sandbox. It's compared with the new reader on generated maps, on every change of one byte in a sample, on maps with several kinds of damage, with and without a mended checksum, and on names that are nearly UTF-8. A script checks on samples that it stays inside its buffers. `verify` compares the two on your own files when you run it.
 - Finding the spots and working out the chances, against plain models. The level of stray marks, which a spot has to exceed, is tested on examples and on drawn flaws of every size.
-- That spots are found as if the grid had only the cells that aren't ignored. On generated surveys, ignoring the grid's edges is compared with cutting them off, and a report with that of the same parts wiped clean in the areas.
+- That spots are found as if the grid had only the cells that aren't ignored. On generated surveys, ignoring the grid's edges is compared with cutting them off, and a report with that of the same parts wiped clean in the areas, unless that would cut a flaw.
 - Which verdict is given when nothing is blamed, and just which are listed as withheld or as having too few parts. Verdicts on generated surveys are compared with a plain model's.
 - That the right cause is blamed, on examples and on simulated surveys in which one cavity runs most of a bad batch. A verdict is statistical, so it can be a false alarm.
 - The rest of `compare`: each file's verdict, which batches get lines, and which result a flaw gets beyond the rule above. On generated pairs of files, these are compared with a plain model's, the maps with plain counts, and the whole output with that of the same parts held upright. Its refusals are compared with `report`'s.

@@ -201,7 +201,18 @@ test "ignoring the grid's edges is the same as cutting them off" (seed: u64) {
     Grid { width: width - left, height: rows, marks }
   })
 
+  // Marks on the edges get a kind of their own, or they'd join flaws that the cut leaves apart.
+  whole = grids.map(grid => {
+    marks = grid.marks.map(mark => if mark.x >= left and mark.y < rows {
+      mark
+    } else {
+      Mark { ..mark, kind: :void }
+    })
+
+    Grid { ..grid, marks }
+  })
+
   edges = "1-{left},1-{height} 1-{width},{rows + 1}-{height}"
-  expect conclusions(survey_ignoring(edges, 48, n => grids[n]))
+  expect conclusions(survey_ignoring(edges, 48, n => whole[n]))
     == conclusions(survey_of(48, n => cut[n]))
 }

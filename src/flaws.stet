@@ -2,6 +2,7 @@
 import graph { UnionFind }
 import ./grid { Kind, Mark }
 
+// The marks touch, unless some have since been left out of an ignored area.
 pub data Flaw { kind: Kind, marks: List<Mark> }
 
 // The position in the list of a mark with each column, row and kind.

@@ -3,7 +3,8 @@ import random
 import server/scenarios {
   CommandResult, check_all_or_nothing, read_file, read_file_bytes, run_command, write_file,
 }
-import ./samples { damage }
+import ./flaws
+import ./samples { damage, grid_of }
 
 const two_parts = """
   part P1 cavity 1 batch B7
@@ -698,6 +699,13 @@ fn wiped(part: Drawn, cells: Set<(Int, Int)>) -> Drawn {
   Drawn { ..part, rows }
 }
 
+// Whether some flaw hangs together only by its marks in these cells.
+fn is_bridged(part: Drawn, cells: Set<(Int, Int)>) -> Bool {
+  flaws.join(grid_of(part.rows.join(" ")).marks).any(flaw => {
+    flaws.join(flaw.marks.filter(mark => not cells.has((mark.x, mark.y)))).size > 1
+  })
+}
+
 // Returns the cells that show a mark in any of the maps for all the parts.
 fn shown_cells(text: Str) -> Set<(Int, Int)> {
   var cells = Set<(Int, Int)>()
@@ -712,7 +720,7 @@ fn shown_cells(text: Str) -> Set<(Int, Int)> {
   cells
 }
 
-test "marks in the areas change nothing, and maps show just the other marks" (seed: u64)
+test "marks in the areas only join flaws, and maps show just the other marks" (seed: u64)
     with scenarios {
   with_tool(() => {
     var rng = random.new(seed), options = "-n 3", ignored = Set<(Int, Int)>()
@@ -739,13 +747,13 @@ test "marks in the areas change nothing, and maps show just the other marks" (se
       }
     }
 
-    clean = parts.map(part => wiped(part, ignored))
+    clean = parts.map(part => if is_bridged(part, ignored) { part } else { wiped(part, ignored) })
     text = report_on([sheet_of(parts, 0, () => rng.below(8))], options)
     expect text == report_on([sheet_of(clean, 0, () => 0)], options)
 
     var marked = Set<(Int, Int)>()
-    for part in clean {
-      for y, row in part.rows {
+    for part in parts {
+      for y, row in wiped(part, ignored).rows {
         for x, cell in row.bytes {
           if cell != '.' { _ = marked.add((x, y)) }
         }

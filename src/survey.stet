@@ -150,23 +150,46 @@ pub fn Survey.add(edit self, inspection: Inspection) {
   @shape = shape
   cavity = @cavities.number(normal_name(inspection.cavity))
   batch = @batches.number(normal_name(inspection.batch))
-  @parts.push(Part { cavity, batch, flaws: remaining_flaws(take upright.marks, @ignored) })
+  @parts.push(Part { cavity, batch, flaws: remaining_flaws(upright.marks, @ignored) })
 }
 
-// Marks are left out before they're joined, so that no flaw hangs together by an ignored cell.
-fn remaining_flaws(take marks: List<Mark>, ignored: [Area]) -> List<Flaw> {
-  claim result == flaws.join((old marks).filter(mark => not is_ignored(ignored, mark.x, mark.y)))
+// The flaw without its marks in the areas.
+spec fn trimmed(flaw: Flaw, ignored: [Area]) -> Flaw {
+  Flaw { ..flaw, marks: flaw.marks.filter(mark => not is_ignored(ignored, mark.x, mark.y)) }
+}
+
+// Marks are joined before any are left out, so that an area doesn't cut a flaw in two.
+fn remaining_flaws(marks: [Mark], ignored: [Area]) -> List<Flaw> {
+  claim result
+    == flaws.join(marks).map(flaw => trimmed(flaw, ignored)).filter(flaw => flaw.marks.size > 0)
 
   // Ignoring an area never adds to a part's flaws.
-  claim result.size <= flaws.join(old marks).size
+  claim result.size <= flaws.join(marks).size
 
   // No mark in an area is kept, and none outside the areas is lost or counted twice.
   claim has_no_ignored_mark(result, ignored)
   claim every mark: Mark {
     result.sum(flaw => flaw.marks.count_of(mark))
-      == if is_ignored(ignored, mark.x, mark.y) { 0 } else { (old marks).count_of(mark) }
+      == if is_ignored(ignored, mark.x, mark.y) { 0 } else { marks.count_of(mark) }
   }
 
-  marks.retain(mark => not areas.cover(ignored, mark.x, mark.y))
-  flaws.join(marks)
+  var found = flaws.join(marks)
+  spec whole = found
+  for done, edit flaw in found {
+    invariant found[..done] == whole[..done].map(each => trimmed(each, ignored))
+    invariant found[done..] == whole[done..]
+    invariant every mark: Mark {
+      found[..done].sum(each => each.marks.count_of(mark))
+        == if is_ignored(ignored, mark.x, mark.y) {
+          0
+        } else {
+          whole[..done].sum(each => each.marks.count_of(mark))
+        }
+    }
+
+    flaw.marks.retain(mark => not areas.cover(ignored, mark.x, mark.y))
+  }
+
+  found.retain(flaw => not flaw.marks.is_empty())
+  found
 }

@@ -25,9 +25,10 @@ test "every kind of mark is left out of an area of the upright part" (pose: Pose
   expect flaws_left(".SF. .B..", "2-3,1 2,1-2", pose) == []
 }
 
-test "a flaw that an area cuts in two is two flaws" {
-  expect flaws_left("RRRRR", "3,1").map(flaw => flaw.marks.size) == [2, 2]
+test "a flaw that runs through an area stays one flaw" {
+  expect flaws_left("RRRRR", "3,1").map(flaw => flaw.marks.size) == [4]
   expect flaws_left("RRRRR ..R..", "3,1").map(flaw => flaw.marks.size) == [5]
+  expect flaws_left(each("RR.RR", "RRSRR"), "3,1").map(flaw => flaw.marks.size) == [2, 2]
 }
 
 test "ignoring cells takes marks from flaws, and never parts or joins them" (
