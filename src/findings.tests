@@ -216,3 +216,26 @@ test "ignoring the grid's edges is the same as cutting them off" (seed: u64) {
   expect conclusions(survey_ignoring(edges, 48, n => whole[n]))
     == conclusions(survey_of(48, n => cut[n]))
 }
+
+// Part n has burns on these cells, which are numbered row by row.
+fn survey_on(width: Int, height: Int, part_count: Int, cells_of: fn(Int) -> List<Int>) -> Survey {
+  survey_of(part_count, n => {
+    marks = Set.of(cells_of(n)).map(cell => Mark { x: cell % width, y: cell / width, kind: :burn })
+    Grid { width, height, marks }
+  })
+}
+
+// Returns the cells and the verdict of each finding that has a spot.
+fn placed(survey: Survey) -> List<(List<Size>, Verdict)> {
+  find(survey, 30).filter_map(each => each.cluster.spot.map(spot => (spot.sorted(), each.verdict)))
+}
+
+test "a cavity's flaw has a spot near a scar that sometimes reaches toward it" {
+  survey = survey_on(10, 6, 400, n => {
+    var cells: List<Int> = if n >= 384 { [0, 1] } else if n % 20 == 2 { [0, 2] } else { [0] }
+    if n < 120 { cells.push(20 + n % 40) }
+    cells
+  })
+
+  expect placed(survey) == [([0], :every_part), ([2], follows(:cavity, 2))]
+}

@@ -19,7 +19,10 @@ test spots_in_row {
   [1000, 0, 0, 3]          => [[0], [3]]
   [100, 25, 24, 5]         => [[0, 1]]
   [100, 10, 10, 90]        => [[0], [3]]
-  [100, 10, 20]            => [[0]]
+  [100, 10, 20]            => [[0], [2]]
+  [400, 16, 20]            => [[0], [2]]
+  [90, 20, 60]             => [[0], [2]]
+  [100, 24, 23, 22]        => [[0]]
   [2, 0, 1, 1, 1, 1, 1, 1] => []
 }
 
