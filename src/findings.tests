@@ -239,3 +239,32 @@ test "a cavity's flaw has a spot near a scar that sometimes reaches toward it" {
 
   expect placed(survey) == [([0], :every_part), ([2], follows(:cavity, 2))]
 }
+
+// The common flaw is on every part, at the left of the top row, and some reach along the row.
+test "a peak has a spot however a commoner flaw fades toward it" (seed: u64) {
+  var rng = random.new(seed)
+  (gap, height) = (1 + rng.below(4), 20 + rng.below(35))
+  reach = List.filled_by(gap, _ => rng.below(height)).sorted().reversed()
+  survey = survey_on(12, 8, 480, n => {
+    if n % 4 == 2 and n / 4 >= 120 - height { return [0, gap + 1] }
+    List.filled_by(1 + reach.count(parts => n < parts), cell => cell)
+  })
+
+  expect placed(survey) == [([0], :every_part), ([gap + 1], follows(:cavity, 2))]
+}
+
+// The edge is nearly level, so the strays make small peaks on it.
+test "a flaw's fading edge is no second spot, even with strays on it" (seed: u64) {
+  var rng = random.new(seed)
+  strays = List.filled_by(400, _ => rng.below(3))
+  edge = 16 + rng.below(8)
+  survey = survey_on(20, 20, 1000, n => {
+    if n >= 200 {
+      return if (n - 200) / 400 < strays[n % 400] { [n % 400] } else { [] }
+    }
+
+    List.filled_by(if n < edge { 8 - n / 4 % 2 } else { 1 }, cell => cell)
+  })
+
+  expect placed(survey).map(each => each.0) == [[0]]
+}
