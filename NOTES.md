@@ -29,6 +29,7 @@ README.md has the limits that are left as they are.
 - `pack` refuses to overwrite its own sheet, whether that's named or redirected to standard input. It can't tell where a pipe's text came from.
 - Columns and rows count from 1, at the top left of the upright part.
 - A spot is a peak in one kind's combined map that's on two or more parts and more than stray marks explain, with the touching cells that are too and that reach a quarter of its height.
+- Higher peaks go first. The cells that can be reached from a spot without climbing are its slope, and are in no spot. A peak whose spot would spread onto such a slope needs more flaws of its own than strays explain, which are those that cover one of its cells and no higher cell.
 - The level of stray marks is at least what the typical cell has from flaws that cover under a quarter of the grid.
 - A flaw counts at each spot that it covers a cell of. A kind's other flaws are judged together, as "in no one spot", or listed as strays if only one part has them.
 - A rate counts parts, so a part with two flaws at a spot counts once.

@@ -7,13 +7,13 @@ import ./grid { Mark }
 import ./survey { Shape }
 
 // A combined map. `counts` has the number of parts that are marked in each cell, row by row.
-// `small_counts` has just the flaws that cover under a quarter of the grid. Spots are found as if
-// the grid didn't have the `ignored` cells.
+// `flaws` has the marks of each flaw. Spots are found as if the grid didn't have the `ignored`
+// cells, which have no marks.
 pub type Heat {
   pub readonly shape: Shape,
   pub readonly ignored: Set<Size>,
   pub readonly counts: List<Int>,
-  small_counts: List<Int>,
+  flaws: List<[Mark]>,
 }
 
 // The cells of a spot, as positions in `Heat.counts`.
@@ -22,21 +22,30 @@ pub type Spot = List<Size>
 pub fn Heat.new(shape: Shape, take ignored: Set<Size> = Set()) -> Heat {
   claim result.shape == shape and result.ignored == old ignored
 
-  clean = List.filled(shape.width * shape.height, 0)
-  Heat { shape, ignored, counts: clean, small_counts: clean }
+  Heat { shape, ignored, counts: List.filled(shape.width * shape.height, 0), flaws: [] }
 }
 
 pub fn Heat.cell(self, mark: Mark) -> Size { mark.y * @shape.width + mark.x }
 
 // Adds the marks of one flaw.
 pub fn Heat.add(edit self, marks: [Mark]) {
+  from marks
+
   claim @shape == old @shape and identical(@ignored, old @ignored)
 
-  is_small = 4 * marks.size < @counts.size - @ignored.size
-  for mark in marks {
-    @counts[@cell(mark)] += 1
-    if is_small { @small_counts[@cell(mark)] += 1 }
+  for mark in marks { @counts[@cell(mark)] += 1 }
+  @flaws.push(marks)
+}
+
+// Returns the counts of just some of the flaws.
+fn Heat.counts_where(self, is_counted: fn([Mark]) -> Bool) -> List<Int> {
+  var counts = List.filled(@counts.size, 0)
+  for marks in @flaws {
+    if not is_counted(marks) { continue }
+    for mark in marks { counts[@cell(mark)] += 1 }
   }
+
+  counts
 }
 
 // No cell is in two spots.
@@ -62,43 +71,45 @@ pub fn Heat.spots(self) -> List<Spot> {
     if count >= floor and not @ignored.has(cell) { peaks.push(cell) }
   }
 
-  // Each cell goes to the highest peak that reaches it.
+  // The highest peak goes first, and takes its spot and then the slopes that lead down from it.
   peaks.sort_by_int(cell => -@counts[cell])
-  var owners: List<Size?> = List.filled(@counts.size, none), spots = List<Spot>()
+  topped = @topped_counts()
+  var is_taken = List.filled(@counts.size, false), spots = List<Spot>()
   for peak in peaks {
     invariant every spot in spots {
-      every cell in spot { cell < owners.size and owners[cell] is not none }
+      every cell in spot { cell < is_taken.size and is_taken[cell] }
     }
 
-    if owners[peak] is not none { continue }
-    if @spread(peak, max(floor, @counts[peak].ceil_div(4)), edit owners) is some(spot) {
-      spots.push(spot)
-    }
+    if is_taken[peak] { continue }
+    level = max(floor, @counts[peak].ceil_div(4))
+    spot = @spread(peak, level, edit is_taken)
+
+    // Strays make bumps on a higher spot's slope, so a peak there needs enough flaws of its own.
+    if not @is_on_slope(spot, level) or spot.any(cell => topped[cell] >= floor) { spots.push(spot) }
+    @take_slopes(spot, floor, edit is_taken)
   }
 
   spots
 }
 
-// Gives `peak` the free cells that it can reach without dropping below `level`. Returns none if
-// they touch the cells of a higher peak, since they're then only its slope.
-fn Heat.spread(self, peak: Size, level: Int, edit owners: [Size?]) -> Spot? {
-  claim every cell in 0..owners.size { (old owners)[cell] is none or owners[cell] is not none }
-  claim if result is some(spot) {
-    every cell in spot {
-      cell < owners.size
-        and owners[cell] is not none
-        and (cell == peak or ((old owners)[cell] is none and not @ignored.has(cell)))
-    }
+// Takes `peak`, and the free cells that it can reach without dropping below `level`.
+fn Heat.spread(self, peak: Size, level: Int, edit is_taken: [Bool]) -> Spot {
+  claim every cell in 0..is_taken.size {
+    if (old is_taken)[cell] { is_taken[cell] }
   }
 
-  var cells: Spot = [peak], next = 0, is_slope = false
-  owners[peak] = peak
+  claim every cell in result {
+    cell < is_taken.size
+      and is_taken[cell]
+      and (cell == peak or (not (old is_taken)[cell] and not @ignored.has(cell)))
+  }
+
+  var cells: Spot = [peak], next = 0
+  is_taken[peak] = true
   while next < cells.size {
     for cell in @neighbors(cells[next]) {
-      if owners[cell] is some(owner) {
-        if owner != peak { is_slope = true }
-      } else if @counts[cell] >= level and not @ignored.has(cell) {
-        owners[cell] = peak
+      if not is_taken[cell] and @counts[cell] >= level and not @ignored.has(cell) {
+        is_taken[cell] = true
         cells.push(cell)
       }
     }
@@ -106,7 +117,44 @@ fn Heat.spread(self, peak: Size, level: Int, edit owners: [Size?]) -> Spot? {
     next += 1
   }
 
-  if is_slope { none } else { cells }
+  cells
+}
+
+// Takes the cells that can be reached from the spot without climbing, down to the floor.
+fn Heat.take_slopes(self, spot: Spot, floor: Int, edit is_taken: [Bool]) {
+  claim every cell in 0..is_taken.size {
+    if (old is_taken)[cell] { is_taken[cell] }
+  }
+
+  var edge = copy spot
+  while edge.pop() is some(above) {
+    for cell in @neighbors(above) {
+      if not is_taken[cell] and floor <= @counts[cell] <= @counts[above] {
+        is_taken[cell] = true
+        edge.push(cell)
+      }
+    }
+  }
+}
+
+// Whether the spot would have spread further, but for the cells that a higher peak took.
+fn Heat.is_on_slope(self, spot: Spot, level: Int) -> Bool {
+  own = Set.of(spot)
+  spot.any(cell => @neighbors(cell).any(other => @counts[other] >= level and not own.has(other)))
+}
+
+// Returns, for each cell, how many flaws cover it and no higher cell.
+fn Heat.topped_counts(self) -> List<Int> {
+  var topped = List.filled(@counts.size, 0)
+  for marks in @flaws {
+    var top = 0
+    for mark in marks { top = max(top, @counts[@cell(mark)]) }
+    for mark in marks {
+      if @counts[@cell(mark)] == top { topped[@cell(mark)] += 1 }
+    }
+  }
+
+  topped
 }
 
 // Returns the cell itself and those that touch it.
@@ -128,7 +176,8 @@ fn Heat.floor(self) -> Int {
 
   // Starting from the median keeps cells that are off the part from setting the strays' level. It's
   // the small flaws' median, or a flaw over half of the grid would be taken for that level.
-  median = @remaining(@small_counts).sorted()[(counts.size - 1) / 2]
+  small_counts = @counts_where(marks => 4 * marks.size < counts.size)
+  median = @remaining(small_counts).sorted()[(counts.size - 1) / 2]
   lowest = counts.min() else panic("a grid has a cell")
   var floor = max(2, max(median, lowest) + 1)
   loop {

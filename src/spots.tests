@@ -1,8 +1,17 @@
 import random
 
+// A mark for each cell of a grid of up to 50 by 50, which the maps below borrow.
+const every_mark = List.filled_by(2500, at => Mark { x: at % 50, y: at / 50, kind: :burn })
+
+// Each mark is a flaw by itself.
 fn heat_of(width: Int, counts: [Int]) -> Heat {
-  shape = Shape { width, height: counts.size / width }
-  Heat { shape, ignored: Set(), counts: copy counts, small_counts: copy counts }
+  var heat = Heat.new(Shape { width, height: counts.size / width })
+  for cell, count in counts {
+    at = cell / width * 50 + cell % width
+    for _ in 0..count { heat.add(every_mark[at..at + 1]) }
+  }
+
+  heat
 }
 
 // Puts the counts at the start of a long, clean row, and returns each spot's columns.
@@ -52,20 +61,23 @@ table Height | count: Int {
 
 type Bumps = List<(u8, Height)> where it.size <= 24
 
-// The cells that are reached from `start` without dropping below `level`, in a grid that's 8 wide.
-fn reached(counts: [Int], start: Size, level: Int) -> List<Size> {
-  var cells: List<Size> = [start]
-  for _ in 0..24 {
-    for cell, count in counts {
-      is_near = cells.any(had => (had % 8 - cell % 8).abs() < 2 and (had / 8 - cell / 8).abs() < 2)
-      if count >= level and is_near { _ = cells.push_unique(cell) }
+// The cells that are reached from `start` by the steps that are allowed, in a grid of 8 by 6.
+fn reached(start: [Size], may_step: fn(Size, Size) -> Bool) -> List<Size> {
+  var cells = copy start, next = 0
+  while next < cells.size {
+    had = cells[next]
+    for cell in 0..48 {
+      is_near = (had % 8 - cell % 8).abs() < 2 and (had / 8 - cell / 8).abs() < 2
+      if is_near and may_step(had, cell) { _ = cells.push_unique(cell) }
     }
+
+    next += 1
   }
 
   cells.sorted()
 }
 
-// The model looks at each cell by itself, so it has no order to depend on.
+// The model takes all the peaks of one height together, so it has no order to depend on.
 test "spots are those of a plain model" (bumps: Bumps) {
   var counts = List.filled(48, 0)
   for (cell, height) in bumps { counts[cell % 48] = height.count }
@@ -73,10 +85,16 @@ test "spots are those of a plain model" (bumps: Bumps) {
   floor = heat.floor()
 
   var expected = Set<List<Size>>()
-  for peak, count in counts {
-    if count < floor { continue }
-    cells = reached(counts, peak, max(floor, (count + 3) / 4))
-    if cells.all(cell => counts[cell] <= count) { _ = expected.add(cells) }
+  for height in Height.all.map(each => each.count).reversed() {
+    taken = reached(
+      expected.keys().flat_map(spot => spot),
+      (from_cell, to) => counts[to] <= counts[from_cell],
+    )
+    for peak, count in counts {
+      if count != height or count < floor or taken.has(peak) { continue }
+      level = max(floor, (count + 3) / 4)
+      _ = expected.add(reached([peak], (_, to) => counts[to] >= level and not taken.has(to)))
+    }
   }
 
   expect heat.spots().map(spot => spot.sorted()).sorted() == expected.keys().sorted()
