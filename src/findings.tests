@@ -268,3 +268,14 @@ test "a flaw's fading edge is no second spot, even with strays on it" (seed: u64
 
   expect placed(survey).map(each => each.0) == [[0]]
 }
+
+// Returns the cells of the first columns of a grid that's 10 by 6.
+fn first_columns(count: Int) -> List<Int> {
+  List.filled_by(60, cell => cell).filter(cell => cell % 10 < count)
+}
+
+test "a large flaw of varying size has a spot with no strays, too" {
+  reaches = [3, 3, 4, 4, 5, 5, 6, 6, 7, 7, 8, 9]
+  survey = survey_on(10, 6, 240, n => first_columns(if n % 20 == 2 { reaches[n / 20] } else { 0 }))
+  expect placed(survey) == [(first_columns(7).map(cell => Size(cell)), follows(:cavity, 2))]
+}

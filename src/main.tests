@@ -831,3 +831,50 @@ test "ignoring a cell that a weld line runs through adds no second weld line" wi
     expect report_on([before_small_runs()], "-n 30 --ignore 4,1") == ignored_weld_output
   })
 }
+
+// Four cavities make this many parts from each of two batches.
+fn even_runs(size: Int) -> List<(Int, Int, Int)> {
+  List.filled_by(8, at => (at / 2 + 1, at % 2 + 1, size))
+}
+
+// Returns the cells that `is_kept` picks, column by column.
+fn cells_where(width: Int, height: Int, is_kept: fn(Int, Int) -> Bool) -> List<(Int, Int)> {
+  List.filled_by(width * height, at => (at / height, at % height)).filter(((x, y)) => is_kept(x, y))
+}
+
+// Every part has a gate's scar. Cavity 3 has flash near it, and cavity 2 has short shots of many
+// sizes. Both kinds also have strays.
+fn scarred_parts() -> Text {
+  stray_cells = cells_where(10, 6, (x, y) => x > 3 or y > 0)
+  reaches = [[4, 4, 5, 5, 6, 8], [4, 5, 5, 5, 7, 8]]
+  sheet_of_runs("P", even_runs(50), (cavity, batch, at) => {
+    var rows = List.filled(6, List.filled(10, "."))
+    rows[0][0] = "F"
+    match at {
+      0..=9 if cavity == 3 => rows[0][2] = "F"
+      10..=24 => {
+        stray = (2 * cavity + batch - 3) * 15 + at - 10
+        rows[2 + stray / 10 % 4][stray % 10] = "F"
+      }
+      26..=31 if cavity == 2 => for edit row in rows {
+        for x in 10 - reaches[batch - 1][at - 26]..10 { row[x] = "S" }
+      }
+      32..=38 => {
+        (x, y) = stray_cells[(at - 32) * 8 + 4 * batch + cavity - 5]
+        rows[y][x] = "S"
+      }
+      48..=49 => rows[0][1] = "F"
+      else => {}
+    }
+
+    rows.map(row => row.join(""))
+  })
+}
+
+const scar_output: Str = embed "golden/scar.txt"
+
+test "short shots of many sizes have a spot among strays, as has flash near a scar" with scenarios {
+  with_tool(() => {
+    expect report_on([scarred_parts()], "--min-sample 30") == scar_output
+  })
+}
