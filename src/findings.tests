@@ -1,4 +1,5 @@
 import random
+import ./chance
 import ./grid { Grid, Inspection, Mark, Pose }
 import ./rates { Rate }
 import ./samples { Drawing, Tap, areas_of, grid_of }
@@ -278,4 +279,64 @@ test "a large flaw of varying size has a spot with no strays, too" {
   reaches = [3, 3, 4, 4, 5, 5, 6, 6, 7, 7, 8, 9]
   survey = survey_on(10, 6, 240, n => first_columns(if n % 20 == 2 { reaches[n / 20] } else { 0 }))
   expect placed(survey) == [(first_columns(7).map(cell => Size(cell)), follows(:cavity, 2))]
+}
+
+test "a large flaw has one spot, however its size and its edge vary" (seed: u64) {
+  var rng = random.new(seed)
+  (flaw_count, stray_count, longest) = (12 + rng.below(20), rng.below(61), 5 + rng.below(5))
+  reaches = List.filled_by(flaw_count, _ => {
+    reach = 4 + rng.below(longest - 3)
+    List.filled_by(6, _ => reach - rng.below(2))
+  })
+
+  survey = survey_on(10, 6, 240, n => {
+    if n % 4 == 2 and reaches.get(n / 4) is some(rows) {
+      return first_columns(10).filter(cell => cell % 10 < rows[cell / 10])
+    }
+
+    if n >= 240 - stray_count { [n * 7 % 60] } else { [] }
+  })
+
+  [(spot, _)] = placed(survey) else panic("there's one spot")
+  expect first_columns(3).all(cell => spot.has(cell)) and spot.all(cell => cell % 10 < longest)
+}
+
+test "large strays that are spread evenly have no spot" {
+  (columns, part_count) = (each(3, 5, 8), each(10, 13, 47, 200))
+  survey = survey_on(10, 6, part_count, n => {
+    first_columns(columns).map(cell => cell / 10 * 10 + (cell + 3 * n) % 10)
+  })
+
+  expect placed(survey) == []
+}
+
+// NOTES.md's plain bar for strays, which takes every cell of the grid and every flaw alike.
+fn is_over_plain_bar(counts: [Int]) -> Bool {
+  typical = counts.sorted()[if counts.size > 4 { (counts.size - 1) / 2 } else { 0 }]
+  var floor = max(2, typical + 1)
+  loop {
+    below = counts.filter(count => count < floor)
+    needed = chance.unlikely_count(F64(below.sum()) / F64(below.size), counts.size)
+    if needed <= floor { return below.size < counts.size }
+    floor = needed
+  }
+}
+
+test "strays get no spot unless a cell is over the plain bar, on any grid or part" (seed: u64) {
+  var rng = random.new(seed)
+  (width, height, rim) = (1 + rng.below(10), 1 + rng.below(10), 1 + rng.below(5))
+  part = List
+    .filled_by(width * height, cell => cell)
+    .filter(cell => { min(cell % width, cell / width) < rim })
+
+  // On a wider grid, some strays have a second mark to the right of the first.
+  strays = List.filled_by(1 + rng.below(4 * part.size), _ => {
+    cell = part[rng.below(part.size)]
+    is_long = width > 8 and cell % width < width - 1 and rng.below(3) == 0
+    List.filled_by(1 + Int(is_long), at => cell + at)
+  })
+
+  counts = List.filled_by(width * height, cell => strays.count(stray => stray.has(cell)))
+  survey = survey_on(width, height, strays.size, n => strays[n])
+  expect is_over_plain_bar(counts) or placed(survey) == []
 }
