@@ -1,7 +1,7 @@
 # Notes
 
 ## Open questions
-None.
+- **Do "evenly spread strays" include flaws that each cover a quarter of the grid or more?** I took them to be smaller. If five or more large ones fall on the same quarter by luck, they look just like a short shot of varying size, and get a spot. In simulations with flaws of about half the grid, that added up to 3 surveys in 100.
 
 ## Rules that must always hold
 1. Turning or mirroring a part and its marks together never changes the finding or the comparison.
@@ -16,6 +16,7 @@ None.
 10. A flaw is never called better while any cavity is worse, even within a set-apart batch, or while a cavity is doubtful within such a batch, or while a cavity that had it on two or more parts before lacks my minimum sample after.
 11. No ignored cell is in a spot or shows a mark, and no mark outside the areas is lost.
 12. Ignoring an area never adds to a part's flaws.
+13. Evenly spread strays get spots no more often than if their level were the plain mean of the grid's cells that are too low for a spot.
 
 ## Other rules
 README.md has the limits that are left as they are.
@@ -31,6 +32,7 @@ README.md has the limits that are left as they are.
 - A spot is a peak in one kind's combined map that's on two or more parts and more than stray marks explain, with the touching cells that are too and that reach a quarter of its height.
 - Higher peaks go first. The cells that can be reached from a spot without climbing are its slope, and are in no spot. A peak whose spot would spread onto such a slope needs more flaws of its own than strays explain, which are those that cover one of its cells and no higher cell.
 - The level of stray marks is at least what the typical cell has from flaws that cover under a quarter of the grid.
+- A larger flaw adds nothing to that level if it covers a quarter of the grid in cells that have five or more marks, and more than strays explain. But the level is never under the cleanest cell's count.
 - A flaw counts at each spot that it covers a cell of. A kind's other flaws are judged together, as "in no one spot", or listed as strays if only one part has them.
 - A rate counts parts, so a part with two flaws at a spot counts once.
 - A cavity is compared with the other cavities in the batches that they shared, and a batch with the other batches in each cavity. Both sides of that comparison need the minimum sample.

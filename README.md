@@ -123,7 +123,7 @@ A sheet has a heading for each part, and then its grid as it was held, up to 255
 - The packed format is our own, in c/defect_map.h. Files from another tablet program need converting.
 - A file doesn't say how many maps it has, so one that's cut exactly between two maps reads as a shorter file. Nor does a sheet say where it ends, so if a pipe's writer is killed, `pack` may save just the maps that came.
 - Neighboring places join into one spot if the cells between them reach a quarter of its height. So a cavity's own flaw beside a common one of the same kind, or its larger form of that flaw, can read as "every part". The cavity's map shows it. With a deeper dip they're two spots, as with 400, 16 and 20 marks along a row, and the cell between is in neither. With no dip, as in 100, 24, 23 and 22, the rest is the spot's fading edge.
-- A flaw that covers a quarter of the grid or more, and stays in one place, isn't taken for stray marks unless it covers every cell. But three or more smaller ones that cover over half of the grid between them can read as "in no one spot".
+- A flaw that covers a quarter of the grid or more, and stays in one place, isn't taken for stray marks unless it covers every cell. If its size varies, it takes five or more parts that share a quarter of the grid, and more than strays explain. Three or more smaller ones that cover over half of the grid between them can read as "in no one spot".
 - A chance of exactly 1% may round to either side of the bar, since it's worked out in floating point. 2 of 2 beside 0 of 23, among three pairs of cavity and batch, is such a tie, and doesn't flare.
 - Full-width and half-width forms of a name are the same name, and so are the other forms that Unicode's NFKC merges, such as ③ and 3. Upper and lower case differ.
 - A packed name may have a full-width space, but in a sheet that separates words. So `pack` can't read back what `show` prints for a tablet's batch 樹脂　A.

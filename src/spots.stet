@@ -6,6 +6,10 @@ import ./chance
 import ./grid { Mark }
 import ./survey { Shape }
 
+// It takes this many large flaws on the same cells to show that they stay in one place. Fewer often
+// overlap by chance.
+const min_pile = 5
+
 // A combined map. `counts` has the number of parts that are marked in each cell, row by row.
 // `flaws` has the marks of each flaw. Spots are found as if the grid didn't have the `ignored`
 // cells, which have no marks.
@@ -38,10 +42,9 @@ pub fn Heat.add(edit self, marks: [Mark]) {
 }
 
 // Returns the counts of just some of the flaws.
-fn Heat.counts_where(self, is_counted: fn([Mark]) -> Bool) -> List<Int> {
+fn Heat.counts_of(self, flaws: [[Mark]]) -> List<Int> {
   var counts = List.filled(@counts.size, 0)
-  for marks in @flaws {
-    if not is_counted(marks) { continue }
+  for marks in flaws {
     for mark in marks { counts[@cell(mark)] += 1 }
   }
 
@@ -169,31 +172,38 @@ fn Heat.neighbors(self, cell: Size) -> List<Size> {
 }
 
 // Returns the least count that's more than stray marks explain, which is never less than 2. The
-// strays' level is the mean of the cells that are below the floor, so that a strong spot can't hide
-// a weak one. The two depend on each other, so the floor rises until it settles.
+// strays' level is their mean in the cells that are below the floor, so that a strong spot can't
+// hide a weak one. The two depend on each other, so the floor rises until it settles.
 fn Heat.floor(self) -> Int {
-  counts = @remaining(@counts)
+  cells = @remaining_cells()
+  large = @flaws.filter(marks => 4 * marks.size >= cells.size)
 
   // Starting from the median keeps cells that are off the part from setting the strays' level. It's
   // the small flaws' median, or a flaw over half of the grid would be taken for that level.
-  small_counts = @counts_where(marks => 4 * marks.size < counts.size)
-  median = @remaining(small_counts).sorted()[(counts.size - 1) / 2]
-  lowest = counts.min() else panic("a grid has a cell")
-  var floor = max(2, max(median, lowest) + 1)
+  large_counts = @counts_of(large)
+  typical = median(cells.map(cell => @counts[cell] - large_counts[cell]))
+  lowest = cells.map(cell => @counts[cell]).min() else panic("a grid has a cell")
+  var floor = max(2, max(typical, lowest) + 1)
   loop {
-    background = counts.filter(count => count < floor)
-    needed = chance.unlikely_count(F64(background.sum()) / F64(background.size), counts.size)
+    // A large flaw that stays in one place is no stray, even where its edge is below the floor.
+    pile = max(floor, min_pile)
+    in_place = @counts_of(large.filter(marks => {
+      4 * marks.count(mark => @counts[@cell(mark)] >= pile) >= cells.size
+    }))
+
+    background = cells.filter(cell => @counts[cell] < floor)
+    strays = background.sum(cell => @counts[cell] - in_place[cell])
+    level = F64(max(strays, lowest * background.size)) / F64(background.size)
+    needed = chance.unlikely_count(level, cells.size)
     if needed <= floor { return floor }
     floor = needed
   }
 }
 
-// Returns the counts of the cells that aren't ignored.
-fn Heat.remaining(self, counts: [Int]) -> List<Int> {
-  var kept = List<Int>()
-  for cell, count in counts {
-    if not @ignored.has(cell) { kept.push(count) }
-  }
+// Of an even number of counts, it's the lower of the middle two.
+fn median(counts: [Int]) -> Int { counts.sorted()[(counts.size - 1) / 2] }
 
-  kept
+// Returns the cells that aren't ignored.
+fn Heat.remaining_cells(self) -> List<Size> {
+  List.filled_by(@counts.size, cell => Size(cell)).filter(cell => not @ignored.has(cell))
 }
