@@ -340,3 +340,31 @@ test "strays get no spot unless a cell is over the plain bar, on any grid or par
   survey = survey_on(width, height, strays.size, n => strays[n])
   expect is_over_plain_bar(counts) or placed(survey) == []
 }
+
+type Outline = frame | ring | ell | disc
+
+// Whether a part of this shape, which is `side` cells across, has the cell.
+fn Outline.has(self, side: Int, thickness: Int, x: Int, y: Int) -> Bool {
+  if min(x, y) < 0 or max(x, y) >= side { return false }
+
+  // This is the square of the distance from the middle, in half cells.
+  distance = (2 * x + 1 - side).pow(2) + (2 * y + 1 - side).pow(2)
+  match self {
+    :frame => min(min(x, y), side - 1 - max(x, y)) < thickness
+    :ring => (side - 2 * thickness).pow(2) <= distance <= side * side
+    :ell => min(x, y) < thickness
+    :disc => distance <= side * side
+  }
+}
+
+test "strays on a quarter of 20,000 discs don't hide a speck on 2% of one cavity's" {
+  var rng = random.new(1)
+  disc = List.filled_by(144, cell => cell).filter(at => Outline.disc.has(12, 0, at % 12, at / 12))
+  survey = survey_on(12, 12, 20_000, n => {
+    var cells: List<Int> = if rng.below(4) == 0 { [disc[rng.below(disc.size)]] } else { [] }
+    if n % 200 == 2 { cells.push(65) }
+    cells
+  })
+
+  expect placed(survey) == [([65], follows(:cavity, 2))]
+}

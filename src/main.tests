@@ -878,3 +878,19 @@ test "short shots of many sizes have a spot among strays, as has flash near a sc
     expect report_on([scarred_parts()], "--min-sample 30") == scar_output
   })
 }
+
+const frame_output: Str = embed "golden/frame.txt"
+
+test "strays on a frame don't hide a cavity's speck" with scenarios {
+  with_tool(() => {
+    frame = cells_where(8, 8, (x, y) => x % 7 == 0 or y % 7 == 0)
+    sheet = sheet_of_runs("P", even_runs(100), (cavity, batch, at) => {
+      var rows = List.filled(8, List.filled(8, "."))
+      (x, y) = frame[((2 * cavity + batch - 3) * 21 + at) % 28]
+      if at < 21 { rows[y][x] = "P" } else if cavity == 3 and at < 30 { rows[0][4] = "P" }
+      rows.map(row => row.join(""))
+    })
+
+    expect report_on([sheet], "--min-sample 30") == frame_output
+  })
+}
