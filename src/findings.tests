@@ -368,3 +368,49 @@ test "strays on a quarter of 20,000 discs don't hide a speck on 2% of one cavity
 
   expect placed(survey) == [([65], follows(:cavity, 2))]
 }
+
+// The grid may have a margin around the part, and each cell has about as many strays as the next.
+test "strays have no spot and hide none, whatever the part's shape" (outline: Outline, seed: u64) {
+  var rng = random.new(seed)
+  (side, thickness, margin) = (8 + rng.below(5), 1 + rng.below(3), rng.below(3))
+  width = side + 2 * margin
+  part = List.filled_by(width * width, cell => cell).filter(cell => {
+    outline.has(side, thickness, cell % width - margin, cell / width - margin)
+  })
+
+  level = [2, 3, 6, 14][rng.below(4)]
+  strays = part.flat_map(cell => List.filled(level + rng.below(1 + level / 3), cell))
+  (bad_cell, is_bad) = (part[rng.below(part.size)], rng.below(4) > 0)
+  survey = survey_on(width, width, strays.size + 144, n => {
+    if strays.get(n) is some(stray) {
+      [stray]
+    } else if is_bad and n % 4 == 2 {
+      [bad_cell]
+    } else {
+      []
+    }
+  })
+
+  expect placed(survey) == if is_bad { [([Size(bad_cell)], follows(:cavity, 2))] } else { [] }
+}
+
+// Strays may touch the flaw's cells, and reach across the grid from there.
+test "a flaw that's tapped within two cells of one place keeps its spot" (seed: u64) {
+  var rng = random.new(seed)
+  (width, height, reach) = (8 + rng.below(6), 7 + rng.below(6), 1 + rng.below(2))
+  (x, y, share) = (rng.below(width), rng.below(height), rng.below(10))
+  grid = List.filled_by(width * height, cell => cell)
+  near = grid.filter(cell => max((cell % width - x).abs(), (cell / width - y).abs()) <= reach)
+  taps = near.flat_map(cell => List.filled(12 + rng.below(8), cell))
+    + grid.filter(_ => rng.below(10) < share)
+  expect placed(survey_on(width, height, taps.size, n => [taps[n]])).map(each => each.0)
+    == [near.map(cell => Size(cell))]
+}
+
+test "a long flaw isn't taken for the shape of the part" {
+  diagonal = List.filled_by(10, at => 11 * at)
+  expect placed(survey_on(10, 10, 40, _ => diagonal)).map(each => each.0.size) == [10]
+
+  // Here it's tapped anywhere along one row.
+  expect placed(survey_on(10, 10, 80, n => [n % 10])).map(each => each.0.size) == [10]
+}
