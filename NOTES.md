@@ -33,6 +33,7 @@ README.md has the limits that are left as they are.
 - Higher peaks go first. The cells that can be reached from a spot without climbing are its slope, and are in no spot. A peak whose spot would spread onto such a slope needs more flaws of its own than strays explain, which are those that cover one of its cells and no higher cell.
 - The level of stray marks is at least what the typical cell has from flaws that cover under a quarter of the grid.
 - A larger flaw adds nothing to that level if it covers a quarter of the grid in cells that have five or more marks, and more than strays explain. But the level is never under the cleanest cell's count.
+- The part's cells are those with at least a quarter of the lone marks that the typical cell with any has. A spot also has to be more than strays explain on a grid of just those cells, if three things hold. A chain of them spans over half of the grid's width and height. More cells have no lone mark than chance explains. And outside any one square of 5 by 5, over two thirds of the cells with lone marks have that quarter, and two or more.
 - A flaw counts at each spot that it covers a cell of. A kind's other flaws are judged together, as "in no one spot", or listed as strays if only one part has them.
 - A rate counts parts, so a part with two flaws at a spot counts once.
 - A cavity is compared with the other cavities in the batches that they shared, and a batch with the other batches in each cavity. Both sides of that comparison need the minimum sample.
@@ -55,7 +56,7 @@ README.md has the limits that are left as they are.
 - An area's numbers are ASCII digits, with no sign or space. One that's too large for any grid is still well formed, so it exits 1.
 - Areas are checked against the grid once all the input is read, so a file that's refused is reported first.
 - Marks that touch on the part stay one flaw, even if only ignored marks join them. Its size, spots and maps come from its remaining marks. A spot doesn't reach across an area, so such a flaw can count at a spot on each side.
-- In the rules for spots and stray marks, the grid is just the remaining cells. That goes for the typical cell, a quarter of the grid and the number of cells that the chance is divided among. Maps are still cropped by the whole grid's sides.
+- In the rules for spots and stray marks, the grid is just the remaining cells. That goes for the typical cell, a quarter of the grid, half of its width and height, and the number of cells that the chance is divided among. Maps are still cropped by the whole grid's sides.
 - Each area has its own "Ignoring" line, even if it repeats another. A range of one, such as `3-3`, reads as "column 3".
 
 ### Comparing before and after

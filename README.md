@@ -80,6 +80,16 @@ Each area adds a line after the minimum sample's:
 
 A malformed area, a 0 or a backward range exits with 2. An area that reaches beyond the upright grid, or areas that leave no cell, exit with 1.
 
+## A part that doesn't fill its grid
+Maps don't say where the part ends, so it goes by the strays. If one kind's lone marks, which touch no others of that kind, lie about evenly along a chain of touching cells that spans over half of the grid's width and height, those cells are taken for the part. The blank cells then don't lower the level of strays. That covers frames, rings, L shapes and discs. A flaw that's tapped within two cells of one place isn't taken for the part.
+
+The limit is that the rule can't see the part itself. A real flaw that's tapped as lone marks all around a rim, or all over so wide an area, reads as "in no one spot". And strays can still make spots, or hide one, in these cases:
+- The part spans half of a side or less, fits in 5 by 5 cells, or is in separate pieces on the grid.
+- Its strays are all larger than one cell.
+- They leave gaps in the chain, as a few to a cell do on a part that's one cell thick.
+
+Then use `--ignore` on the holes and margins. Do that too whenever a spot has the shape of the part.
+
 ## What a verdict can't tell
 Maps can't tell a cavity that broke during a batch from one that only that batch upsets. The report points at the cavity if the same material ran clean beside it, and is undecided if there's too little of that, as when the cavity ran the batch alone. Either way it adds a line such as:
 
@@ -124,6 +134,9 @@ A sheet has a heading for each part, and then its grid as it was held, up to 255
 - A file doesn't say how many maps it has, so one that's cut exactly between two maps reads as a shorter file. Nor does a sheet say where it ends, so if a pipe's writer is killed, `pack` may save just the maps that came.
 - Neighboring places join into one spot if the cells between them reach a quarter of its height. So a cavity's own flaw beside a common one of the same kind, or its larger form of that flaw, can read as "every part". The cavity's map shows it. With a deeper dip they're two spots, as with 400, 16 and 20 marks along a row, and the cell between is in neither. With no dip, as in 100, 24, 23 and 22, the rest is the spot's fading edge.
 - A flaw that covers a quarter of the grid or more, and stays in one place, isn't taken for stray marks unless it covers every cell. If its size varies, it takes five or more parts that share a quarter of the grid, and more than strays explain. Three or more smaller ones that cover over half of the grid between them can read as "in no one spot".
+- Spots are found in both files of a comparison together. So the strays in a long before file can drown a spot that one cavity has after, and that flaw can read as "in no one spot: better". Run `report` on the after file too.
+- Spots are found in all the cavities together. So with many cavities, their strays can drown one cavity's spot, which can then read as "every part".
+- A cavity is compared with all the others, bad ones included. So a much worse cavity can leave a milder one unnamed, as with 100% and 50% beside two clean ones. The maps show it.
 - A chance of exactly 1% may round to either side of the bar, since it's worked out in floating point. 2 of 2 beside 0 of 23, among three pairs of cavity and batch, is such a tie, and doesn't flare.
 - Full-width and half-width forms of a name are the same name, and so are the other forms that Unicode's NFKC merges, such as ③ and 3. Upper and lower case differ.
 - A packed name may have a full-width space, but in a sheet that separates words. So `pack` can't read back what `show` prints for a tablet's batch 樹脂　A.
@@ -169,7 +182,7 @@ src/layout.stet and src/standing_out.stet define a sound map and standing out fo
 
 ## What's only tested
 - The C module, which runs in a sandbox. It's compared with the new reader on generated maps, on every change of one byte in a sample, on maps with several kinds of damage, with and without a mended checksum, and on names that are nearly UTF-8. A script checks on samples that it stays inside its buffers. `verify` compares the two on your own files when you run it.
-- Finding the spots and working out the chances, against plain models. The level of stray marks, which a spot has to exceed, is tested on examples and on drawn flaws of every size.
+- Finding the spots and working out the chances, against plain models. The level of stray marks, which a spot has to exceed, is tested on examples, on drawn flaws of every size, fixed or varying, and on drawn frames, rings, L shapes and discs. So is the rule that small strays get no spot unless the whole grid's plain level would give them one.
 - That spots are found as if the grid had only the cells that aren't ignored. On generated surveys, ignoring the grid's edges is compared with cutting them off, and a report with that of the same parts wiped clean in the areas, unless that would cut a flaw.
 - Which verdict is given when nothing is blamed, and just which are listed as withheld or as having too few parts. Verdicts on generated surveys are compared with a plain model's.
 - That the right cause is blamed, on examples and on simulated surveys in which one cavity runs most of a bad batch. A verdict is statistical, so it can be a false alarm.

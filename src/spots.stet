@@ -4,6 +4,7 @@
 // change the spots.
 import ./chance
 import ./grid { Mark }
+import ./outline { median }
 import ./survey { Shape }
 
 // It takes this many large flaws on the same cells to show that they stay in one place. Fewer often
@@ -161,21 +162,23 @@ fn Heat.topped_counts(self) -> List<Int> {
 }
 
 // Returns the cell itself and those that touch it.
-fn Heat.neighbors(self, cell: Size) -> List<Size> {
-  Shape { width, height } = @shape
-  var cells = List<Size>()
-  for y in max(cell / width - 1, 0)..min(cell / width + 2, height) {
-    for x in max(cell % width - 1, 0)..min(cell % width + 2, width) { cells.push(y * width + x) }
-  }
+fn Heat.neighbors(self, cell: Size) -> List<Size> { @shape.cells_near(cell, 1) }
 
-  cells
+// Returns the least count that's more than stray marks explain, which is never less than 2.
+fn Heat.floor(self) -> Int {
+  cells = List.filled_by(@counts.size, cell => Size(cell)).filter(cell => not @ignored.has(cell))
+  on_grid = @floor_among(cells)
+
+  // Blank cells that are off the part would make its strays seem fewer than they are.
+  lone = @counts_of(@flaws.filter(marks => marks.size == 1))
+  on_part = outline.find(@shape, cells, lone) else return on_grid
+  max(on_grid, @floor_among(on_part))
 }
 
-// Returns the least count that's more than stray marks explain, which is never less than 2. The
-// strays' level is their mean in the cells that are below the floor, so that a strong spot can't
-// hide a weak one. The two depend on each other, so the floor rises until it settles.
-fn Heat.floor(self) -> Int {
-  cells = @remaining_cells()
+// Returns the floor for a grid of just these cells. The strays' level is their mean in the cells
+// that are below the floor, so that a strong spot can't hide a weak one. The two depend on each
+// other, so the floor rises until it settles.
+fn Heat.floor_among(self, cells: [Size]) -> Int {
   large = @flaws.filter(marks => 4 * marks.size >= cells.size)
 
   // Starting from the median keeps cells that are off the part from setting the strays' level. It's
@@ -198,12 +201,4 @@ fn Heat.floor(self) -> Int {
     if needed <= floor { return floor }
     floor = needed
   }
-}
-
-// Of an even number of counts, it's the lower of the middle two.
-fn median(counts: [Int]) -> Int { counts.sorted()[(counts.size - 1) / 2] }
-
-// Returns the cells that aren't ignored.
-fn Heat.remaining_cells(self) -> List<Size> {
-  List.filled_by(@counts.size, cell => Size(cell)).filter(cell => not @ignored.has(cell))
 }

@@ -100,18 +100,26 @@ test "spots are those of a plain model" (bumps: Bumps) {
   expect heat.spots().map(spot => spot.sorted()).sorted() == expected.keys().sorted()
 }
 
+// Returns the floor of a grid that has only these cells' counts.
+fn floor_in_column(cells: [Size], counts: [Int]) -> Int {
+  heat_of(1, cells.map(cell => counts[cell]))
+    .floor_among(List.filled_by(cells.size, at => Size(at)))
+}
+
 test "the strays' level is that of a grid of just the remaining cells" (seed: u64) {
   var rng = random.new(seed)
   (top, share) = (1 + rng.below(30), rng.below(10))
-  var counts = List.filled(48, 0), remaining = List<Int>(), ignored = Set<Size>()
+  var counts = List.filled(48, 0), remaining = List<Size>(), ignored = Set<Size>()
   for cell in 0..48 {
     if cell != 20 and rng.below(10) < share {
       _ = ignored.add(cell)
     } else {
       counts[cell] = rng.below(top)
-      remaining.push(counts[cell])
+      remaining.push(cell)
     }
   }
 
-  expect Heat { ..heat_of(8, counts), ignored }.floor() == heat_of(1, remaining).floor()
+  heat = Heat { ..heat_of(8, counts), ignored }
+  on_part = outline.find(heat.shape, remaining, counts) else remaining
+  expect heat.floor() == max(floor_in_column(remaining, counts), floor_in_column(on_part, counts))
 }

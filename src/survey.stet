@@ -12,6 +12,17 @@ pub data Shape { width: Side, height: Side }
 
 pub fn Shape.text(self) -> Text { "{@width} wide by {@height} high" }
 
+// Returns the cells that are at most `reach` columns and rows from this one, numbered row by row.
+pub fn Shape.cells_near(self, cell: Size, reach: Size) -> List<Size> {
+  (column, row) = (cell % @width, cell / @width)
+  var cells = List<Size>()
+  for y in max(row - reach, 0)..min(row + reach + 1, @height) {
+    for x in max(column - reach, 0)..min(column + reach + 1, @width) { cells.push(y * @width + x) }
+  }
+
+  cells
+}
+
 pub type Refusal = repeated_part | other_shape(expected: Shape, found: Shape)
 
 pub type Survey {

@@ -1,0 +1,59 @@
+// Maps don't say where the part ends, but its strays can show it.
+import ./chance
+import ./flaws
+import ./grid { Mark }
+import ./survey { Shape }
+
+// A flaw may be tapped this many cells from its place.
+const tap_reach = 2
+
+// Of an even number of counts, it's the lower of the middle two.
+pub fn median(counts: [Int]) -> Int { counts.sorted()[(counts.size - 1) / 2] }
+
+// Returns those of `cells` that are on the part, if its lone marks show that it doesn't fill them.
+// `lone` has the number of flaws of just one mark in each cell of the grid.
+pub fn find(shape: Shape, cells: [Size], lone: [Int]) -> List<Size>? {
+  marked = cells.map(cell => lone[cell]).filter(count => count > 0)
+  if marked.is_empty() { return none }
+  typical = median(marked)
+
+  // Sparse strays leave cells blank by chance. Their mean may be half a mark under the median.
+  blank_by_chance = F64(cells.size) * (0.5 - F64(typical)).exp()
+  if cells.size - marked.size < chance.unlikely_count(blank_by_chance, 1) { return none }
+
+  // A few slips of the finger, off the part, don't add to it.
+  least = typical.ceil_div(4)
+  on_part = cells.filter(cell => lone[cell] >= least)
+  if reaches_across(shape, cells, on_part) and is_widespread(shape, cells, lone, max(least, 2)) {
+    on_part
+  } else {
+    none
+  }
+}
+
+// Whether a chain of touching cells on the part spans over half of the width and of the height.
+fn reaches_across(shape: Shape, cells: [Size], on_part: [Size]) -> Bool {
+  (width, height) = extent(as_marks(shape, cells))
+  flaws.join(as_marks(shape, on_part)).any(chain => {
+    (columns, rows) = extent(chain.marks)
+    2 * columns > width and 2 * rows > height
+  })
+}
+
+fn as_marks(shape: Shape, cells: [Size]) -> List<Mark> {
+  cells.map(cell => Mark { x: cell % shape.width, y: cell / shape.width, kind: :other })
+}
+
+// Returns how many columns and rows the marks span.
+fn extent(marks: [Mark]) -> (Int, Int) {
+  (columns, rows) = (marks.map(mark => mark.x).sorted(), marks.map(mark => mark.y).sorted())
+  (columns[marks.size - 1] - columns[0] + 1, rows[marks.size - 1] - rows[0] + 1)
+}
+
+// Whether, away from any one place, over two thirds of the marked cells have `enough` marks. If
+// not, the chain may be one flaw and the few strays that touch it.
+fn is_widespread(shape: Shape, cells: [Size], lone: [Int], enough: Int) -> Bool {
+  votes = lone.map(count => if count >= enough { 1 } else if count > 0 { -2 } else { 0 })
+  total = votes.sum()
+  cells.all(place => total > shape.cells_near(place, tap_reach).sum(cell => votes[cell]))
+}
