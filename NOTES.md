@@ -30,7 +30,7 @@ README.md has the limits that are left as they are.
 - `pack` refuses to overwrite its own sheet, whether that's named or redirected to standard input. It can't tell where a pipe's text came from.
 - Columns and rows count from 1, at the top left of the upright part.
 - A spot is a peak in one kind's combined map that's on two or more parts and more than stray marks explain, with the touching cells that are too and that reach a quarter of its height.
-- Higher peaks go first. The cells that can be reached from a spot without climbing are its slope, and are in no spot. A peak whose spot would spread onto such a slope needs more flaws of its own than strays explain, which are those that cover one of its cells and no higher cell.
+- Higher peaks go first. The cells that can be reached from a spot without climbing are its slope, and are in no spot. A peak whose spot would spread onto such a slope needs a cell with more flaws of its own than strays explain, and twice as many as each cell around the spot but one. A cell's own flaws are those that cover it and no higher cell.
 - The level of stray marks is at least what the typical cell has from flaws that cover under a quarter of the grid.
 - A larger flaw adds nothing to that level if it covers a quarter of the grid in cells that have five or more marks, and more than strays explain. But the level is never under the cleanest cell's count.
 - The part's cells are those with at least a quarter of the lone marks that the typical cell with any has. A spot also has to be more than strays explain on a grid of just those cells, if three things hold. A chain of them spans over half of the grid's width and height. More cells have no lone mark than chance explains. And outside any one square of 5 by 5, over two thirds of the cells with lone marks have that quarter, and two or more.

@@ -132,7 +132,7 @@ A sheet has a heading for each part, and then its grid as it was held, up to 255
 ## Limits
 - The packed format is our own, in c/defect_map.h. Files from another tablet program need converting.
 - A file doesn't say how many maps it has, so one that's cut exactly between two maps reads as a shorter file. Nor does a sheet say where it ends, so if a pipe's writer is killed, `pack` may save just the maps that came.
-- Neighboring places join into one spot if the cells between them reach a quarter of its height. So a cavity's own flaw beside a common one of the same kind, or its larger form of that flaw, can read as "every part". The cavity's map shows it. With a deeper dip they're two spots, as with 400, 16 and 20 marks along a row, and the cell between is in neither. With no dip, as in 100, 24, 23 and 22, the rest is the spot's fading edge.
+- Neighboring places join into one spot if the cells between them reach a quarter of its height. So a cavity's own flaw beside a common one of the same kind, or its larger form of that flaw, can read as "every part". The cavity's map shows it. With a deeper dip they're two spots, as with 400, 16 and 20 marks along a row, and the cell between is in neither. With no dip, as in 100, 24, 23 and 22, the rest is the spot's fading edge. So is a bump with under twice the marks of a wide shelf around it.
 - A flaw that covers a quarter of the grid or more, and stays in one place, isn't taken for stray marks unless it covers every cell. If its size varies, it takes five or more parts that share a quarter of the grid, and more than strays explain. Three or more smaller ones that cover over half of the grid between them can read as "in no one spot".
 - Spots are found in both files of a comparison together. So the strays in a long before file can drown a spot that one cavity has after, and that flaw can read as "in no one spot: better". Run `report` on the after file too.
 - Spots are found in all the cavities together. So with many cavities, their strays can drown one cavity's spot, which can then read as "every part".

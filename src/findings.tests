@@ -3,6 +3,7 @@ import ./chance
 import ./grid { Grid, Inspection, Mark, Pose }
 import ./rates { Rate }
 import ./samples { Drawing, Tap, areas_of, grid_of }
+import ./survey { Shape }
 
 // Part n comes from cavity n % 4 and from batch n / 4 % 3.
 fn survey_of(part_count: Int, grid_for: fn(Int) -> Grid) -> Survey {
@@ -413,4 +414,14 @@ test "a long flaw isn't taken for the shape of the part" {
 
   // Here it's tapped anywhere along one row.
   expect placed(survey_on(10, 10, 80, n => [n % 10])).map(each => each.0.size) == [10]
+}
+
+// Most taps hit the place, and the others fall anywhere within two cells of it.
+test "uneven taps around a spot are no second spot" (seed: u64) {
+  var rng = random.new(seed), taps = List.filled(200, 65)
+  for cell in (Shape { width: 12, height: 12 }).cells_near(65, 2) {
+    taps.grow_by(14 + rng.below(14), cell)
+  }
+
+  expect placed(survey_on(12, 12, taps.size, n => [taps[n]])).map(each => each.0) == [[65]]
 }

@@ -87,9 +87,7 @@ pub fn Heat.spots(self) -> List<Spot> {
     if is_taken[peak] { continue }
     level = max(floor, @counts[peak].ceil_div(4))
     spot = @spread(peak, level, edit is_taken)
-
-    // Strays make bumps on a higher spot's slope, so a peak there needs enough flaws of its own.
-    if not @is_on_slope(spot, level) or spot.any(cell => topped[cell] >= floor) { spots.push(spot) }
+    if not @is_bump(spot, level, floor, topped) { spots.push(spot) }
     @take_slopes(spot, floor, edit is_taken)
   }
 
@@ -141,10 +139,15 @@ fn Heat.take_slopes(self, spot: Spot, floor: Int, edit is_taken: [Bool]) {
   }
 }
 
-// Whether the spot would have spread further, but for the cells that a higher peak took.
-fn Heat.is_on_slope(self, spot: Spot, level: Int) -> Bool {
-  own = Set.of(spot)
-  spot.any(cell => @neighbors(cell).any(other => @counts[other] >= level and not own.has(other)))
+// Whether the spot is only a bump on a higher one's slope, as strays and uneven tapping make. To be
+// more, it needs flaws of its own, well beyond those of the cells around it.
+fn Heat.is_bump(self, spot: Spot, level: Int, floor: Int, topped: [Int]) -> Bool {
+  around = Set.of(spot.flat_map(cell => @neighbors(cell))).difference(Set.of(spot)).keys()
+  if around.all(cell => @counts[cell] < level) { return false }
+
+  // One cell is passed over, since it may be just a trail between two flaws.
+  shelf = around.map(cell => topped[cell]).sorted().get(around.size - 2) else 0
+  spot.all(cell => topped[cell] < max(floor, 2 * shelf))
 }
 
 // Returns, for each cell, how many flaws cover it and no higher cell.

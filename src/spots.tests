@@ -84,16 +84,19 @@ test "spots are those of a plain model" (bumps: Bumps) {
   heat = heat_of(8, counts)
   floor = heat.floor()
 
-  var expected = Set<List<Size>>()
+  var expected = Set<List<Size>>(), raised = List<Size>()
   for height in Height.all.map(each => each.count).reversed() {
-    taken = reached(
-      expected.keys().flat_map(spot => spot),
-      (from_cell, to) => counts[to] <= counts[from_cell],
-    )
+    taken = reached(raised, (from_cell, to) => counts[to] <= counts[from_cell])
     for peak, count in counts {
       if count != height or count < floor or taken.has(peak) { continue }
       level = max(floor, (count + 3) / 4)
-      _ = expected.add(reached([peak], (_, to) => counts[to] >= level and not taken.has(to)))
+      cells = reached([peak], (_, to) => counts[to] >= level and not taken.has(to))
+      around =
+        reached(cells, (from_cell, _) => cells.has(from_cell)).filter(at => not cells.has(at))
+      is_bump =
+        around.any(at => counts[at] >= level) and around.count(at => 2 * counts[at] > count) > 1
+      if not is_bump { _ = expected.add(cells) }
+      raised.extend(cells)
     }
   }
 
