@@ -33,7 +33,7 @@ README.md has the limits that are left as they are.
 - Higher peaks go first. The cells that can be reached from a spot without climbing are its slope, and are in no spot. A peak whose spot would spread onto such a slope needs a cell with more flaws of its own than strays explain, and twice as many as each cell around the spot but one. A cell's own flaws are those that cover it and no higher cell.
 - The level of stray marks is at least what the typical cell has from flaws that cover under a quarter of the grid.
 - A larger flaw adds nothing to that level if it covers a quarter of the grid in cells that have five or more marks, and more than strays explain. But the level is never under the cleanest cell's count.
-- The part's cells are those with at least a quarter of the lone marks that the typical cell with any has. A spot also has to be more than strays explain on a grid of just those cells, if three things hold. A chain of them spans over half of the grid's width and height. More cells have no lone mark than chance explains. And outside any one square of 5 by 5, over two thirds of the cells with lone marks have that quarter, and two or more.
+- The part's cells are those with at least a quarter of the lone marks that the typical cell with any has. A spot also has to be more than strays explain on a grid of just those cells, if three things hold. A chain of them spans over half of the grid's width and height. More cells have no lone mark than chance explains. And outside any one square of 5 by 5, the part's cells with two or more lone marks outnumber the other cells with any, by a quarter of all the cells with any.
 - A flaw counts at each spot that it covers a cell of. A kind's other flaws are judged together, as "in no one spot", or listed as strays if only one part has them.
 - A rate counts parts, so a part with two flaws at a spot counts once.
 - A cavity is compared with the other cavities in the batches that they shared, and a batch with the other batches in each cavity. Both sides of that comparison need the minimum sample.

@@ -425,3 +425,8 @@ test "uneven taps around a spot are no second spot" (seed: u64) {
 
   expect placed(survey_on(12, 12, taps.size, n => [taps[n]])).map(each => each.0) == [[65]]
 }
+
+test "a flaw that's tapped around one place keeps its spot when another touches it" {
+  taps = (Shape { width: 8, height: 8 }).cells_near(20, 2).flat_map(cell => List.filled(6, cell))
+  expect placed(survey_on(8, 8, 160, n => [taps.get(n) else 41])).map(each => each.0.size) == [26]
+}

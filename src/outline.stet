@@ -50,10 +50,12 @@ fn extent(marks: [Mark]) -> (Int, Int) {
   (columns[marks.size - 1] - columns[0] + 1, rows[marks.size - 1] - rows[0] + 1)
 }
 
-// Whether, away from any one place, over two thirds of the marked cells have `enough` marks. If
-// not, the chain may be one flaw and the few strays that touch it.
+// Whether, away from any one place, the cells with `enough` marks outnumber those with fewer, by a
+// quarter of all the marked cells. If not, the chain may be one flaw and a few marks that touch it.
 fn is_widespread(shape: Shape, cells: [Size], lone: [Int], enough: Int) -> Bool {
-  votes = lone.map(count => if count >= enough { 1 } else if count > 0 { -2 } else { 0 })
-  total = votes.sum()
-  cells.all(place => total > shape.cells_near(place, tap_reach).sum(cell => votes[cell]))
+  votes = lone.map(count => if count >= enough { 1 } else if count > 0 { -1 } else { 0 })
+  (total, marked) = (votes.sum(), lone.count(count => count > 0))
+  cells.all(
+    place => 4 * (total - shape.cells_near(place, tap_reach).sum(at => votes[at])) >= marked
+  )
 }

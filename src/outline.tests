@@ -7,21 +7,22 @@ fn part_size(picture: Str) -> Size? {
 }
 
 test "the part's cells have a quarter of the typical count" {
-  expect part_size("8888888 8..1... 8...... 8......") == 10
-  expect part_size("8888888 8..2... 8...... 8......") == 11
+  expect part_size("88888888 8..1.... 8....... 8....... 8....... 8.......") == 13
+  expect part_size("88888888 8..2.... 8....... 8....... 8....... 8.......") == 14
 }
 
 test "the chain has to span over half of each side" {
-  expect part_size("8888888..... 8........... 8........... ............") == 9
-  expect part_size("888888...... 8........... 8........... ............") is none
-  expect part_size("8888888..... 8........... ............ ............") is none
-  expect part_size("888.8888.... 8........... 8........... ............") is none
+  expect part_size("888888888....... 8............... 8............... ................") == 11
+  expect part_size("88888888........ 8............... 8............... ................") is none
+  expect part_size("888888888....... 8............... ................ ................") is none
+  expect part_size("8888.88888...... 8............... 8............... ................") is none
 }
 
 test "one place, with a few strays beside it, isn't the part" {
   expect part_size("88888... 88888... 88888... ........") is none
-  expect part_size("888888.. 88888... 88888... ........") == 16
-  expect part_size("8888881. 88888... 88888... ........") is none
+  expect part_size("8888888. 888888.. 888888.. ........") is none
+  expect part_size("8888888. 8888888. 888888.. ........") == 20
+  expect part_size("88888881 8888888. 888888.. ........") is none
 }
 
 test "strays that leave cells blank by chance show no part" {
