@@ -1,4 +1,5 @@
 # Reviews
+The ticket "Five answers that mislead me" has since mended bugs 1 to 3, and settled the questions below.
 
 ## 2027-01-09, second review, of commit 1fde161
 The code is as it was for the first review, below, whose bugs are still open. This one adds a bug, shows that the first review's bug 2 is wider than it says, and has three gaps for the owner to decide. The minimum sample is 30 throughout.
