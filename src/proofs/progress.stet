@@ -14,8 +14,6 @@ proof fn has_pair_rates(tally: Tally, parts: [Outcome]) {
 
   claim every cavity: Size, batch: Size, rate: Rate {
     is_pair_rate(rate, parts, cavity, batch) == (rate == tally.pair(cavity, batch))
-  } by {
-    prove is_pair_rate(tally.pair(cavity, batch), parts, cavity, batch)
   }
 }
 
