@@ -83,7 +83,7 @@ A malformed area, a 0 or a backward range exits with 2. An area that reaches bey
 ## A part that doesn't fill its grid
 Maps don't say where the part ends, so it goes by the strays. If one kind's lone marks, which touch no others of that kind, lie about evenly along a chain of touching cells that spans over half of the grid's width and height, those cells are taken for the part. The blank cells then don't lower the level of strays. That covers frames, rings, L shapes and discs. A flaw that's tapped within two cells of one place isn't taken for the part.
 
-The limit is that the rule can't see the part itself. A real flaw that's tapped as lone marks all around a rim, or all over so wide an area, reads as "in no one spot". And strays can still make spots, or hide one, in these cases:
+The limit is that the rule can't see the part itself. A real flaw that's tapped as lone marks all around a rim, or all over so wide an area, reads as "in no one spot". So can two wide flaws that touch, on a small grid. And strays can still make spots, or hide one, in these cases:
 - The part spans half of a side or less, lies mostly within 5 by 5 cells, or is in separate pieces on the grid.
 - Its strays are all larger than one cell.
 - They leave gaps in the chain, as a few to a cell do on a part that's one cell thick.
