@@ -894,3 +894,67 @@ test "strays on a frame don't hide a cavity's speck" with scenarios {
     expect report_on([sheet], "--min-sample 30") == frame_output
   })
 }
+
+// Two cavities make 4 parts from each of ten batches, on a grid that's too wide to draw whole.
+// Cavity 2 has flash at the right end, and batch B7 has a void at the left.
+fn bar_parts() -> Text {
+  runs = List.filled_by(20, at => (at % 2 + 1, at / 2 + 1, 4))
+  sheet_of_runs("P", runs, (cavity, batch, at) => {
+    has_flash = cavity == 2 and at < [3, 2, 3, 2, 3, 2, 3, 2, 4, 4][batch - 1]
+    (flash, void) = (if has_flash { "F" } else { "." }, if batch == 7 { "V" } else { "." })
+    ["{".".repeat(31)}{flash}..", "{void}{".".repeat(31)}{flash}."]
+  })
+}
+
+const bar_output: Str = embed "golden/bar.txt"
+const bar_all_output: Str = embed "golden/bar_all.txt"
+
+test "a long part's maps are cropped, and ten batches share some unless all are asked for"
+    with scenarios {
+  with_tool(() => {
+    expect report_on([bar_parts()], "-n 8") == bar_output
+    expect report_on([bar_parts()], "-n 8 --all") == bar_all_output
+  })
+}
+
+// The first part is typed in full-width characters, as a Japanese keyboard gives them.
+const typed_parts = """
+  # 昼勤
+  part　Ｑ１　cavity　３　batch　樹脂Ａ　mirrored　turned　９０
+  Ｋ．
+  ．Ｓ
+  ．Ｓ
+
+  part Q2 cavity 3 batch 樹脂A turned 270
+  .K
+  S.
+  S.
+
+  """
+
+test "a full-width sheet packs as a half-width one, and a refused sheet leaves it alone"
+    with scenarios {
+  with_tool(() => {
+    expect run_command("pack - -o typed.dm", input: typed_parts) == CommandResult {}
+    expect run_command("show typed.dm --upright") == CommandResult {
+      stdout: "part Q1 cavity 3 batch 樹脂A\nSS.\n..K\n\npart Q2 cavity 3 batch 樹脂A\nSS.\n..K\n\n",
+    }
+
+    saved = bytes_of("typed.dm")
+    expect run_command("pack - -o typed.dm", input: "part Q3 cavity 3 batch B1\nS..\n.K\n")
+      == refused("-: line 3: the row isn't as long as the one above it")
+    expect bytes_of("typed.dm") == saved
+  })
+}
+
+test "verify takes files of two designs of part together, and report doesn't" with scenarios {
+  with_tool(() => {
+    expect run_command("pack - -o bar.dm", input: bar_parts()) == CommandResult {}
+    expect run_command("pack - -o typed.dm", input: typed_parts) == CommandResult {}
+    expect run_command("verify bar.dm typed.dm")
+      == CommandResult { stdout: "Both readers agree on 5,452 cells in 82 maps.\n" }
+    expect run_command("report bar.dm typed.dm -n 8") == refused(
+      "typed.dm: map 1, at byte 0: upright, part Q1 is 3 wide by 2 high, but the first was 34 wide by 2 high"
+    )
+  })
+}
