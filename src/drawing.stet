@@ -2,12 +2,13 @@
 import unicode
 import ./clusters { Sighting }
 import ./findings { Finding }
-import ./progress { Line, PairLine, Progress }
+import ./progress { Line, Progress, Subject }
 import ./rates { Factor, Group, Rate }
 import ./repair { Check }
+import ./repair_report
 import ./report
 import ./spots { Heat }
-import ./survey { Survey }
+import ./survey { Part, Survey }
 
 pub const legend = """
   The maps are upright. Each cell shows the share of the map's parts that have the flaw there:
@@ -58,58 +59,34 @@ pub fn draw_repair(survey: Survey, before_size: Size, check: Check) -> Text {
 
   before_by_line = by_line(before, survey, progress)
   after_by_line = by_line(after, survey, progress)
-  for Line { group, comparison } in progress.lines {
+  for Line { subject, comparison } in progress.lines {
     if comparison.change is :too_few | :not_clear { continue }
-    name = report.name(survey, group)
+    name = repair_report.subject_name(survey, subject)
     text.add(side_by_side([
-      panel("{name} before", comparison.before, before_by_line[group], survey, window),
-      panel("{name} after", comparison.after, after_by_line[group], survey, window),
-    ]))
-  }
-
-  before_by_pair = by_pair(before, survey, progress.worse_pairs)
-  after_by_pair = by_pair(after, survey, progress.worse_pairs)
-  for PairLine { cavity, batch, comparison } in progress.worse_pairs {
-    name = report.pair_name(survey, cavity, batch)
-    text.add(side_by_side([
-      panel("{name} before", comparison.before, before_by_pair[(cavity, batch)], survey, window),
-      panel("{name} after", comparison.after, after_by_pair[(cavity, batch)], survey, window),
+      panel("{name} before", comparison.before, before_by_line[subject], survey, window),
+      panel("{name} after", comparison.after, after_by_line[subject], survey, window),
     ]))
   }
 
   text
 }
 
-// A part counts in its batch's line if that's set apart, and otherwise in its cavity's.
+// A part counts in its cavity's line, unless its batch is set apart. Then it counts in the batch's,
+// and in its pair's if that has one.
 fn by_line(
   sightings: [Sighting],
   survey: Survey,
   progress: Progress,
-) -> Map<Group, List<Sighting>> {
-  var found = Map.of(progress.lines, line => (line.group, List<Sighting>()))
+) -> Map<Subject, List<Sighting>> {
+  var found = Map.of(progress.lines, line => (line.subject, List<Sighting>()))
   for sighting in sightings {
-    part = survey.parts[sighting.part]
-    group = if progress.set_apart.has(part.batch) {
-      Group { factor: :batch, number: part.batch }
+    Part { cavity, batch, .. } = survey.parts[sighting.part]
+    if progress.set_apart.has(batch) {
+      found[:batch(batch)].push(sighting)
+      if edit found.get(:pair(cavity, batch)) is some(own) { own.push(sighting) }
     } else {
-      Group { factor: :cavity, number: part.cavity }
+      found[:cavity(cavity)].push(sighting)
     }
-
-    found[group].push(sighting)
-  }
-
-  found
-}
-
-fn by_pair(
-  sightings: [Sighting],
-  survey: Survey,
-  lines: [PairLine],
-) -> Map<(Size, Size), List<Sighting>> {
-  var found = Map.of(lines, line => ((line.cavity, line.batch), List<Sighting>()))
-  for sighting in sightings {
-    part = survey.parts[sighting.part]
-    if edit found.get((part.cavity, part.batch)) is some(own) { own.push(sighting) }
   }
 
   found

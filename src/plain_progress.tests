@@ -3,7 +3,7 @@
 import ./chance { Contrast }
 import ./comparison { Change, Comparison }
 import ./plain_verdict { stands_out, total }
-import ./progress { Line, PairLine, Progress, Result, Standing }
+import ./progress { Line, Progress, Result, Standing }
 import ./rates { Group, Rate }
 import ./samples { Counts }
 
@@ -58,23 +58,25 @@ pub fn judge(before: Counts, after: Counts, min_sample: Int) -> Progress {
   var lines = List<Line>()
   for number in cavities {
     comparison = compare([was[number]], [now[number]], cavities.size, min_sample)
-    lines.push(Line { group: Group { factor: :cavity, number }, comparison })
+    lines.push(Line { subject: :cavity(number), comparison })
   }
 
   for number in set_apart {
     comparison = compare(before[number], after[number], batches.size, min_sample)
-    lines.push(Line { group: Group { factor: :batch, number }, comparison })
+    lines.push(Line { subject: :batch(number), comparison })
   }
 
   pair_count = batches.sum(batch => cavities.count(cavity => {
     before[batch][cavity].inspected + after[batch][cavity].inspected > 0
   }))
 
-  var worse_pairs = List<PairLine>()
+  var worse_pairs = List<Line>()
   for cavity in cavities {
     for batch in set_apart {
       comparison = compare([before[batch][cavity]], [after[batch][cavity]], pair_count, min_sample)
-      if comparison.change is :worse { worse_pairs.push(PairLine { cavity, batch, comparison }) }
+      if comparison.change is :worse {
+        worse_pairs.push(Line { subject: :pair(cavity, batch), comparison })
+      }
     }
   }
 
@@ -100,27 +102,25 @@ pub fn judge(before: Counts, after: Counts, min_sample: Int) -> Progress {
     :not_clear
   }
 
-  var doubtful_pairs = List<PairLine>()
+  var doubtful_pairs = List<Line>()
   for cavity in cavities {
     for batch in set_apart {
       (earlier, later) = (before[batch][cavity], after[batch][cavity])
       if result is :better and is_doubtful(earlier, later, min_sample) {
         comparison = compare([earlier], [later], pair_count, min_sample)
-        doubtful_pairs.push(PairLine { cavity, batch, comparison })
+        doubtful_pairs.push(Line { subject: :pair(cavity, batch), comparison })
       }
     }
   }
 
-  if not doubtful_pairs.is_empty() { result = :undecided }
+  if not doubtful_pairs.is_empty() { result = :in_doubt }
 
   Progress {
     before: files[0],
     after: files[1],
     set_apart: Set.of(set_apart),
     all_cavities,
-    lines,
-    worse_pairs,
-    doubtful_pairs,
+    lines: lines + worse_pairs + doubtful_pairs,
     result,
   }
 }

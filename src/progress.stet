@@ -10,6 +10,7 @@ pub table Result | title: Str {
   mixed          | "mixed"
   worse          | "worse"
   undecided      | "undecided"
+  in_doubt       | "undecided"  // It would be better, but a cavity is doubtful.
   better         | "better"
   not_clear      | "no clear change"
 }
@@ -17,20 +18,18 @@ pub table Result | title: Str {
 // The flaw in the whole of one file.
 pub data Standing { rate: Rate, verdict: Verdict }
 
-// The comparison of one cavity, or of one batch that's set apart.
-pub data Line { group: Group, comparison: Comparison }
+// The parts that a line compares: a cavity's outside the set-apart batches, all of a set-apart
+// batch's, or one cavity's within such a batch.
+pub type Subject = cavity(Size) | batch(Size) | pair(cavity: Size, batch: Size)
 
-// The comparison of one cavity within one batch that's set apart.
-pub data PairLine { cavity: Size, batch: Size, comparison: Comparison }
+pub data Line { subject: Subject, comparison: Comparison }
 
 pub data Progress {
   before: Standing,
   after: Standing,
   set_apart: Set<Size>,  // Either verdict blames these batches, so no cavity answers for them.
   all_cavities: Comparison,
-  lines: List<Line>,
-  worse_pairs: List<PairLine>,
-  doubtful_pairs: List<PairLine>,  // But for these, the flaw would be better.
+  lines: List<Line>,  // The cavities come first, then the batches, and then the pairs.
   result: Result,
 }
 
@@ -44,91 +43,81 @@ pub fn judge(
 ) -> Progress {
   claim result.counts_every_part(before, after)
   claim result.compares_each_cavity(cavity_count, min_sample)
-  claim are_worse_pairs(result.worse_pairs, result.set_apart, before, after, min_sample)
+  claim result.has_the_right_pairs(before, after, min_sample)
   claim result.is_no_false_repair(before, after, cavity_count, min_sample)
   claim blames_no_small_sample(result.before.verdict, before, min_sample)
   claim blames_no_small_sample(result.after.verdict, after, min_sample)
+  claim result.sets_apart_the_blamed()
 
-  // Just the batches that either verdict blames are set apart.
-  claim every number: Size {
-    batch = Group { factor: :batch, number }
-    result.set_apart.has(number)
-      == (result.before.verdict.blames(batch) or result.after.verdict.blames(batch))
-  }
-
-  whole_before = Tally.of(before, cavity_count, batch_count)
-  whole_after = Tally.of(after, cavity_count, batch_count)
-  prove every cavity in 0..cavity_count {
-    whole_before.cavities[cavity].affected
-        == before.count(each => each.cavity == cavity and each.is_affected)
-      and whole_after.cavities[cavity].inspected == after.count(each => each.cavity == cavity)
-  }
-
-  prove has_pairs_of(whole_before, before) and has_pairs_of(whole_after, after)
-
-  // This only keeps the proof quick.
-  prove every group: Group {
-    if group.number < whole_before.rates(group.factor).size {
-      whole_before.rate(group).inspected == parts_in(before, group)
-        and whole_after.rate(group).inspected == parts_in(after, group)
-    }
-  }
-
-  verdict_before = alone.judge(whole_before, min_sample)
-  verdict_after = alone.judge(whole_after, min_sample)
+  (was, verdict_before) = assess_file(before, cavity_count, batch_count, min_sample)
+  (now, verdict_after) = assess_file(after, cavity_count, batch_count, min_sample)
   set_apart = Set.of((blamed_batches(verdict_before) + blamed_batches(verdict_after)).sorted())
 
   kept_before = outside_batches(before, set_apart, cavity_count)
   kept_after = outside_batches(after, set_apart, cavity_count)
   all_cavities = compare(kept_before, kept_after, 1, min_sample)
-  cavities = List.filled_by(cavity_count, number => Line {
-    group: Group { factor: :cavity, number },
-    comparison: compare(
-      one_cavity(kept_before.cavities[number]),
-      one_cavity(kept_after.cavities[number]),
-      cavity_count,
-      min_sample,
-    ),
-  })
 
-  batches = set_apart.keys().map(number => Line {
-    group: Group { factor: :batch, number },
-    comparison: compare(
-      in_batch(whole_before, number),
-      in_batch(whole_after, number),
-      batch_count,
-      min_sample,
-    ),
-  })
+  // A batch's line can be better as a whole while one of its cavities gets worse.
+  pairs = pair_lines(was, now, set_apart, min_sample)
+  prove are_pair_lines(pairs, set_apart, before, after, min_sample)  // It keeps the proof quick.
+  doubtful = pairs.filter(line => rose_on_few_parts(line.comparison, min_sample))
+  lines = cavity_lines(kept_before, kept_after, min_sample)
+    + batch_lines(was, now, set_apart, min_sample)
+    + pairs.filter(line => line.comparison.change is :worse)
 
-  prove every number in 0..batch_count {
-    batch = Group { factor: :batch, number }
-    is_rate_in(whole_before.batches[number], before, batch, set_apart)
-      and is_rate_in(whole_after.batches[number], after, batch, set_apart)
-  }
-
-  lines = cavities + batches
-  worse_pairs = find_worse_pairs(whole_before, whole_after, set_apart, min_sample)
-  compared =
-    [all_cavities] + lines.map(line => line.comparison) + worse_pairs.map(line => line.comparison)
-  prove if not worse_pairs.is_empty() { compared[1 + lines.size].change is :worse }
-  conclusion = conclude(compared, has_unchecked_cavity(whole_before, whole_after, min_sample))
-  doubtful_pairs = if conclusion is :better {
-    find_doubtful_pairs(whole_before, whole_after, set_apart, min_sample)
-  } else {
-    []
-  }
+  result = conclude(
+    [all_cavities] + lines.map(line => line.comparison),
+    is_cavity_unchecked: has_unchecked_cavity(was, now, min_sample),
+    is_cavity_doubtful: not doubtful.is_empty(),
+  )
 
   Progress {
-    before: Standing { rate: whole_before.overall, verdict: verdict_before },
-    after: Standing { rate: whole_after.overall, verdict: verdict_after },
+    before: Standing { rate: was.overall, verdict: verdict_before },
+    after: Standing { rate: now.overall, verdict: verdict_after },
     set_apart,
     all_cavities,
-    lines,
-    worse_pairs,
-    doubtful_pairs,
-    result: if doubtful_pairs.is_empty() { conclusion } else { :undecided },
+    lines: if result is :in_doubt { lines + doubtful } else { lines },
+    result,
   }
+}
+
+// Returns the first result that fits.
+fn conclude(
+  comparisons: [Comparison],
+  is_cavity_unchecked: Bool,
+  is_cavity_doubtful: Bool,
+) -> Result {
+  is_any_better = comparisons.any(each => each.change is :better)
+  if comparisons.any(each => each.change is :worse) {
+    return if is_any_better { :mixed } else { :worse }
+  }
+
+  is_any_open = comparisons.any(each => {
+    each.change is :too_few and each.before.affected + each.after.affected >= 2
+  })
+
+  if is_any_open or is_cavity_unchecked { return :undecided }
+  if not is_any_better { return :not_clear }
+  if is_cavity_doubtful { :in_doubt } else { :better }
+}
+
+fn assess_file(
+  parts: [Outcome],
+  cavity_count: Size,
+  batch_count: Size,
+  min_sample: MinSample,
+) -> (Tally, Verdict) {
+  claim is_tally_of(result.0, parts) and result.0.cavities.size == cavity_count
+  claim blames_no_small_sample(result.1, parts, min_sample)
+
+  tally = Tally.of(parts, cavity_count, batch_count)
+  prove every group: Group {
+    if group.number < tally.rates(group.factor).size {
+      tally.rate(group).inspected == parts_in(parts, group)
+    }
+  }
+
+  (tally, alone.judge(tally, min_sample))
 }
 
 fn blamed_batches(verdict: Verdict) -> List<Size> {
@@ -143,32 +132,65 @@ fn blamed_batches(verdict: Verdict) -> List<Size> {
 fn outside_batches(outcomes: [Outcome], batches: Set<Size>, cavity_count: Size) -> Sample {
   claim result.cavities.size == cavity_count
   claim every number, rate in result.cavities {
-    is_rate_in(rate, outcomes, Group { factor: :cavity, number }, batches)
+    is_rate_in(rate, outcomes, :cavity(number), batches)
   }
 
   kept = outcomes.filter(each => not batches.has(each.batch))
   Sample { overall: rates.overall(kept), cavities: rates.by_group(kept, :cavity, cavity_count) }
 }
 
-fn one_cavity(rate: Rate) -> Sample { Sample { overall: rate, cavities: [rate] } }
+fn cavity_lines(before: Sample, after: Sample, min_sample: MinSample) -> List<Line> {
+  require before.cavities.size == after.cavities.size
 
-fn in_batch(tally: Tally, batch: Size) -> Sample {
-  cavities = List.filled_by(tally.cavities.size, cavity => tally.pair(cavity, batch))
-  Sample { overall: tally.batches[batch], cavities }
+  claim result.size == before.cavities.size
+  claim every number, line in result {
+    compared = line.comparison
+    line.subject == :cavity(number)
+      and compared.before == before.cavities[number]
+      and compared.after == after.cavities[number]
+      and compared.is_by_the_rules([compared.before], [compared.after], result.size, min_sample)
+  }
+
+  cavity_count = before.cavities.size
+  List.filled_by(cavity_count, number => {
+    (was, now) = (before.cavities[number], after.cavities[number])
+    Line {
+      subject: :cavity(number),
+      comparison: compare_cavity(was, now, cavity_count, min_sample),
+    }
+  })
 }
 
-// A batch's line can be better as a whole while one of its cavities gets worse. Returns those
-// cavities, by cavity and then by batch.
-fn find_worse_pairs(
+fn batch_lines(
   before: Tally,
   after: Tally,
   set_apart: Set<Size>,
   min_sample: MinSample,
-) -> List<PairLine> {
-  claim every line in result { line.comparison.change is :worse }
+) -> List<Line> {
+  claim every line in result { line.subject is :batch(_) }
+  claim every was: [Outcome], now: [Outcome] {
+    if is_tally_of(before, was) and is_tally_of(after, now) {
+      every line in result { line.counts_every_part(was, now, set_apart) }
+    }
+  }
+
+  set_apart.keys().map(number => {
+    (was, now) = (in_batch(before, number), in_batch(after, number))
+    Line { subject: :batch(number), comparison: compare(was, now, before.batches.size, min_sample) }
+  })
+}
+
+// Compares each cavity that has parts after within each set-apart batch, by cavity and then by
+// batch.
+fn pair_lines(
+  before: Tally,
+  after: Tally,
+  set_apart: Set<Size>,
+  min_sample: MinSample,
+) -> List<Line> {
   claim every was: [Outcome], now: [Outcome] {
     if has_pairs_of(before, was) and has_pairs_of(after, now) {
-      are_worse_pairs(result, set_apart, was, now, min_sample)
+      are_pair_lines(result, set_apart, was, now, min_sample)
     }
   } by {
     if has_pairs_of(before, was) and has_pairs_of(after, now) {
@@ -180,83 +202,46 @@ fn find_worse_pairs(
 
   if set_apart.is_empty() { return [] }
   pair_count = count_pairs(before, after)
-  var lines = List<PairLine>()
-  for (cavity, batch), rate in after.pairs {
-    invariant every line in lines {
-      compared = line.comparison
-      set_apart.has(line.batch)
-        and compared.change is :worse
-        and compared.before == before.pair(line.cavity, line.batch)
-        and compared.after == after.pair(line.cavity, line.batch)
-        and is_worse(compared.before, compared.after, pair_count, min_sample)
+  pairs = after.pairs.keys().filter(pair => set_apart.has(pair.1)).sorted()
+  lines = pairs.map(((cavity, batch)) => {
+    (was, now) = (before.pair(cavity, batch), after.pair(cavity, batch))
+    Line {
+      subject: :pair(cavity, batch),
+      comparison: compare_cavity(was, now, pair_count, min_sample),
     }
+  })
 
-    invariant every c: Size, b: Size {
-      if set_apart.has(b)
-          and not _rest.has((c, b))
-          and is_worse(before.pair(c, b), after.pair(c, b), pair_count, min_sample) {
-        any line in lines { line.cavity == c and line.batch == b }
-      }
-    }
-
-    if not set_apart.has(batch) { continue }
-    earlier = before.pair(cavity, batch)
-    comparison = compare(one_cavity(earlier), one_cavity(rate), pair_count, min_sample)
-    if comparison.change is :worse { lines.push(PairLine { cavity, batch, comparison }) }
+  prove every line in lines {
+    compared = line.comparison
+    line.subject is :pair(cavity, batch)
+      and set_apart.has(batch)
+      and compared.before == before.pair(cavity, batch)
+      and compared.after == after.pair(cavity, batch)
+      and (compared.change is :worse)
+        == is_worse(compared.before, compared.after, pair_count, min_sample)
   }
 
-  lines.sort_by(line => (line.cavity, line.batch))
+  prove every cavity: Size, batch: Size {
+    if set_apart.has(batch) and after.pairs.has((cavity, batch)) {
+      pairs.has((cavity, batch)) and any line in lines { line.subject == :pair(cavity, batch) }
+    }
+  }
+
   lines
 }
 
-// Returns the cavities that may have gone bad within a set-apart batch, on too few parts to
-// compare. They go by cavity and then by batch.
-fn find_doubtful_pairs(
-  before: Tally,
-  after: Tally,
-  set_apart: Set<Size>,
-  min_sample: MinSample,
-) -> List<PairLine> {
-  claim every was: [Outcome], now: [Outcome] {
-    if has_pairs_of(before, was) and has_pairs_of(after, now) {
-      has_each_doubtful_pair(result, set_apart, was, now, min_sample)
-    }
-  } by {
-    if has_pairs_of(before, was) and has_pairs_of(after, now) {
-      has_pair_rates(before, was)
-      has_pair_rates(after, now)
-    }
-  }
+fn compare_cavity(was: Rate, now: Rate, group_count: Size, min_sample: MinSample) -> Comparison {
+  claim result.before == was and result.after == now
+  claim result.is_by_the_rules([was], [now], group_count, min_sample)
+  claim (result.change is :worse) == is_worse(was, now, group_count, min_sample)
 
-  var lines = List<PairLine>()
-  for (cavity, batch), rate in after.pairs {
-    invariant every c: Size, b: Size {
-      if set_apart.has(b)
-          and not _rest.has((c, b))
-          and is_doubtful(before.pair(c, b), after.pair(c, b), min_sample) {
-        any line in lines { line.cavity == c and line.batch == b }
-      }
-    }
-
-    earlier = before.pair(cavity, batch)
-    if set_apart.has(batch) and rose_on_few_parts(earlier, rate, min_sample) {
-      comparison = Comparison { before: earlier, after: rate, change: :too_few }
-      lines.push(PairLine { cavity, batch, comparison })
-    }
-  }
-
-  lines.sort_by(line => (line.cavity, line.batch))
-  lines
+  before = Sample { overall: was, cavities: [was] }
+  compare(before, Sample { overall: now, cavities: [now] }, group_count, min_sample)
 }
 
-// Chance plays no part. With no parts before, both products are 0, so any rate after counts.
-fn rose_on_few_parts(before: Rate, after: Rate, min_sample: MinSample) -> Bool {
-  claim result == is_doubtful(before, after, min_sample)
-
-  if min(before.inspected, after.inspected) >= min_sample or after.affected < 2 { return false }
-  (was, now) = (Int(before.affected) * after.inspected, Int(after.affected) * before.inspected)
-  now >= verdict.min_ratio * was
-    or 100 * (now - was) >= verdict.min_points * before.inspected * after.inspected
+fn in_batch(tally: Tally, batch: Size) -> Sample {
+  cavities = List.filled_by(tally.cavities.size, cavity => tally.pair(cavity, batch))
+  Sample { overall: tally.batches[batch], cavities }
 }
 
 fn count_pairs(before: Tally, after: Tally) -> Size {
@@ -266,6 +251,18 @@ fn count_pairs(before: Tally, after: Tally) -> Size {
   prove SpecSet.of(pairs.keys())
     == SpecSet.of(before.pairs.keys()).union(SpecSet.of(after.pairs.keys()))
   pairs.size
+}
+
+// Whether a cavity is doubtful. Chance plays no part. With no parts before, both products are 0, so
+// any rate after counts.
+fn rose_on_few_parts(compared: Comparison, min_sample: MinSample) -> Bool {
+  claim result == is_doubtful(compared.before, compared.after, min_sample)
+
+  Comparison { before, after, .. } = compared
+  if min(before.inspected, after.inspected) >= min_sample or after.affected < 2 { return false }
+  (was, now) = (Int(before.affected) * after.inspected, Int(after.affected) * before.inspected)
+  now >= verdict.min_ratio * was
+    or 100 * (now - was) >= verdict.min_points * before.inspected * after.inspected
 }
 
 // Whether a cavity that had the flaw made too few parts afterward, as when it's been blocked off.
@@ -281,18 +278,4 @@ fn has_unchecked_cavity(before: Tally, after: Tally, min_sample: MinSample) -> B
   }
 
   false
-}
-
-fn conclude(comparisons: [Comparison], is_cavity_unchecked: Bool) -> Result {
-  is_any_better = comparisons.any(each => each.change is :better)
-  if comparisons.any(each => each.change is :worse) {
-    return if is_any_better { :mixed } else { :worse }
-  }
-
-  is_any_open = comparisons.any(each => {
-    each.change is :too_few and each.before.affected + each.after.affected >= 2
-  })
-
-  if is_any_open or is_cavity_unchecked { return :undecided }
-  if is_any_better { :better } else { :not_clear }
 }

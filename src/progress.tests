@@ -1,4 +1,5 @@
 import random
+import ./comparison { Change }
 import ./plain_progress
 import ./plain_verdict
 import ./samples { Counts, counts_of, outcomes_from }
@@ -55,8 +56,8 @@ test "a cavity's flaws before and its sample after include set-apart parts" {
 test "only blamed batches are set apart, and their lines go as first seen" {
   (clean, bad) = ("0/80 0/80", "40/40 40/40")
   both = progress_of("{clean}, {clean}, {bad}", "{bad}, {clean}, {clean}")
-  expect both.lines[2..].map(line => (line.group.number, line.comparison.change))
-    == [(0, :worse), (2, :better)]
+  expect both.lines[2..].map(line => (line.subject, line.comparison.change))
+    == [(:batch(0), :worse), (:batch(2), :better), (:pair(0, 0), :worse), (:pair(1, 0), :worse)]
   for row in ["9/9 9/9", "40/40 0/0"] {
     found = progress_of("{clean}, {row}", "{clean}, {clean}")
     expect found.before.verdict.groups().has(Group { factor: :batch, number: 1 })
@@ -64,8 +65,12 @@ test "only blamed batches are set apart, and their lines go as first seen" {
   }
 }
 
-fn worse_pairs_in(found: Progress) -> List<(Size, Size)> {
-  found.worse_pairs.map(line => (line.cavity, line.batch))
+// Returns the cavity and the batch of each pair whose line has this change.
+fn pairs_with(change: Change, found: Progress) -> List<(Size, Size)> {
+  found.lines.filter_map(line => match line.subject {
+    :pair(cavity, batch) if line.comparison.change == change => (cavity, batch)
+    else => none
+  })
 }
 
 test "a cavity that gets worse within a batch that's set apart is worse" {
@@ -73,7 +78,7 @@ test "a cavity that gets worse within a batch that's set apart is worse" {
   found = progress_of("{clean} 0/40, {bad} 0/40", "{clean} 0/40, {clean} 40/40")
   expect found.set_apart.keys() == [1]
   expect found.after.verdict == :follows([Group { factor: :cavity, number: 5 }])
-  expect worse_pairs_in(found) == [(5, 1)] and found.result == :mixed
+  expect pairs_with(:worse, found) == [(5, 1)] and found.result == :mixed
 }
 
 // The first batch is clean. The second is blamed, and has these rates in a sixth cavity.
@@ -84,16 +89,16 @@ fn with_sixth_cavity(before: Str, after: Str, others_after: Str = "0/40 ") -> Re
 
 test "within a set-apart batch, a cavity is worse only on the minimum sample, and never better" {
   expect with_sixth_cavity("0/30", "30/30") == :mixed
-  expect with_sixth_cavity("0/29", "30/30") == :undecided
-  expect with_sixth_cavity("0/30", "29/29") == :undecided
-  expect with_sixth_cavity("0/0", "30/30") == :undecided
+  expect with_sixth_cavity("0/29", "30/30") == :in_doubt
+  expect with_sixth_cavity("0/30", "29/29") == :in_doubt
+  expect with_sixth_cavity("0/0", "30/30") == :in_doubt
   expect with_sixth_cavity("0/40", "40/40", "30/40 ") == :worse
   expect with_sixth_cavity("40/40", "0/40", "30/40 ") == :not_clear
 }
 
 test "on too few parts, it takes two flaws and twice the rate, 25 points more or no parts before" {
   for (before, after) in [("0/0", "2/40"), ("0/9", "2/40"), ("2/20", "4/20"), ("10/20", "15/20")] {
-    expect with_sixth_cavity(before, after) == :undecided
+    expect with_sixth_cavity(before, after) == :in_doubt
   }
 
   for (before, after) in [("0/0", "1/1"), ("0/30", "2/30"), ("2/20", "4/21"), ("10/20", "20/27")] {
@@ -102,7 +107,7 @@ test "on too few parts, it takes two flaws and twice the rate, 25 points more or
 }
 
 fn doubtful_pairs_in(before: Str, after: Str) -> List<(Size, Size)> {
-  progress_of(before, after).doubtful_pairs.map(line => (line.cavity, line.batch))
+  pairs_with(:too_few, progress_of(before, after))
 }
 
 test "doubtful cavities go by cavity and then batch, and only if the flaw would be better" {
@@ -123,15 +128,15 @@ test "doubtful cavities go by cavity and then batch, and only if the flaw would 
 test "a cavity's chance within a batch is divided among the pairs that either file has" {
   before = "0/40 0/40 0/40, 9/30 9/30 0/30, 0/1 0/1 0/0, 0/0 0/0 0/0"
   after = "0/40 0/40 0/40, 0/30 0/30 9/30, 0/0 0/1 0/1"
-  expect worse_pairs_in(progress_of(before, "{after}, 0/1 0/0 0/0")) == [(2, 1)]
-  expect worse_pairs_in(progress_of(before, "{after}, 0/1 0/1 0/0")) == []
+  expect pairs_with(:worse, progress_of(before, "{after}, 0/1 0/0 0/0")) == [(2, 1)]
+  expect pairs_with(:worse, progress_of(before, "{after}, 0/1 0/1 0/0")) == []
 }
 
 test "cavities that are worse within batches go by cavity, and then by batch" {
   (clean, bad) = ("0/80 ".repeat(4), "20/40 ".repeat(4))
   moved = "20/40 40/40 20/40 40/40"
   found = progress_of("{bad}, {clean}, {bad}, {clean}", "{moved}, {clean}, {moved}, {clean}")
-  expect worse_pairs_in(found) == [(1, 0), (1, 2), (3, 0), (3, 2)]
+  expect pairs_with(:worse, found) == [(1, 0), (1, 2), (3, 0), (3, 2)]
 }
 
 // Half of the time, the parts after are those before, with some pairs mended or hardly run.
@@ -185,7 +190,7 @@ test "a flaw isn't better if a cavity goes from none to all in any batch" (seed:
   expect found.result is :mixed | :worse
 
   // With under six cavities, the flawed ones lead the batch, so it's withheld and not set apart.
-  expect worse_pairs_in(found) == if cavities >= 6 { [(broken, bad_batch)] } else { [] }
+  expect pairs_with(:worse, found) == if cavities >= 6 { [(broken, bad_batch)] } else { [] }
 }
 
 // This doesn't look at the rules either. The cavity may have few parts of the bad batch, or be new
@@ -203,7 +208,7 @@ test "a flaw isn't better if a cavity goes to all in a mended batch, on any samp
 
   // A large bad cavity can keep the batch's own line from being better.
   expect found.result == match (min(was, now) < 30, found.lines[others + 1].comparison.change) {
-    (true, :better) => :undecided
+    (true, :better) => :in_doubt
     (true, _) => :not_clear
     (false, :better) => :mixed
     (false, _) => :worse

@@ -14,13 +14,7 @@ pub fn check(survey: Survey, before_size: Size, cluster: Cluster, min_sample: Mi
   claim result.cluster == cluster
   claim result.progress.counts_every_part(parts[..before_size], parts[before_size..])
   claim result.progress.compares_each_cavity(cavities, min_sample)
-  claim progress.are_worse_pairs(
-    result.progress.worse_pairs,
-    result.progress.set_apart,
-    parts[..before_size],
-    parts[before_size..],
-    min_sample,
-  )
+  claim result.progress.has_the_right_pairs(parts[..before_size], parts[before_size..], min_sample)
   claim result.progress.is_no_false_repair(
     parts[..before_size],
     parts[before_size..],

@@ -1,8 +1,8 @@
 // Puts the check of a repair into words.
 import ./comparison { Comparison }
 import ./findings { Finding }
-import ./progress { Standing }
-import ./rates { Rate }
+import ./progress { Standing, Subject }
+import ./rates { Group, Rate }
 import ./repair { Check }
 import ./report
 import ./survey { Part, Survey }
@@ -38,15 +38,18 @@ fn describe(survey: Survey, check: Check) -> Text {
   text.add("   after: {standing_text(survey, check.progress.after)}\n")
   text.add("   all cavities: {check.progress.all_cavities.change.title}\n")
   for line in check.progress.lines {
-    text.add("   {report.name(survey, line.group)}: {comparison_text(line.comparison)}\n")
-  }
-
-  for line in check.progress.worse_pairs + check.progress.doubtful_pairs {
-    pair = report.pair_name(survey, line.cavity, line.batch)
-    text.add("   {pair}: {comparison_text(line.comparison)}\n")
+    text.add("   {subject_name(survey, line.subject)}: {comparison_text(line.comparison)}\n")
   }
 
   text
+}
+
+pub fn subject_name(survey: Survey, subject: Subject) -> Text {
+  match subject {
+    :cavity(number) => report.name(survey, Group { factor: :cavity, number })
+    :batch(number) => report.name(survey, Group { factor: :batch, number })
+    :pair(cavity, batch) => report.pair_name(survey, cavity, batch)
+  }
 }
 
 fn standing_text(survey: Survey, standing: Standing) -> Text {
