@@ -1,8 +1,9 @@
 // Sorts a survey's flaws by kind and place.
 import ./flaws { Flaw }
 import ./grid { Kind }
+import ./shape { Shape }
 import ./spots { Heat, Spot }
-import ./survey { Shape, Survey }
+import ./survey { Survey }
 
 // One flaw on one part, by their positions in the survey.
 pub data Sighting { part: Size, flaw: Size }

@@ -185,7 +185,7 @@ fn panel(caption: Str, rate: Rate, sightings: [Sighting], survey: Survey, window
     var line = ""
     for x in window.columns.first..=window.columns.last {
       if not line.is_empty() { line.push(' ') }
-      line.add(shade(heat.counts[y * heat.shape.width + x], rate.inspected))
+      line.add(shade(heat.counts[heat.shape.cell(x, y)], rate.inspected))
     }
 
     lines.push(line)

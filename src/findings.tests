@@ -3,7 +3,7 @@ import ./chance
 import ./grid { Grid, Inspection, Mark, Pose }
 import ./rates { Rate }
 import ./samples { Drawing, Tap, areas_of, grid_of }
-import ./survey { Shape }
+import ./shape { Shape }
 
 // Part n comes from cavity n % 4 and from batch n / 4 % 3.
 fn survey_of(part_count: Int, grid_for: fn(Int) -> Grid) -> Survey {

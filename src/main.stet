@@ -222,7 +222,7 @@ fn check_areas(survey: Survey) {
     }
   }
 
-  if survey.ignored_cells().size == shape.width * shape.height {
+  if survey.ignored_cells().size == shape.cell_count() {
     fail BadInput {
       message: "--ignore leaves no cell of the upright grid, which is {shape.text()}",
     }

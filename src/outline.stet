@@ -2,7 +2,7 @@
 import ./chance
 import ./flaws
 import ./grid { Mark }
-import ./survey { Shape }
+import ./shape { Shape }
 
 // A flaw may be tapped this many cells from its place.
 const tap_reach = 2
@@ -41,7 +41,7 @@ fn reaches_across(shape: Shape, cells: [Size], on_part: [Size]) -> Bool {
 }
 
 fn as_marks(shape: Shape, cells: [Size]) -> List<Mark> {
-  cells.map(cell => Mark { x: cell % shape.width, y: cell / shape.width, kind: :other })
+  cells.map(cell => Mark { x: shape.column_of(cell), y: shape.row_of(cell), kind: :other })
 }
 
 // Returns how many columns and rows the marks span.

@@ -93,9 +93,9 @@ pub fn headline(survey: Survey, finding: Finding) -> Text {
 
 pub fn title(survey: Survey, cluster: Cluster) -> Text {
   spot = cluster.spot else return "{cluster.kind.title} in no one spot"
-  width = survey.grid_shape().width
-  columns = span("column", spot.map(cell => cell % width))
-  rows = span("row", spot.map(cell => cell / width))
+  shape = survey.grid_shape()
+  columns = span("column", spot.map(cell => shape.column_of(cell)))
+  rows = span("row", spot.map(cell => shape.row_of(cell)))
   "{cluster.kind.title} at {columns}, {rows}"
 }
 

@@ -5,7 +5,7 @@
 import ./chance
 import ./grid { Mark }
 import ./outline { median }
-import ./survey { Shape }
+import ./shape { Shape }
 
 // It takes this many large flaws on the same cells to show that they stay in one place. Fewer often
 // overlap by chance.
@@ -27,10 +27,10 @@ pub type Spot = List<Size>
 pub fn Heat.new(shape: Shape, take ignored: Set<Size> = Set()) -> Heat {
   claim result.shape == shape and result.ignored == old ignored
 
-  Heat { shape, ignored, counts: List.filled(shape.width * shape.height, 0), flaws: [] }
+  Heat { shape, ignored, counts: List.filled(shape.cell_count(), 0), flaws: [] }
 }
 
-pub fn Heat.cell(self, mark: Mark) -> Size { mark.y * @shape.width + mark.x }
+pub fn Heat.cell(self, mark: Mark) -> Size { @shape.cell(mark.x, mark.y) }
 
 // Adds the marks of one flaw.
 pub fn Heat.add(edit self, marks: [Mark]) {

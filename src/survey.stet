@@ -2,26 +2,12 @@
 import unicode
 import ./areas { Area, is_ignored }
 import ./flaws { Flaw }
-import ./grid { Inspection, Mark, Side }
+import ./grid { Inspection, Mark }
 import ./rates { Factor }
+import ./shape { Shape }
 
 // `cavity` and `batch` are positions in the survey's lists of names.
 pub data Part { cavity: Size, batch: Size, flaws: List<Flaw> }
-
-pub data Shape { width: Side, height: Side }
-
-pub fn Shape.text(self) -> Text { "{@width} wide by {@height} high" }
-
-// Returns the cells that are at most `reach` columns and rows from this one, numbered row by row.
-pub fn Shape.cells_near(self, cell: Size, reach: Size) -> List<Size> {
-  (column, row) = (cell % @width, cell / @width)
-  var cells = List<Size>()
-  for y in max(row - reach, 0)..min(row + reach + 1, @height) {
-    for x in max(column - reach, 0)..min(column + reach + 1, @width) { cells.push(y * @width + x) }
-  }
-
-  cells
-}
 
 pub type Refusal = repeated_part | other_shape(expected: Shape, found: Shape)
 
@@ -97,10 +83,10 @@ pub spec fn Survey.ignores(self, cell: Size) -> Bool {
 pub fn Survey.ignored_cells(self) -> Set<Size> {
   claim every cell: Size { result.has(cell) == @ignores(cell) }
 
-  Shape { width, height } = @grid_shape()
+  shape = @grid_shape()
   var cells = Set<Size>()
-  for cell in 0..width * height {
-    if areas.cover(@ignored, cell % width, cell / width) { _ = cells.add(cell) }
+  for cell in 0..shape.cell_count() {
+    if areas.cover(@ignored, shape.column_of(cell), shape.row_of(cell)) { _ = cells.add(cell) }
   }
 
   cells
