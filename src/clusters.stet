@@ -2,7 +2,7 @@
 import ./flaws { Flaw }
 import ./grid { Kind }
 import ./shape { Shape }
-import ./spots { Heat, Spot }
+import ./spots { Spot }
 import ./survey { Survey }
 
 // One flaw on one part, by their positions in the survey.
@@ -155,10 +155,7 @@ fn clusters_of(
   claim are_sorted_out(result, survey)
   claim has_all_of_kind(result, kind, survey)
 
-  var heat = Heat.new(shape, ignored)
-  for sighting in sightings { heat.add(sighting.flaw_in(survey).marks) }
-
-  peaks = heat.spots()
+  peaks = spots.find(shape, sightings.map(each => each.flaw_in(survey).marks[..]), ignored)
   spot_at = numbers_by_cell(peaks)
   var found = peaks.map(spot => Cluster { kind, spot, sightings: [] }), scattered = List<Sighting>()
   for done, sighting in sightings {
@@ -184,7 +181,7 @@ fn clusters_of(
     }
 
     marks = sighting.flaw_in(survey).marks
-    reached = Set.of(marks.filter_map(mark => spot_at.get(heat.cell(mark))))
+    reached = Set.of(marks.filter_map(mark => spot_at.get(shape.cell(mark.x, mark.y))))
     prove every number: Size {
       reached.has(number) == (number < peaks.size and reaches(sighting, peaks[number], survey))
     }

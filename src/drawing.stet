@@ -2,12 +2,12 @@
 import unicode
 import ./clusters { Sighting }
 import ./findings { Finding }
+import ./heat { Heat }
 import ./progress { Line, Progress, Subject }
 import ./rates { Factor, Group, Rate }
 import ./repair { Check }
 import ./repair_report
 import ./report
-import ./spots { Heat }
 import ./survey { Part, Survey }
 
 pub const legend = """
@@ -177,7 +177,7 @@ fn choose_groups(
 }
 
 fn panel(caption: Str, rate: Rate, sightings: [Sighting], survey: Survey, window: Window) -> Panel {
-  var heat = Heat.new(survey.grid_shape())
+  var heat = Heat.blank(survey.grid_shape())
   for sighting in sightings { heat.add(sighting.flaw_in(survey).marks) }
 
   var lines: Panel = [copy caption, "{rate.affected}/{rate.inspected} {report.percent(rate)}"]
@@ -185,7 +185,7 @@ fn panel(caption: Str, rate: Rate, sightings: [Sighting], survey: Survey, window
     var line = ""
     for x in window.columns.first..=window.columns.last {
       if not line.is_empty() { line.push(' ') }
-      line.add(shade(heat.counts[heat.shape.cell(x, y)], rate.inspected))
+      line.add(shade(heat.at(x, y), rate.inspected))
     }
 
     lines.push(line)

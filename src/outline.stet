@@ -2,20 +2,18 @@
 import ./chance
 import ./flaws
 import ./grid { Mark }
+import ./heat { Heat }
 import ./shape { Shape }
 
 // A flaw may be tapped this many cells from its place.
 const tap_reach = 2
 
-// Of an even number of counts, it's the lower of the middle two.
-pub fn median(counts: [Int]) -> Int { counts.sorted()[(counts.size - 1) / 2] }
-
 // Returns those of `cells` that are on the part, if its lone marks show that it doesn't fill them.
-// `lone` has the number of flaws of just one mark in each cell of the grid.
-pub fn find(shape: Shape, cells: [Size], lone: [Int]) -> List<Size>? {
-  marked = cells.map(cell => lone[cell]).filter(count => count > 0)
+// `lone` is the combined map of the flaws that have just one mark.
+pub fn find(lone: Heat, cells: [Size]) -> List<Size>? {
+  marked = cells.filter(cell => lone.counts[cell] > 0)
   if marked.is_empty() { return none }
-  typical = median(marked)
+  typical = lone.median(marked)
 
   // Sparse strays leave cells blank by chance. Their mean may be half a mark under the median.
   blank_by_chance = F64(cells.size) * (0.5 - F64(typical)).exp()
@@ -23,8 +21,8 @@ pub fn find(shape: Shape, cells: [Size], lone: [Int]) -> List<Size>? {
 
   // A few slips of the finger, off the part, don't add to it.
   least = typical.ceil_div(4)
-  on_part = cells.filter(cell => lone[cell] >= least)
-  if reaches_across(shape, cells, on_part) and is_widespread(shape, cells, lone, max(least, 2)) {
+  on_part = cells.filter(cell => lone.counts[cell] >= least)
+  if reaches_across(lone.shape, cells, on_part) and is_widespread(lone, cells, max(least, 2)) {
     on_part
   } else {
     none
@@ -40,6 +38,8 @@ fn reaches_across(shape: Shape, cells: [Size], on_part: [Size]) -> Bool {
   })
 }
 
+// `flaws.join` is proved to find the chains of touching marks of one kind. With a mark in each
+// cell, all of the same kind, it finds the chains of touching cells. Any kind would do.
 fn as_marks(shape: Shape, cells: [Size]) -> List<Mark> {
   cells.map(cell => Mark { x: shape.column_of(cell), y: shape.row_of(cell), kind: :other })
 }
@@ -52,10 +52,10 @@ fn extent(marks: [Mark]) -> (Int, Int) {
 
 // Whether, away from any one place, the cells with `enough` marks outnumber those with fewer, by a
 // quarter of all the marked cells. If not, the chain may be one flaw and a few marks that touch it.
-fn is_widespread(shape: Shape, cells: [Size], lone: [Int], enough: Int) -> Bool {
-  votes = lone.map(count => if count >= enough { 1 } else if count > 0 { -1 } else { 0 })
-  (total, marked) = (votes.sum(), lone.count(count => count > 0))
+fn is_widespread(lone: Heat, cells: [Size], enough: Int) -> Bool {
+  votes = lone.counts.map(count => if count >= enough { 1 } else if count > 0 { -1 } else { 0 })
+  (total, marked) = (votes.sum(), lone.counts.count(count => count > 0))
   cells.all(
-    place => 4 * (total - shape.cells_near(place, tap_reach).sum(at => votes[at])) >= marked
+    place => 4 * (total - lone.shape.cells_near(place, tap_reach).sum(at => votes[at])) >= marked
   )
 }

@@ -1,9 +1,11 @@
+import ./samples { heat_of }
+
 // Reads rows of counts with a space between them. Returns the number of cells on the part.
 fn part_size(picture: Str) -> Size? {
   rows = picture.words().list()
   lone = rows.flat_map(row => row.bytes.map(cell => Int(cell.to_digit(10) else 0)))
   cells = List.filled_by(lone.size, cell => Size(cell))
-  find(Shape { width: rows[0].size, height: rows.size }, cells, lone)?.size
+  find(heat_of(rows[0].size, lone), cells)?.size
 }
 
 test "the part's cells have a quarter of the typical count" {

@@ -2,7 +2,9 @@
 import random
 import ./areas { Area }
 import ./grid { Grid, Kind, Mark, Position }
+import ./heat { Heat }
 import ./rates { Outcome, Rate }
+import ./shape { Shape }
 
 // The grids are small, and two kinds are common, so that generated marks often touch.
 pub type SmallSide = Int where 1 <= it <= 7
@@ -34,6 +36,24 @@ pub fn grid_of(picture: Str) -> Grid {
   }
 
   Grid { width: rows[0].size, height: rows.size, marks }
+}
+
+pub fn heat_of(width: Int, counts: [Int]) -> Heat {
+  Heat { shape: Shape { width, height: counts.size / width }, counts }
+}
+
+// A mark for each cell of a grid of up to 50 by 50, which the flaws below borrow.
+const every_mark = List.filled_by(2500, at => Mark { x: at % 50, y: at / 50, kind: :burn })
+
+// Returns flaws of one mark each, which add up to the map.
+pub fn lone_marks(heat: Heat) -> List<[Mark]> {
+  var flaws = List<[Mark]>()
+  for cell, count in heat.counts {
+    at = cell / heat.shape.width * 50 + cell % heat.shape.width
+    flaws.grow_by(count, every_mark[at..at + 1])
+  }
+
+  flaws
 }
 
 // Reads areas with a space between them, such as "3-4,1 4,1-2".

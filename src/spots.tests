@@ -1,22 +1,14 @@
 import random
+import ./samples { heat_of, lone_marks }
 
-// A mark for each cell of a grid of up to 50 by 50, which the maps below borrow.
-const every_mark = List.filled_by(2500, at => Mark { x: at % 50, y: at / 50, kind: :burn })
-
-// Each mark is a flaw by itself.
-fn heat_of(width: Int, counts: [Int]) -> Heat {
-  var heat = Heat.new(Shape { width, height: counts.size / width })
-  for cell, count in counts {
-    at = cell / width * 50 + cell % width
-    for _ in 0..count { heat.add(every_mark[at..at + 1]) }
-  }
-
-  heat
+fn spots_among(width: Int, counts: [Int]) -> List<Spot> {
+  heat = heat_of(width, counts)
+  find(heat.shape, lone_marks(heat), Set())
 }
 
 // Puts the counts at the start of a long, clean row, and returns each spot's columns.
 fn spots_in_row(counts: [Int]) -> List<List<Size>> {
-  heat_of(50, copy counts + List.filled(50 - counts.size, 0)).spots().map(spot => spot.sorted())
+  spots_among(50, copy counts + List.filled(50 - counts.size, 0)).map(spot => spot.sorted())
 }
 
 test spots_in_row {
@@ -36,18 +28,18 @@ test spots_in_row {
 }
 
 test "cells touch at a corner, and not around the edge" {
-  expect heat_of(4, [9, 0, 0, 0, 0, 9, 0, 0, 0, 0, 0, 0]).spots().size == 1
-  expect heat_of(4, [0, 0, 0, 9, 9, 0, 0, 0, 0, 0, 0, 0]).spots().size == 2
+  expect spots_among(4, [9, 0, 0, 0, 0, 9, 0, 0, 0, 0, 0, 0]).size == 1
+  expect spots_among(4, [0, 0, 0, 9, 9, 0, 0, 0, 0, 0, 0, 0]).size == 2
 }
 
 test "stray marks make no spot, and don't hide one" {
-  strays = each(30, 400, 40_000)
+  stray_count = each(30, 400, 40_000)
   var rng = random.new(1), counts = List.filled(400, 0)
-  for _ in 0..strays { counts[rng.below(400)] += 1 }
-  expect heat_of(20, counts).spots() == []
+  for _ in 0..stray_count { counts[rng.below(400)] += 1 }
+  expect spots_among(20, counts) == []
 
   counts[45] += 90
-  expect heat_of(20, counts).spots() == [[45]]
+  expect spots_among(20, counts) == [[45]]
 }
 
 table Height | count: Int {
@@ -82,7 +74,7 @@ test "spots are those of a plain model" (bumps: Bumps) {
   var counts = List.filled(48, 0)
   for (cell, height) in bumps { counts[cell % 48] = height.count }
   heat = heat_of(8, counts)
-  floor = heat.floor()
+  floor = strays.floor(heat, lone_marks(heat), Set())
 
   var expected = Set<List<Size>>(), raised = List<Size>()
   for height in Height.all.map(each => each.count).reversed() {
@@ -100,29 +92,5 @@ test "spots are those of a plain model" (bumps: Bumps) {
     }
   }
 
-  expect heat.spots().map(spot => spot.sorted()).sorted() == expected.keys().sorted()
-}
-
-// Returns the floor of a grid that has only these cells' counts.
-fn floor_in_column(cells: [Size], counts: [Int]) -> Int {
-  heat_of(1, cells.map(cell => counts[cell]))
-    .floor_among(List.filled_by(cells.size, at => Size(at)))
-}
-
-test "the strays' level is that of a grid of just the remaining cells" (seed: u64) {
-  var rng = random.new(seed)
-  (top, share) = (1 + rng.below(30), rng.below(10))
-  var counts = List.filled(48, 0), remaining = List<Size>(), ignored = Set<Size>()
-  for cell in 0..48 {
-    if cell != 20 and rng.below(10) < share {
-      _ = ignored.add(cell)
-    } else {
-      counts[cell] = rng.below(top)
-      remaining.push(cell)
-    }
-  }
-
-  heat = Heat { ..heat_of(8, counts), ignored }
-  on_part = outline.find(heat.shape, remaining, counts) else remaining
-  expect heat.floor() == max(floor_in_column(remaining, counts), floor_in_column(on_part, counts))
+  expect spots_among(8, counts).map(spot => spot.sorted()).sorted() == expected.keys().sorted()
 }
