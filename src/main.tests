@@ -5,6 +5,7 @@ import server/scenarios {
 }
 import ./flaws
 import ./samples { damage, grid_of }
+import ./sheets { Drawn, Run, even_runs, parts_of, sheet_of }
 
 const two_parts = """
   part P1 cavity 1 batch B7
@@ -223,15 +224,13 @@ test "a file that's cut between two maps reads as a shorter one" with scenarios 
 
 test "the legend comes once, before the first maps" with scenarios {
   with_tool(() => {
-    text = report_on([two_parts], "-n 1")
+    text = report_on(two_parts, "-n 1")
     expect text.count(drawing.legend) == 1 and text.contains("{drawing.legend}\n== 1. ")
   })
 }
 
-// A part's rows are upright. Only its first cell can have a short shot, so that's one finding.
-data Drawn { cavity: Int, batch: Int, rows: List<Text> }
-
-// There may be more cavities or batches than get maps of their own.
+// There may be more cavities or batches than get maps of their own. Only a part's first cell can
+// have a short shot, so that's one finding.
 fn draw_parts(edit rng: random.Rng) -> List<Drawn> {
   (width, height) = (2 + rng.below(4), 1 + rng.below(4))
   (cavities, batches) = (1 + rng.below(11), 1 + rng.below(11))
@@ -258,26 +257,8 @@ fn draw_parts(edit rng: random.Rng) -> List<Drawn> {
   })
 }
 
-fn sheet_entry(number: Int, part: Drawn, is_mirrored: Bool, quarter_turns: Int) -> Text {
-  held = as_held(part.rows, is_mirrored, quarter_turns)
-  "part {number} cavity {part.cavity} batch {part.batch} {held}"
-}
-
-// Returns the end of a heading, and the grid. This turns text, so it shares nothing with grid.stet.
-fn as_held(upright: [Text], is_mirrored: Bool, quarter_turns: Int) -> Text {
-  var rows = upright.map(row => row.char_list().map(cell => "{cell}"))
-  if is_mirrored { rows = rows.map(row => row.reversed()) }
-  for _ in 0..quarter_turns {
-    rows = List.filled_by(rows[0].size, x => rows.reversed().map(row => row[x]))
-  }
-
-  pose = "{if is_mirrored { "mirrored" } else { "" }} turned {90 * quarter_turns}"
-  grid = rows.map(row => row.join("")).join("\n")
-  "{pose}\n{grid}\n"
-}
-
-fn report_on(entries: [Text], options: Str) -> Text {
-  expect run_command("pack - -o maps", input: entries.join("")) == CommandResult {}
+fn report_on(sheet: Str, options: Str) -> Text {
+  expect run_command("pack - -o maps", input: sheet) == CommandResult {}
   result = run_command("report maps {options}")
   expect result.exit_code == 0
   result.stdout
@@ -287,10 +268,8 @@ test "the whole report is the same, however each part was held" (seed: u64) with
   with_tool(() => {
     var rng = random.new(seed)
     parts = draw_parts(edit rng)
-    upright = List.filled_by(parts.size, at => sheet_entry(at, parts[at], false, 0))
-    held =
-      List.filled_by(parts.size, at => sheet_entry(at, parts[at], rng.below(2) == 0, rng.below(4)))
-    expect report_on(held, "-n 3") == report_on(upright, "-n 3")
+    expect report_on(sheet_of("P", parts, :at_random(seed)), "-n 3")
+      == report_on(sheet_of("P", parts, :upright), "-n 3")
   })
 }
 
@@ -319,7 +298,7 @@ test "each printed rate is that of a plain count, with the clean parts" (seed: u
   with_tool(() => {
     var rng = random.new(seed)
     parts = draw_parts(edit rng)
-    text = report_on(List.filled_by(parts.size, at => sheet_entry(at, parts[at], false, 0)), "-n 3")
+    text = report_on(sheet_of("P", parts, :upright), "-n 3")
     clean = parts.count(part => part.rows.all(row => row.bytes.all(cell => cell == '.')))
     expect text.starts_with("{parts.size} parts ({clean} clean)")
     expect text.contains("{short_shots(parts)} flaws on {short_shots(parts)} of {parts.size} parts")
@@ -334,7 +313,7 @@ test "each printed rate is that of a plain count, with the clean parts" (seed: u
       } else {
         part.batch
       }) {
-        name = "{singular} {number}"
+        name = if singular == "cavity" { "cavity {number}" } else { "batch B{number}" }
         if captions.has(name) { expected[name] = caption_rate(own) } else { pooled.push(own) }
       }
 
@@ -355,29 +334,19 @@ fn comparison_of(before: Str, after: Str, options: Str) -> Text {
   result.stdout
 }
 
-// Each cavity makes 20 parts of each batch, which are held in every way. A flaw is its letter, the
-// words that pick its cavity or batch, and how many of each 20 have it.
-fn trial(name: Str, cavities: [Int], batches: [Int], flaws: [(Str, Str, Int)]) -> Text {
-  var text = ""
-  for batch in batches {
-    for cavity in cavities {
-      source = "cavity {cavity} batch B{batch}"
-      for at in 0..20 {
-        letters = flaws.filter(flaw => source.contains(flaw.1) and at < flaw.2).map(flaw => flaw.0)
-        row = "F S K W L Y P C".words()
-          .map(letter => if letters.has(letter) { letter } else { "." })
-        text.add("part {name}{batch}-{cavity}-{at} {source} ")
-        text.add(as_held([row.join("")], at % 8 >= 4, at % 4))
-      }
-    }
-  }
-
-  text
+// Each cavity makes 20 parts of each batch. A flaw is its letter, the words that pick its cavity or
+// batch, and how many of each 20 have it.
+fn trial(cavities: [Int], batches: [Int], flaws: [(Str, Str, Int)]) -> List<Drawn> {
+  parts_of(even_runs(cavities, batches, 20), (cavity, batch, at) => {
+    source = "cavity {cavity} batch B{batch}"
+    letters = flaws.filter(flaw => source.contains(flaw.1) and at < flaw.2).map(flaw => flaw.0)
+    row = "F S K W L Y P C".words().map(letter => if letters.has(letter) { letter } else { "." })
+    [row.join("")]
+  })
 }
 
-fn before_repair() -> Text {
+fn before_repair() -> List<Drawn> {
   trial(
-    "A",
     [1, 2, 3, 4],
     [1, 2, 3, 4],
     [
@@ -392,9 +361,8 @@ fn before_repair() -> Text {
   )
 }
 
-fn after_repair() -> Text {
+fn after_repair() -> List<Drawn> {
   trial(
-    "R",
     [1, 2, 3, 4],
     [2, 5, 6],
     [("W", "", 7), ("L", "", 1), ("S", "cavity 1", 9), ("K", "cavity 4", 10)],
@@ -407,21 +375,25 @@ const blocked_output: Str = embed "golden/blocked.txt"
 
 test "compare says which flaws a repair made better or worse" with scenarios {
   with_tool(() => {
-    expect comparison_of(before_repair(), after_repair(), "--min-sample 30") == repaired_output
+    expect comparison_of(
+      sheet_of("A", before_repair()),
+      sheet_of("R", after_repair()),
+      "--min-sample 30",
+    ) == repaired_output
   })
 }
 
 test "compare can call a flaw worse, but not better, while each cavity is short of parts"
     with scenarios {
   with_tool(() => {
-    expect comparison_of(after_repair(), before_repair(), "-n 61") == reversed_output
+    expect comparison_of(sheet_of("R", after_repair()), sheet_of("A", before_repair()), "-n 61")
+      == reversed_output
   })
 }
 
 test "compare doesn't take a blocked cavity or a change of batch for a repair" with scenarios {
   with_tool(() => {
     blocked = trial(
-      "K",
       [5, 4, 2, 1],
       [7, 8],
       [
@@ -433,16 +405,17 @@ test "compare doesn't take a blocked cavity or a change of batch for a repair" w
         ("P", "cavity 1 batch B8", 10),
       ],
     )
-    expect comparison_of(before_repair(), blocked, "-n 40") == blocked_output
+    expect comparison_of(sheet_of("A", before_repair()), sheet_of("K", blocked), "-n 40")
+      == blocked_output
   })
 }
 
 test "a cavity that's worse within a set-apart batch has its own line and maps" with scenarios {
   with_tool(() => {
     flaws = [("F", "batch B2", 2), ("F", "cavity 1 batch B2", 12), ("F", "cavity 2 batch B2", 12)]
-    before = trial("A", [1, 2, 3], [1, 2], flaws)
-    after = trial("R", [1, 2, 3], [1, 2], [("F", "cavity 3 batch B2", 18)])
-    text = comparison_of(before, after, "-n 20")
+    before = trial([1, 2, 3], [1, 2], flaws)
+    after = trial([1, 2, 3], [1, 2], [("F", "cavity 3 batch B2", 18)])
+    text = comparison_of(sheet_of("A", before), sheet_of("R", after), "-n 20")
     expect text.contains("1. flash at column 1, row 1: worse\n") and text.contains("""
          batch B2: no clear change, 26 of 60 parts (43.3%) to 18 of 60 parts (30.0%)
          cavity 3 in batch B2: worse, 2 of 20 parts (10.0%) to 18 of 20 parts (90.0%)
@@ -539,27 +512,15 @@ fn draw_trial(edit rng: random.Rng) -> List<Drawn> {
   })
 }
 
-// The parts are numbered from `first`. `pose` picks one of the 8 ways to hold each, and 0 is
-// upright.
-fn sheet_of(parts: [Drawn], first: Int, pose: fn() -> Int) -> Text {
-  var text = ""
-  for at, part in parts {
-    way = pose()
-    text.add(sheet_entry(first + at, part, way >= 4, way % 4))
-  }
-
-  text
-}
-
 test "the whole comparison is the same, however each part was held" (seed: u64) with scenarios {
   with_tool(() => {
     var rng = random.new(seed)
     before = draw_trial(edit rng)
     after = draw_trial(edit rng)
-    held_before = sheet_of(before, 0, () => rng.below(8))
-    held_after = sheet_of(after, 1000, () => rng.below(8))
+    (held_before, held_after) =
+      (sheet_of("A", before, :at_random(seed)), sheet_of("R", after, :at_random(~seed)))
     expect comparison_of(held_before, held_after, "-n 10")
-      == comparison_of(sheet_of(before, 0, () => 0), sheet_of(after, 1000, () => 0), "-n 10")
+      == comparison_of(sheet_of("A", before, :upright), sheet_of("R", after, :upright), "-n 10")
   })
 }
 
@@ -569,7 +530,7 @@ test "each pair of maps is drawn from its line's parts, with the clean ones" (se
     var rng = random.new(seed)
     before = draw_trial(edit rng)
     after = draw_trial(edit rng)
-    text = comparison_of(sheet_of(before, 0, () => 0), sheet_of(after, 1000, () => 0), "-n 10")
+    text = comparison_of(sheet_of("A", before, :upright), sheet_of("R", after, :upright), "-n 10")
     sections = text.split_text(". short shot").list()
     lines = sections[1].replace("\n   ", "|").lines()[0]
     maps = sections[2].cut_text("\n== ").0
@@ -582,10 +543,10 @@ test "each pair of maps is drawn from its line's parts, with the clean ones" (se
     for name in ["all parts"] + names.map(line => line.cut(':').0) {
       for (side, parts) in [("before", before), ("after", after)] {
         own = parts.filter(part => {
-          is_set_apart = lines.contains("|batch {part.batch}:")
+          is_set_apart = lines.contains("|batch B{part.batch}:")
           name == "all parts"
-            or name == "cavity {part.cavity} in batch {part.batch}"
-            or name == if is_set_apart { "batch {part.batch}" } else { "cavity {part.cavity}" }
+            or name == "cavity {part.cavity} in batch B{part.batch}"
+            or name == if is_set_apart { "batch B{part.batch}" } else { "cavity {part.cavity}" }
         })
 
         captions["{name} {side}"] = caption_rate(own)
@@ -603,9 +564,8 @@ test "each pair of maps is drawn from its line's parts, with the clean ones" (se
 // Four cavities make 12 parts from each of two batches, and most have a gate scar in columns 3-4.
 // Before the repair, cavity 3 has flash beside it. Batch B2 has splay, which moves to cavity 4.
 // `specks` has a character for each part: the cell of its black speck, from a, or a dot.
-fn gated_parts(name: Str, is_repaired: Bool, specks: Str) -> Text {
-  var text = ""
-  for at, speck in specks.bytes {
+fn gated_parts(is_repaired: Bool, specks: Str) -> List<Drawn> {
+  List.filled_by(specks.size, at => {
     (cavity, batch) = (at % 4 + 1, at / 48 + 1)
     var cells = List.filled(24, ".")
     if at % 48 < 44 {
@@ -615,12 +575,9 @@ fn gated_parts(name: Str, is_repaired: Bool, specks: Str) -> Text {
 
     if not is_repaired and cavity == 3 and at % 48 < 36 { cells[4] = "F" }
     if batch == 2 and (cavity == 4) == is_repaired { cells[23] = "Y" }
-    if speck != '.' { cells[speck - 'a'] = "P" }
-    text.add("part {name}{at + 1} cavity {cavity} batch B{batch} ")
-    text.add(as_held(cells.chunks(6).map(row => row.join("")), at / 3 % 2 == 1, (at / 5 + 1) % 4))
-  }
-
-  text
+    if specks[at] != '.' { cells[specks[at] - 'a'] = "P" }
+    Drawn { cavity, batch, rows: cells.chunks(6).map(row => row.join("")) }
+  })
 }
 
 fn pack_gated_parts() {
@@ -628,8 +585,10 @@ fn pack_gated_parts() {
     + "..s...t.wolh...e....b....qnfk.a.....m......pii.r"
   after = "a......gqtna.m.j..fr.v...s..os.uo.mrhp..b....n.j"
     + "..e.lt....i...bfgw...q....k...x...u.e...ip.vwklh"
-  expect run_command("pack - -o old", input: gated_parts("P", false, before)) == CommandResult {}
-  expect run_command("pack - -o new", input: gated_parts("Q", true, after)) == CommandResult {}
+  expect run_command("pack - -o old", input: sheet_of("P", gated_parts(false, before)))
+    == CommandResult {}
+  expect run_command("pack - -o new", input: sheet_of("Q", gated_parts(true, after)))
+    == CommandResult {}
 }
 
 const ignored_scar_output: Str = embed "golden/ignored_scar.txt"
@@ -674,7 +633,7 @@ test "areas are refused if they're malformed, reach beyond the upright grid or l
 
 test "one cell is enough to leave, and each area has a line, in the order given" with scenarios {
   with_tool(() => {
-    text = report_on([two_parts], "-n 1 --ignore 1-3,2 --ignore 3-3,1-2 --ignore 1,1 --ignore 1,1")
+    text = report_on(two_parts, "-n 1 --ignore 1-3,2 --ignore 3-3,1-2 --ignore 1,1 --ignore 1,1")
     expect text.starts_with("""
       2 parts (0 clean) from 2 cavities and 1 batch. Minimum sample: 1.
       Ignoring columns 1-3, row 2.
@@ -748,8 +707,8 @@ test "marks in the areas only join flaws, and maps show just the other marks" (s
     }
 
     clean = parts.map(part => if is_bridged(part, ignored) { part } else { wiped(part, ignored) })
-    text = report_on([sheet_of(parts, 0, () => rng.below(8))], options)
-    expect text == report_on([sheet_of(clean, 0, () => 0)], options)
+    text = report_on(sheet_of("P", parts, :at_random(seed)), options)
+    expect text == report_on(sheet_of("P", clean, :upright), options)
 
     var marked = Set<(Int, Int)>()
     for part in parts {
@@ -764,30 +723,12 @@ test "marks in the areas only join flaws, and maps show just the other marks" (s
   })
 }
 
-// A run is a cavity, a batch and a number of parts. `rows_of` is given a cavity, a batch and a
-// part's position in their run. The parts are held in every way.
-fn sheet_of_runs(
-  name: Str,
-  runs: [(Int, Int, Int)],
-  rows_of: fn(Int, Int, Int) -> List<Text>,
-) -> Text {
-  var text = ""
-  for (cavity, batch, size) in runs {
-    for at in 0..size {
-      text.add("part {name}{cavity}-{batch}-{at} cavity {cavity} batch B{batch} ")
-      text.add(as_held(rows_of(cavity, batch, at), at % 8 >= 4, at % 4))
-    }
-  }
-
-  text
-}
-
 // Five cavities run batch B1, and three of them make as many parts from B2.
-fn full_runs() -> List<(Int, Int, Int)> { List.filled_by(8, at => (at % 5 + 1, at / 5 + 1, 40)) }
+fn full_runs() -> List<Run> { List.filled_by(8, at => (at % 5 + 1, at / 5 + 1, 40)) }
 
 // Batch B2 has splay, burns and flow marks. Every part has a weld line, which runs on in two.
-fn before_small_runs() -> Text {
-  sheet_of_runs("A", full_runs() + [(4, 2, 12)], (cavity, batch, at) => {
+fn before_small_runs() -> List<Drawn> {
+  parts_of(full_runs() + [(4, 2, 12)], (cavity, batch, at) => {
     last: Text = match (cavity, batch) {
       (1..=3, 2) if at < 20 => "Y.B.L.."
       (4, 2) if at < 6 => "....L.."
@@ -803,8 +744,8 @@ fn before_small_runs() -> Text {
 }
 
 // Only the two small runs of B2 still have its flaws.
-fn after_small_runs() -> Text {
-  sheet_of_runs("Z", full_runs() + [(4, 2, 12), (5, 2, 20)], (cavity, batch, at) => {
+fn after_small_runs() -> List<Drawn> {
+  parts_of(full_runs() + [(4, 2, 12), (5, 2, 20)], (cavity, batch, at) => {
     last: Text = match (cavity, batch) {
       (4, 2) => if at < 8 { "Y...L.." } else { "Y......" }
       (5, 2) => if at < 1 { "..B.L.." } else { "..B...." }
@@ -820,7 +761,11 @@ const small_runs_output: Str = embed "golden/small_runs.txt"
 test "a repair is undecided while a cavity goes bad on a few parts of a set-apart batch"
     with scenarios {
   with_tool(() => {
-    expect comparison_of(before_small_runs(), after_small_runs(), "-n 30") == small_runs_output
+    expect comparison_of(
+      sheet_of("A", before_small_runs()),
+      sheet_of("Z", after_small_runs()),
+      "-n 30",
+    ) == small_runs_output
   })
 }
 
@@ -828,13 +773,9 @@ const ignored_weld_output: Str = embed "golden/ignored_weld.txt"
 
 test "ignoring a cell that a weld line runs through adds no second weld line" with scenarios {
   with_tool(() => {
-    expect report_on([before_small_runs()], "-n 30 --ignore 4,1") == ignored_weld_output
+    expect report_on(sheet_of("A", before_small_runs()), "-n 30 --ignore 4,1")
+      == ignored_weld_output
   })
-}
-
-// Four cavities make this many parts from each of two batches.
-fn even_runs(size: Int) -> List<(Int, Int, Int)> {
-  List.filled_by(8, at => (at / 2 + 1, at % 2 + 1, size))
 }
 
 // Returns the cells that `is_kept` picks, column by column.
@@ -844,10 +785,10 @@ fn cells_where(width: Int, height: Int, is_kept: fn(Int, Int) -> Bool) -> List<(
 
 // Every part has a gate's scar. Cavity 3 has flash near it, and cavity 2 has short shots of many
 // sizes. Both kinds also have strays.
-fn scarred_parts() -> Text {
+fn scarred_parts() -> List<Drawn> {
   stray_cells = cells_where(10, 6, (x, y) => x > 3 or y > 0)
   reaches = [[4, 4, 5, 5, 6, 8], [4, 5, 5, 5, 7, 8]]
-  sheet_of_runs("P", even_runs(50), (cavity, batch, at) => {
+  parts_of(even_runs([1, 2, 3, 4], [1, 2], 50), (cavity, batch, at) => {
     var rows = List.filled(6, List.filled(10, "."))
     rows[0][0] = "F"
     match at {
@@ -875,7 +816,7 @@ const scar_output: Str = embed "golden/scar.txt"
 
 test "short shots of many sizes have a spot among strays, as has flash near a scar" with scenarios {
   with_tool(() => {
-    expect report_on([scarred_parts()], "--min-sample 30") == scar_output
+    expect report_on(sheet_of("P", scarred_parts()), "--min-sample 30") == scar_output
   })
 }
 
@@ -884,22 +825,22 @@ const frame_output: Str = embed "golden/frame.txt"
 test "strays on a frame don't hide a cavity's speck" with scenarios {
   with_tool(() => {
     frame = cells_where(8, 8, (x, y) => x % 7 == 0 or y % 7 == 0)
-    sheet = sheet_of_runs("P", even_runs(100), (cavity, batch, at) => {
+    parts = parts_of(even_runs([1, 2, 3, 4], [1, 2], 100), (cavity, batch, at) => {
       var rows = List.filled(8, List.filled(8, "."))
       (x, y) = frame[((2 * cavity + batch - 3) * 21 + at) % 28]
       if at < 21 { rows[y][x] = "P" } else if cavity == 3 and at < 30 { rows[0][4] = "P" }
       rows.map(row => row.join(""))
     })
 
-    expect report_on([sheet], "--min-sample 30") == frame_output
+    expect report_on(sheet_of("P", parts), "--min-sample 30") == frame_output
   })
 }
 
 // Two cavities make 4 parts from each of ten batches, on a grid that's too wide to draw whole.
 // Cavity 2 has flash at the right end, and batch B7 has a void at the left.
-fn bar_parts() -> Text {
-  runs = List.filled_by(20, at => (at % 2 + 1, at / 2 + 1, 4))
-  sheet_of_runs("P", runs, (cavity, batch, at) => {
+fn bar_parts() -> List<Drawn> {
+  runs = even_runs([1, 2], List.filled_by(10, at => at + 1), 4)
+  parts_of(runs, (cavity, batch, at) => {
     has_flash = cavity == 2 and at < [3, 2, 3, 2, 3, 2, 3, 2, 4, 4][batch - 1]
     (flash, void) = (if has_flash { "F" } else { "." }, if batch == 7 { "V" } else { "." })
     ["{".".repeat(31)}{flash}..", "{void}{".".repeat(31)}{flash}."]
@@ -912,8 +853,8 @@ const bar_all_output: Str = embed "golden/bar_all.txt"
 test "a long part's maps are cropped, and ten batches share some unless all are asked for"
     with scenarios {
   with_tool(() => {
-    expect report_on([bar_parts()], "-n 8") == bar_output
-    expect report_on([bar_parts()], "-n 8 --all") == bar_all_output
+    expect report_on(sheet_of("P", bar_parts()), "-n 8") == bar_output
+    expect report_on(sheet_of("P", bar_parts()), "-n 8 --all") == bar_all_output
   })
 }
 
@@ -949,7 +890,7 @@ test "a full-width sheet packs as a half-width one, and a refused sheet leaves i
 
 test "verify takes files of two designs of part together, and report doesn't" with scenarios {
   with_tool(() => {
-    expect run_command("pack - -o bar.dm", input: bar_parts()) == CommandResult {}
+    expect run_command("pack - -o bar.dm", input: sheet_of("P", bar_parts())) == CommandResult {}
     expect run_command("pack - -o typed.dm", input: typed_parts) == CommandResult {}
     expect run_command("verify bar.dm typed.dm")
       == CommandResult { stdout: "Both readers agree on 5,452 cells in 82 maps.\n" }
