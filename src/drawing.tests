@@ -1,5 +1,9 @@
-import ./grid { Inspection, Pose }
-import ./samples { grid_of }
+import ./surveys { Run, in_runs, survey_of }
+
+fn maps_of(runs: [Run], draws_all: Bool = false) -> Text {
+  survey = survey_of(in_runs(runs))
+  draw(survey, findings.find(survey, 10)[0], draws_all)
+}
 
 test shade {
   0, 50  => "."
@@ -7,19 +11,6 @@ test shade {
   5, 50  => "1"
   49, 50 => "9"
   50, 50 => "#"
-}
-
-// Each run is a cavity, a batch, a number of parts, and the marks that each of them has.
-fn maps_of(runs: [(Text, Text, Int, Text)], draws_all: Bool = false) -> Text {
-  var survey = Survey.new()
-  for (cavity, batch, count, picture) in runs {
-    for _ in 0..count {
-      view = grid_of(picture).held(Pose { is_mirrored: true, quarter_turns: survey.parts.size % 4 })
-      survey.add(Inspection { part: "{survey.parts.size}", cavity, batch, view })
-    }
-  }
-
-  draw(survey, findings.find(survey, 10)[0], draws_all)
 }
 
 test "each map is shaded by its own parts, clean ones included, and shows only this flaw" {
@@ -57,7 +48,7 @@ test "a long side is cropped to the flaw" {
 }
 
 test "many batches share a map, but never one that's blamed" {
-  var runs: List<(Text, Text, Int, Text)> = List.filled_by(12, n => ("1", "B{n}", 20, "..."))
+  var runs: List<Run> = List.filled_by(12, n => ("1", "B{n}", 20, "..."))
   runs.push(("1", "B11", 20, "S.."))
 
   // These have higher rates than B11, on one part each.
@@ -73,12 +64,12 @@ test "many batches share a map, but never one that's blamed" {
 }
 
 test "many cavities share a map too, but a last one isn't pooled by itself" {
-  one_bad: List<(Text, Text, Int, Text)> =
+  one_bad: List<Run> =
     List.filled_by(16, n => ("{n + 1}", "A", 10, if n == 15 { "S.." } else { "..." }))
   expect maps_of(one_bad).contains("cavity 16") and maps_of(one_bad).contains("9 other cavities")
 
   // Eight small cavities each stand out from one large, clean one.
-  var runs: List<(Text, Text, Int, Text)> = List.filled_by(8, n => ("{n + 1}", "A", 10, "S.."))
+  var runs: List<Run> = List.filled_by(8, n => ("{n + 1}", "A", 10, "S.."))
   runs.push(("9", "A", 500, "..."))
   expect maps_of(runs).count("cavity ") == 9
 }
@@ -89,7 +80,7 @@ test "a side of 32 cells is drawn whole, and one of 33 is cropped" {
 }
 
 test "8 batches each get a map, and 9 don't" {
-  runs: List<(Text, Text, Int, Text)> = List.filled_by(9, n => ("1", "B{n}", 2, "S.."))
+  runs: List<Run> = List.filled_by(9, n => ("1", "B{n}", 2, "S.."))
   expect maps_of(runs[..8]).count("batch B") == 8
   expect maps_of(runs).count("batch B") == 7 and maps_of(runs).contains("2 other batches")
 }

@@ -1,29 +1,16 @@
 import random
 import ./chance
-import ./grid { Grid, Inspection, Mark, Pose }
+import ./grid { Grid, Mark, Pose }
 import ./rates { Rate }
-import ./samples { Drawing, Tap, areas_of, grid_of }
+import ./samples { Drawing, Tap, grid_of }
 import ./shape { Shape }
-
-// Part n comes from cavity n % 4 and from batch n / 4 % 3.
-fn survey_of(part_count: Int, grid_for: fn(Int) -> Grid) -> Survey {
-  survey_ignoring("", part_count, grid_for)
-}
-
-fn survey_ignoring(areas: Str, part_count: Int, grid_for: fn(Int) -> Grid) -> Survey {
-  var survey = Survey.new(areas_of(areas))
-  for n in 0..part_count {
-    view = grid_for(n).held(Pose { is_mirrored: n % 2 == 1, quarter_turns: n / 5 % 4 })
-    survey.add(Inspection { part: "{n}", cavity: "{n % 4}", batch: "{n / 4 % 3}", view })
-  }
-
-  survey
-}
+import ./surveys { in_turn, survey_of, with_burns }
 
 fn follows(factor: rates.Factor, number: Size) -> Verdict { :follows([Group { factor, number }]) }
 
 test "two spots of one kind are judged apart" {
-  survey = survey_of(120, n => grid_of(if n % 4 == 2 { "KK... ....K" } else { "KK... ....." }))
+  survey =
+    survey_of(in_turn(120, n => grid_of(if n % 4 == 2 { "KK... ....K" } else { "KK... ....." })))
   findings = find(survey, 30)
   expect findings.map(each => each.cluster.spot?.sorted() else []) == [[0, 1], [9]]
   expect findings.map(each => each.verdict) == [:every_part, follows(:cavity, 2)]
@@ -33,14 +20,16 @@ test "two spots of one kind are judged apart" {
 }
 
 test "a flaw that covers most of the grid has a spot, and doesn't hide another" {
-  survey = survey_of(120, n => grid_of(if n % 4 == 2 { "LLL.. LLL.L" } else { "LLL.. LLL.." }))
+  survey =
+    survey_of(in_turn(120, n => grid_of(if n % 4 == 2 { "LLL.. LLL.L" } else { "LLL.. LLL.." })))
   findings = find(survey, 30)
   expect findings.map(each => each.verdict) == [:every_part, follows(:cavity, 2)]
   expect findings.map(each => each.cluster.spot?.sorted() else []) == [[0, 1, 2, 5, 6, 7], [9]]
 }
 
 test "two large flaws that each follow a cavity don't add up to every part" {
-  survey = survey_of(120, n => grid_of(if n % 2 == 0 { "KK... KK..." } else { "...KK ...KK" }))
+  survey =
+    survey_of(in_turn(120, n => grid_of(if n % 2 == 0 { "KK... KK..." } else { "...KK ...KK" })))
   expect find(survey, 30).map(each => each.verdict.groups().map(group => group.number))
     == [[0, 2], [1, 3]]
 }
@@ -65,9 +54,9 @@ test "two flaws that keep apart have their own spots and causes, whatever their 
   gap = 1 + rng.below(width - 2)
   common = draw_patch(edit rng, 0, gap, height)
   in_one_cavity = draw_patch(edit rng, gap + 1, width, height)
-  survey = survey_of(48, n => {
+  survey = survey_of(in_turn(48, n => {
     Grid { width, height, marks: if n % 4 == 2 { common + in_one_cavity } else { common } }
-  })
+  }))
 
   findings = find(survey, 12)
   expect findings.map(each => each.verdict) == [:every_part, follows(:cavity, 2)]
@@ -76,17 +65,18 @@ test "two flaws that keep apart have their own spots and causes, whatever their 
 }
 
 test "a flaw that's never in the same place can still follow a batch" {
-  survey = survey_of(120, n => {
+  survey = survey_of(in_turn(120, n => {
     speck = Mark { x: n % 11, y: n / 11, kind: :black_speck }
     Grid { width: 11, height: 11, marks: if n / 4 % 3 == 1 { [speck] } else { [] } }
-  })
+  }))
 
   [finding] = find(survey, 30) else panic("there's one finding")
   expect finding.cluster.spot is none and finding.verdict == follows(:batch, 1)
 }
 
 fn spot_count(picture: Str) -> Int {
-  find(survey_of(12, _ => grid_of(picture)), 3).count(each => each.cluster.spot is not none)
+  find(survey_of(in_turn(12, _ => grid_of(picture))), 3)
+    .count(each => each.cluster.spot is not none)
 }
 
 // A flaw on every cell has no spot, and those under a quarter of the grid can pass for strays.
@@ -99,12 +89,12 @@ test spot_count {
 
 // The corners are never marked, which mustn't make the specks elsewhere look like one large spot.
 test "many strays on a part that doesn't fill its grid don't hide a spot" {
-  survey = survey_of(1728, n => {
+  survey = survey_of(in_turn(1728, n => {
     cell = if n % 4 == 2 and n % 5 == 0 { 14 } else { n / 12 % 36 }
     (x, y) = (cell % 6, cell / 6)
     is_corner = x % 5 == 0 and y % 5 == 0
     Grid { width: 6, height: 6, marks: if is_corner { [] } else { [Mark { x, y, kind: :splay }] } }
-  })
+  }))
 
   spots = find(survey, 30).filter(each => each.cluster.spot is not none)
   expect spots.map(each => (each.cluster.spot else [], each.verdict))
@@ -112,13 +102,14 @@ test "many strays on a part that doesn't fill its grid don't hide a spot" {
 }
 
 test "a part with two flaws at a spot is one affected part" {
-  survey = survey_of(12, n => grid_of(if n < 6 { "SSS.... ......." } else { "S.S.... ......." }))
+  survey =
+    survey_of(in_turn(12, n => grid_of(if n < 6 { "SSS.... ......." } else { "S.S.... ......." })))
   [finding] = find(survey, 3) else panic("there's one finding")
   expect finding.cluster.sightings.size == 18 and finding.tally.overall.affected == 12
 }
 
 test "clean parts, or none, give no findings" {
-  expect find(survey_of(each(0, 9), _ => grid_of("..")), 1) == []
+  expect find(survey_of(in_turn(each(0, 9), _ => grid_of(".."))), 1) == []
 }
 
 // What's found, apart from where it is.
@@ -143,8 +134,8 @@ test "turning all the parts changes no conclusion" (
     Drawing { ..common, taps }.grid()
   })
 
-  survey = survey_of(24, n => grids[n])
-  expect conclusions(survey_of(24, n => grids[n].held(pose).grid)) == conclusions(survey)
+  survey = survey_of(in_turn(24, n => grids[n]))
+  expect conclusions(survey_of(in_turn(24, n => grids[n].held(pose).grid))) == conclusions(survey)
 
   // No flaw is left out of the findings.
   sighted = Set.of(find(survey, 3).flat_map(each => each.cluster.sightings))
@@ -160,18 +151,19 @@ test "a large area doesn't make spots of the strays beside it" {
     Grid { width: 20, height: 2, marks: [Mark { x: n % 3, y: n % 2, kind: :black_speck }] }
   })
 
-  expect spots_of(survey_of(120, n => grids[n])) == [[0, 1, 2, 20, 21, 22]]
-  expect spots_of(survey_ignoring("4-20,1-2", 120, n => grids[n])) == [[]]
+  expect spots_of(survey_of(in_turn(120, n => grids[n]))) == [[0, 1, 2, 20, 21, 22]]
+  expect spots_of(survey_of(in_turn(120, n => grids[n]), "4-20,1-2")) == [[]]
 }
 
 test "a flaw's size is set against the remaining cells" {
-  expect spots_of(survey_of(12, _ => grid_of("KK.KK.KK."))) == [[]]
-  expect spots_of(survey_ignoring("9,1", 12, _ => grid_of("KK.KK.KK."))) == [[0, 1], [3, 4], [6, 7]]
-  expect spots_of(survey_ignoring("2-9,1", 12, _ => grid_of("KK.KK.KK."))) == [[]]
+  expect spots_of(survey_of(in_turn(12, _ => grid_of("KK.KK.KK.")))) == [[]]
+  expect spots_of(survey_of(in_turn(12, _ => grid_of("KK.KK.KK.")), "9,1"))
+    == [[0, 1], [3, 4], [6, 7]]
+  expect spots_of(survey_of(in_turn(12, _ => grid_of("KK.KK.KK.")), "2-9,1")) == [[]]
 }
 
 test "a spot doesn't reach across an area, and its cells keep their numbers" {
-  expect spots_of(survey_ignoring("3,1", 12, _ => grid_of(".KKKK... ........"))) == [[1], [3, 4]]
+  expect spots_of(survey_of(in_turn(12, _ => grid_of(".KKKK... ........")), "3,1")) == [[1], [3, 4]]
 }
 
 // Returns grids of one size, with a common flaw, one from a single cavity, and many strays or few.
@@ -215,16 +207,8 @@ test "ignoring the grid's edges is the same as cutting them off" (seed: u64) {
   })
 
   edges = "1-{left},1-{height} 1-{width},{rows + 1}-{height}"
-  expect conclusions(survey_ignoring(edges, 48, n => whole[n]))
-    == conclusions(survey_of(48, n => cut[n]))
-}
-
-// Part n has burns on these cells, which are numbered row by row.
-fn survey_on(width: Int, height: Int, part_count: Int, cells_of: fn(Int) -> List<Int>) -> Survey {
-  survey_of(part_count, n => {
-    marks = Set.of(cells_of(n)).map(cell => Mark { x: cell % width, y: cell / width, kind: :burn })
-    Grid { width, height, marks }
-  })
+  expect conclusions(survey_of(in_turn(48, n => whole[n]), edges))
+    == conclusions(survey_of(in_turn(48, n => cut[n])))
 }
 
 // Returns the cells and the verdict of each finding that has a spot.
@@ -233,11 +217,11 @@ fn placed(survey: Survey) -> List<(List<Size>, Verdict)> {
 }
 
 test "a cavity's flaw has a spot near a scar that sometimes reaches toward it" {
-  survey = survey_on(10, 6, 400, n => {
+  survey = survey_of(with_burns(10, 6, 400, n => {
     var cells: List<Int> = if n >= 384 { [0, 1] } else if n % 20 == 2 { [0, 2] } else { [0] }
     if n < 120 { cells.push(20 + n % 40) }
     cells
-  })
+  }))
 
   expect placed(survey) == [([0], :every_part), ([2], follows(:cavity, 2))]
 }
@@ -247,10 +231,10 @@ test "a peak has a spot however a commoner flaw fades toward it" (seed: u64) {
   var rng = random.new(seed)
   (gap, height) = (1 + rng.below(4), 20 + rng.below(35))
   reach = List.filled_by(gap, _ => rng.below(height)).sorted().reversed()
-  survey = survey_on(12, 8, 480, n => {
+  survey = survey_of(with_burns(12, 8, 480, n => {
     if n % 4 == 2 and n / 4 >= 120 - height { return [0, gap + 1] }
     List.filled_by(1 + reach.count(parts => n < parts), cell => cell)
-  })
+  }))
 
   expect placed(survey) == [([0], :every_part), ([gap + 1], follows(:cavity, 2))]
 }
@@ -260,13 +244,13 @@ test "a flaw's fading edge is no second spot, even with strays on it" (seed: u64
   var rng = random.new(seed)
   strays = List.filled_by(400, _ => rng.below(3))
   edge = 16 + rng.below(8)
-  survey = survey_on(20, 20, 1000, n => {
+  survey = survey_of(with_burns(20, 20, 1000, n => {
     if n >= 200 {
       return if (n - 200) / 400 < strays[n % 400] { [n % 400] } else { [] }
     }
 
     List.filled_by(if n < edge { 8 - n / 4 % 2 } else { 1 }, cell => cell)
-  })
+  }))
 
   expect placed(survey).map(each => each.0) == [[0]]
 }
@@ -278,7 +262,9 @@ fn first_columns(count: Int) -> List<Int> {
 
 test "a large flaw of varying size has a spot with no strays, too" {
   reaches = [3, 3, 4, 4, 5, 5, 6, 6, 7, 7, 8, 9]
-  survey = survey_on(10, 6, 240, n => first_columns(if n % 20 == 2 { reaches[n / 20] } else { 0 }))
+  survey = survey_of(
+    with_burns(10, 6, 240, n => first_columns(if n % 20 == 2 { reaches[n / 20] } else { 0 }))
+  )
   expect placed(survey) == [(first_columns(7).map(cell => Size(cell)), follows(:cavity, 2))]
 }
 
@@ -290,13 +276,13 @@ test "a large flaw has one spot, however its size and its edge vary" (seed: u64)
     List.filled_by(6, _ => reach - rng.below(2))
   })
 
-  survey = survey_on(10, 6, 240, n => {
+  survey = survey_of(with_burns(10, 6, 240, n => {
     if n % 4 == 2 and reaches.get(n / 4) is some(rows) {
       return first_columns(10).filter(cell => cell % 10 < rows[cell / 10])
     }
 
     if n >= 240 - stray_count { [n * 7 % 60] } else { [] }
-  })
+  }))
 
   [(spot, _)] = placed(survey) else panic("there's one spot")
   expect first_columns(3).all(cell => spot.has(cell)) and spot.all(cell => cell % 10 < longest)
@@ -304,9 +290,9 @@ test "a large flaw has one spot, however its size and its edge vary" (seed: u64)
 
 test "large strays that are spread evenly have no spot" {
   (columns, part_count) = (each(3, 5, 8), each(10, 13, 47, 200))
-  survey = survey_on(10, 6, part_count, n => {
+  survey = survey_of(with_burns(10, 6, part_count, n => {
     first_columns(columns).map(cell => cell / 10 * 10 + (cell + 3 * n) % 10)
-  })
+  }))
 
   expect placed(survey) == []
 }
@@ -338,7 +324,7 @@ test "strays get no spot unless a cell is over the plain bar, on any grid or par
   })
 
   counts = List.filled_by(width * height, cell => strays.count(stray => stray.has(cell)))
-  survey = survey_on(width, height, strays.size, n => strays[n])
+  survey = survey_of(with_burns(width, height, strays.size, n => strays[n]))
   expect is_over_plain_bar(counts) or placed(survey) == []
 }
 
@@ -361,11 +347,11 @@ fn Outline.has(self, side: Int, thickness: Int, x: Int, y: Int) -> Bool {
 test "strays on a quarter of 20,000 discs don't hide a speck on 2% of one cavity's" {
   var rng = random.new(1)
   disc = List.filled_by(144, cell => cell).filter(at => Outline.disc.has(12, 0, at % 12, at / 12))
-  survey = survey_on(12, 12, 20_000, n => {
+  survey = survey_of(with_burns(12, 12, 20_000, n => {
     var cells: List<Int> = if rng.below(4) == 0 { [disc[rng.below(disc.size)]] } else { [] }
     if n % 200 == 2 { cells.push(65) }
     cells
-  })
+  }))
 
   expect placed(survey) == [([65], follows(:cavity, 2))]
 }
@@ -382,7 +368,7 @@ test "strays have no spot and hide none, whatever the part's shape" (outline: Ou
   level = [2, 3, 6, 14][rng.below(4)]
   strays = part.flat_map(cell => List.filled(level + rng.below(1 + level / 3), cell))
   (bad_cell, is_bad) = (part[rng.below(part.size)], rng.below(4) > 0)
-  survey = survey_on(width, width, strays.size + 144, n => {
+  survey = survey_of(with_burns(width, width, strays.size + 144, n => {
     if strays.get(n) is some(stray) {
       [stray]
     } else if is_bad and n % 4 == 2 {
@@ -390,7 +376,7 @@ test "strays have no spot and hide none, whatever the part's shape" (outline: Ou
     } else {
       []
     }
-  })
+  }))
 
   expect placed(survey) == if is_bad { [([Size(bad_cell)], follows(:cavity, 2))] } else { [] }
 }
@@ -404,16 +390,16 @@ test "a flaw that's tapped within two cells of one place keeps its spot" (seed: 
   near = grid.filter(cell => max((cell % width - x).abs(), (cell / width - y).abs()) <= reach)
   taps = near.flat_map(cell => List.filled(12 + rng.below(8), cell))
     + grid.filter(_ => rng.below(10) < share)
-  expect placed(survey_on(width, height, taps.size, n => [taps[n]])).map(each => each.0)
+  expect placed(survey_of(with_burns(width, height, taps.size, n => [taps[n]]))).map(each => each.0)
     == [near.map(cell => Size(cell))]
 }
 
 test "a long flaw isn't taken for the shape of the part" {
   diagonal = List.filled_by(10, at => 11 * at)
-  expect placed(survey_on(10, 10, 40, _ => diagonal)).map(each => each.0.size) == [10]
+  expect placed(survey_of(with_burns(10, 10, 40, _ => diagonal))).map(each => each.0.size) == [10]
 
   // Here it's tapped anywhere along one row.
-  expect placed(survey_on(10, 10, 80, n => [n % 10])).map(each => each.0.size) == [10]
+  expect placed(survey_of(with_burns(10, 10, 80, n => [n % 10]))).map(each => each.0.size) == [10]
 }
 
 // Most taps hit the place, and the others fall anywhere within two cells of it.
@@ -423,10 +409,13 @@ test "uneven taps around a spot are no second spot" (seed: u64) {
     taps.grow_by(14 + rng.below(14), cell)
   }
 
-  expect placed(survey_on(12, 12, taps.size, n => [taps[n]])).map(each => each.0) == [[65]]
+  expect placed(survey_of(with_burns(12, 12, taps.size, n => [taps[n]]))).map(each => each.0)
+    == [[65]]
 }
 
 test "a flaw that's tapped around one place keeps its spot when another touches it" {
   taps = (Shape { width: 8, height: 8 }).cells_near(20, 2).flat_map(cell => List.filled(6, cell))
-  expect placed(survey_on(8, 8, 160, n => [taps.get(n) else 41])).map(each => each.0.size) == [26]
+  expect placed(survey_of(with_burns(8, 8, 160, n => [taps.get(n) else 41])))
+      .map(each => each.0.size)
+    == [26]
 }

@@ -1,9 +1,29 @@
 import random
-import ./grid { Inspection, Pose }
 import ./plain_verdict
-import ./samples { counts_of, grid_of }
+import ./surveys { Made, Run, in_runs, survey_of, with_counts }
 
 fn percent_of(affected: Size, inspected: Size) -> Text { percent(Rate { affected, inspected }) }
+
+fn summary_of(parts: [Made], min_sample: MinSample = 30) -> Text {
+  survey = survey_of(parts)
+  summary(survey, findings.find(survey, min_sample), min_sample)
+}
+
+fn first_finding(runs: [Run]) -> Text { summary_of(in_runs(runs), 10).lines()[2] }
+
+// Eight cavities make 20 parts from each of 12 batches. `affected` is given a cavity and a batch,
+// counted from 1.
+fn twelve_batches(affected: fn(Int, Int) -> Int) -> Text {
+  rows = List.filled_by(12, batch => {
+    List.filled_by(8, cavity => "{affected(cavity + 1, batch + 1)}/20").join(" ")
+  })
+
+  rows.join(", ")
+}
+
+fn label(group: Group) -> Text {
+  if group.factor is :cavity { "cavity {group.number + 1}" } else { "batch B{group.number + 1}" }
+}
 
 test percent_of {
   0, 7       => "0.0%"
@@ -16,26 +36,16 @@ test percent_of {
 
 expect parts_text(Rate { affected: 1500, inspected: 3000 }) == "1,500 of 3,000 parts (50.0%)"
 
-// Each run is a cavity, a batch, a number of parts, and the marks that each of them has.
-fn summary_of(runs: [(Str, Str, Int, Str)]) -> Text {
-  var survey = Survey.new()
-  for (cavity, batch, count, picture) in runs {
-    for _ in 0..count {
-      view = grid_of(picture).held(Pose {})
-      survey.add(Inspection { part: "{survey.parts.size}", cavity, batch, view })
-    }
-  }
-
-  summary(survey, findings.find(survey, 10), 10)
-}
-
 test "a summary has the verdict, the rates behind it and the strays" {
-  text = summary_of([
-    ("1", "A", 9, "...... ......"),
-    ("1", "A", 1, "B..... ......"),
-    ("2", "A", 8, "...SS. ....S."),
-    ("2", "A", 2, "...... ......"),
-  ])
+  text = summary_of(
+    in_runs([
+      ("1", "A", 9, "...... ......"),
+      ("1", "A", 1, "B..... ......"),
+      ("2", "A", 8, "...SS. ....S."),
+      ("2", "A", 2, "...... ......"),
+    ]),
+    10,
+  )
   expect text == """
     20 parts (11 clean) from 2 cavities and 1 batch. Minimum sample: 10.
 
@@ -46,8 +56,6 @@ test "a summary has the verdict, the rates behind it and the strays" {
 
     """
 }
-
-fn first_finding(runs: [(Str, Str, Int, Str)]) -> Text { summary_of(runs).lines()[2] }
 
 test "a verdict that blames nothing says why" {
   expect first_finding([("1", "A", 3, "...")]) == "No flaw recurs."
@@ -70,35 +78,9 @@ test "a name can't send controls to the terminal" {
     .ends_with("follows cavity \u{fffd}2J")
 }
 
-// Each flaw is its letter and its counts, and has a column to itself. A last column stays clean,
-// since a grid of one cell has no spots. The minimum sample is 30.
-fn summary_of_counts(flaws: [(Str, Str)]) -> Text {
-  counts = flaws.map(flaw => counts_of(flaw.1))
-  var survey = Survey.new()
-  for batch, row in counts[0] {
-    for cavity, rate in row {
-      for at in 0..rate.inspected {
-        var picture = ""
-        for column, flaw in flaws {
-          picture.add(if at < counts[column][batch][cavity].affected { flaw.0 } else { "." })
-        }
-
-        survey.add(Inspection {
-          part: "{survey.parts.size}",
-          cavity: "{cavity + 1}",
-          batch: "B{batch + 1}",
-          view: grid_of("{picture}.").held(Pose {}),
-        })
-      }
-    }
-  }
-
-  summary(survey, findings.find(survey, 30), 30)
-}
-
 test "a batch isn't blamed for a flaw on a few parts from one cavity" {
   rows = "{"0/14 ".repeat(8)}, 0/14 0/14 14/14 {"0/14 ".repeat(5)}"
-  expect summary_of_counts([("F", rows)]) == """
+  expect summary_of(with_counts([("F", rows)])) == """
     224 parts (210 clean) from 8 cavities and 2 batches. Minimum sample: 30.
 
     1. flash at column 1, row 1: undecided, too few parts to compare cavity 3 with the rest
@@ -110,11 +92,11 @@ test "a batch isn't blamed for a flaw on a few parts from one cavity" {
 }
 
 test "a batch is blamed beside a cavity only if the other cavities show it too" {
-  expect summary_of_counts([
+  expect summary_of(with_counts([
     ("F", "0/20 0/20 0/20 0/20, 0/20 0/20 0/20 0/20, 0/20 0/20 0/20 0/20, 0/20 0/20 12/20 0/20"),
     ("Y", "8/20 1/20 1/20 1/20, 20/20 8/20 8/20 8/20, 8/20 1/20 1/20 1/20, 8/20 1/20 1/20 1/20"),
     ("P", "0/20 0/20 0/20 0/20, 0/20 0/20 0/20 0/20, 6/20 6/20 6/20 6/20, 0/20 0/20 0/20 0/20"),
-  ]) == """
+  ])) == """
     320 parts (217 clean) from 4 cavities and 4 batches. Minimum sample: 30.
 
     1. splay at column 2, row 1: follows cavity 1 and batch B2
@@ -134,7 +116,7 @@ test "a batch is blamed beside a cavity only if the other cavities show it too" 
 
 test "a cavity that broke in the last of many batches can't be told from that batch" {
   rows = "1/10 1/10 1/10 1/10, ".repeat(11) + "1/10 1/10 10/10 1/10"
-  expect summary_of_counts([("B", rows)]) == """
+  expect summary_of(with_counts([("B", rows)])) == """
     480 parts (423 clean) from 4 cavities and 12 batches. Minimum sample: 30.
 
     1. burn at column 1, row 1: undecided, can't tell cavity from batch for cavity 3 and batch B12
@@ -149,7 +131,7 @@ test "a cavity that broke in the last of many batches can't be told from that ba
 test "withheld batches and their leading cavities are each named once, as first seen" {
   usual = "1/10 1/10 1/10 1/10 1/10 1/10, ".repeat(40)
   rows = usual + "2/20 2/20 2/20 2/20 20/20 2/20, 2/20 2/20 20/20 2/20 20/20 2/20"
-  text = summary_of_counts([("B", rows)])
+  text = summary_of(with_counts([("B", rows)]))
   lines = text.lines()
   expect lines[2].ends_with("batch for cavity 3 and cavity 5 and batch B41 and batch B42")
   expect lines[8..] == [
@@ -159,13 +141,13 @@ test "withheld batches and their leading cavities are each named once, as first 
 }
 
 test "a cavity stands out from a flaw that's common in the others" {
-  expect summary_of_counts([
+  expect summary_of(with_counts([
     ("K", "33/60 33/60 57/60 33/60, 33/60 33/60 57/60 33/60"),
     ("W", "30/60 45/60 30/60 30/60, 30/60 45/60 30/60 30/60"),
     ("L", "30/60 45/60 30/60 30/60, 30/60 44/60 30/60 30/60"),
     ("F", "57/60 57/60 57/60 33/60, 57/60 57/60 57/60 33/60"),
     ("V", "60/60 56/60 56/60 56/60, 60/60 56/60 56/60 56/60"),
-  ]) == """
+  ])) == """
     480 parts (20 clean) from 4 cavities and 2 batches. Minimum sample: 30.
 
     1. void at column 5, row 1: follows every part, whatever its cavity or batch
@@ -185,16 +167,6 @@ test "a cavity stands out from a flaw that's common in the others" {
     """
 }
 
-// Eight cavities make 20 parts from each of 12 batches. `affected` is given a cavity and a batch,
-// counted from 1.
-fn twelve_batches(affected: fn(Int, Int) -> Int) -> Text {
-  rows = List.filled_by(12, batch => {
-    List.filled_by(8, cavity => "{affected(cavity + 1, batch + 1)}/20").join(" ")
-  })
-
-  rows.join(", ")
-}
-
 test "a cavity that flares in a batch has a line, unless the verdict names it" {
   flash = twelve_batches((cavity, batch) => if (cavity, batch) == (3, 12) { 20 } else { 4 })
   sink_marks = twelve_batches((cavity, batch) => match (cavity, batch) {
@@ -210,7 +182,8 @@ test "a cavity that flares in a batch has a line, unless the verdict names it" {
   })
 
   flow_marks = twelve_batches((cavity, batch) => if (cavity, batch) == (2, 8) { 12 } else { 4 })
-  text = summary_of_counts([("F", flash), ("K", sink_marks), ("W", weld_lines), ("L", flow_marks)])
+  text =
+    summary_of(with_counts([("F", flash), ("K", sink_marks), ("W", weld_lines), ("L", flow_marks)]))
   expect text == """
     1,920 parts (1,368 clean) from 8 cavities and 12 batches. Minimum sample: 30.
 
@@ -233,11 +206,11 @@ test "a cavity that flares in a batch has a line, unless the verdict names it" {
 }
 
 test "a batch is withheld if one cavity has all its flaws, but not if two share them" {
-  expect summary_of_counts([
+  expect summary_of(with_counts([
     ("B", "0/100 0/100 0/100 0/29, 0/0 40/40 0/0 0/0, 0/10 0/10 0/10 0/0"),
     ("Y", "0/100 0/100 0/100 0/29, 0/0 0/40 0/0 0/0, 3/10 0/10 0/10 0/0"),
     ("V", "0/100 0/100 0/100 0/29, 0/0 0/40 0/0 0/0, 2/10 2/10 0/10 0/0"),
-  ]) == """
+  ])) == """
     399 parts (354 clean) from 4 cavities and 3 batches. Minimum sample: 30.
 
     1. burn at column 1, row 1: undecided, can't tell cavity from batch for cavity 2 and batch B2
@@ -258,7 +231,7 @@ test "a batch is withheld if one cavity has all its flaws, but not if two share 
 }
 
 test "a survey of one cavity can blame a batch" {
-  expect summary_of_counts([("Y", "0/30, 12/30")]) == """
+  expect summary_of(with_counts([("Y", "0/30, 12/30")])) == """
     60 parts (48 clean) from 1 cavity and 2 batches. Minimum sample: 30.
 
     1. splay at column 1, row 1: follows batch B2
@@ -270,7 +243,7 @@ test "a survey of one cavity can blame a batch" {
 
 test "a cavity with too few parts is named beside one that's blamed" {
   rows = "0/100 0/100 100/100 29/29, 0/0 0/40 0/0 0/0, 0/10 0/10 10/10 0/0"
-  expect summary_of_counts([("F", rows)]) == """
+  expect summary_of(with_counts([("F", rows)])) == """
     399 parts (260 clean) from 4 cavities and 3 batches. Minimum sample: 30.
 
     1. flash at column 1, row 1: follows cavity 3
@@ -286,7 +259,7 @@ test "a cavity with too few parts is named beside one that's blamed" {
 test "withheld batches come first, then those with too few parts, and then the other flares" {
   odd = "5/5 5/5 5/5 1/1 5/5, 10/20 2/20 2/20 9/9 2/20, 5/10 40/40 1/10 0/0 1/10"
   rows = "{odd}, 20/40 4/40 10/10 0/0 4/40" + ", 10/20 2/20 2/20 0/0 2/20".repeat(40)
-  expect summary_of_counts([("F", rows)]).lines()[4..] == [
+  expect summary_of(with_counts([("F", rows)])).lines()[4..] == [
     "   cavity 1: 440 of 875 parts (50.3%); the rest: 331 of 2,635 parts (12.6%)",
     "   batch B3 isn't blamed: too little evidence outside cavity 2",
     "   cavity 4 isn't blamed: too few parts to compare, 10 of 10 parts (100.0%)",
@@ -295,16 +268,12 @@ test "withheld batches come first, then those with too few parts, and then the o
   ]
 }
 
-fn label(group: Group) -> Text {
-  if group.factor is :cavity { "cavity {group.number + 1}" } else { "batch B{group.number + 1}" }
-}
-
 test "each suspect has a line, and a flare has one just if its cavity has no other" (seed: u64) {
   var rng = random.new(seed)
   for _ in 0..5 {
     counts = plain_verdict.draw_counts(edit rng)
     rows = counts.map(row => row.map(rate => "{rate.affected}/{rate.inspected}").join(" "))
-    text = summary_of_counts([("F", rows.join(", "))])
+    text = summary_of(with_counts([("F", rows.join(", "))]))
     flare_lines = text.lines().filter(line => line.contains("the rest of that batch"))
     other_lines = text.lines().filter(line => not flare_lines.has(line))
     for group in plain_verdict.suspects(counts) {
