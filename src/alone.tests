@@ -1,12 +1,10 @@
 import random
 import ./plain_verdict
-import ./samples { Counts, counts_of, outcomes_from }
+import ./samples { Counts, batch, cavity, counts_of, outcomes_from }
 
 fn verdict_on(counts: Counts, min_sample: MinSample = 30) -> Verdict {
   judge(Tally.of(outcomes_from(counts), counts[0].size, counts.size), min_sample)
 }
-
-fn cavity(number: Size) -> Group { Group { factor: :cavity, number } }
 
 // The chance is 0.23%, which is under 1% among two cavities but not among five.
 test "another file's cavities don't divide the chance" {
@@ -14,8 +12,7 @@ test "another file's cavities don't divide the chance" {
 }
 
 test "a file of one cavity can blame a batch, whatever cavities another file has" {
-  expect verdict_on(counts_of("0/0 0/0, 0/0 0/40, 0/0 40/40"))
-    == :follows([Group { factor: :batch, number: 2 }])
+  expect verdict_on(counts_of("0/0 0/0, 0/0 0/40, 0/0 40/40")) == :follows([batch(2)])
 }
 
 test "cavities are named in the order that the file first has them" {

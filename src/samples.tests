@@ -3,7 +3,7 @@ import random
 import ./areas { Area }
 import ./grid { Grid, Kind, Mark, Position }
 import ./heat { Heat }
-import ./rates { Outcome, Rate }
+import ./rates { Group, Outcome, Rate }
 import ./shape { Shape }
 
 // The grids are small, and two kinds are common, so that generated marks often touch.
@@ -56,10 +56,28 @@ pub fn lone_marks(heat: Heat) -> List<[Mark]> {
   flaws
 }
 
+// Draws a rectangle of burns between two columns. It's often as large as they allow.
+pub fn draw_patch(edit rng: random.Rng, from: Int, to: Int, height: Int) -> List<Mark> {
+  (columns, rows) = if rng.below(2) == 0 {
+    (to - from, height)
+  } else {
+    (1 + rng.below(to - from), 1 + rng.below(height))
+  }
+
+  (left, top) = (from + rng.below(to - from - columns + 1), rng.below(height - rows + 1))
+  List.filled_by(columns * rows, at => {
+    Mark { x: left + at % columns, y: top + at / columns, kind: :burn }
+  })
+}
+
 // Reads areas with a space between them, such as "3-4,1 4,1-2".
 pub fn areas_of(text: Str) -> List<Area> {
   text.words().map(word => Area.read(word) else panic("a typo"))
 }
+
+pub fn cavity(number: Size) -> Group { Group { factor: :cavity, number } }
+
+pub fn batch(number: Size) -> Group { Group { factor: :batch, number } }
 
 // One flaw's rates, with a row for each batch and a column for each cavity.
 pub type Counts = List<List<Rate>>

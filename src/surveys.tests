@@ -1,7 +1,9 @@
-// Helpers that make up parts, and fill a survey with them.
+// Helpers that make up parts, fill a survey with them, and say where its flaws are.
+import ./findings
 import ./grid { Grid, Inspection, Mark, Pose }
 import ./samples { areas_of, counts_of, grid_of }
 import ./survey { Survey }
+import ./verdict { Verdict }
 
 // A part's grid is upright.
 pub data Made { cavity: Text, batch: Text, grid: Grid }
@@ -15,6 +17,19 @@ pub fn survey_of(parts: [Made], ignored: Str = "") -> Survey {
   }
 
   survey
+}
+
+// The cells and the verdict of each finding that has a spot, and how many findings have none.
+pub data Placed { spots: List<List<Size>>, verdicts: List<Verdict>, spotless: Size }
+
+// The minimum sample is 30.
+pub fn placed(parts: [Made], ignored: Str = "") -> Placed {
+  found = findings.find(survey_of(parts, ignored), 30)
+  Placed {
+    spots: found.filter_map(each => each.cluster.spot?.sorted()),
+    verdicts: found.filter(each => each.cluster.spot is not none).map(each => each.verdict),
+    spotless: found.count(each => each.cluster.spot is none),
+  }
 }
 
 // Part n comes from cavity n % 4 and from batch n / 4 % 3.

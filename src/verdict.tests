@@ -1,7 +1,7 @@
 import random
 import ./plain_verdict
 import ./rates { Outcome }
-import ./samples { Counts, counts_of, outcomes_from }
+import ./samples { Counts, batch, cavity, counts_of, outcomes_from }
 
 fn tally_of(outcomes: [Outcome]) -> Tally {
   cavities = Set.of(outcomes.map(each => each.cavity)).size
@@ -13,10 +13,6 @@ fn tally_from(counts: Counts) -> Tally { tally_of(outcomes_from(counts)) }
 fn verdict_on(rows: Str, min_sample: MinSample) -> Verdict {
   judge(tally_from(counts_of(rows)), min_sample).verdict
 }
-
-fn cavity(number: Size) -> Group { Group { factor: :cavity, number } }
-
-fn batch(number: Size) -> Group { Group { factor: :batch, number } }
 
 test "a flaw follows a cavity, a batch, both or every part" {
   expect verdict_on("0/20 15/20 1/20, 1/20 17/20 0/20", 30) == :follows([cavity(1)])
