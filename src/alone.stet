@@ -1,6 +1,7 @@
 // Judges one of a survey's files as if there were no other.
+import ./bar { MinSample }
 import ./rates { Group, Tally }
-import ./verdict { MinSample, Verdict }
+import ./verdict { Verdict }
 
 // The tally and the verdict go by the whole survey's numbers. The judging doesn't, since a cavity
 // or batch that's only in another file mustn't divide the chance, or count as a second one.

@@ -1,8 +1,8 @@
 // Decides whether some parts have a flaw less often after a repair than before it.
+import ./bar { MinSample }
 import ./chance { Contrast }
 import ./rates { Rate }
 import ./standing_out { is_high }
-import ./verdict { MinSample }
 
 pub table Change | title: Str {
   too_few        | "too few parts"
@@ -86,9 +86,9 @@ pub fn compare(
   rises = like_for_like(after.cavities, before.cavities)
   change: Change = if sample_size(falls) < min_sample or sample_size(rises) < min_sample {
     :too_few
-  } else if verdict.is_suspect(before.overall, falls, group_count) {
+  } else if bar.recurs_and_stands_out(before.overall, falls, group_count) {
     :better
-  } else if verdict.is_suspect(after.overall, rises, group_count) {
+  } else if bar.recurs_and_stands_out(after.overall, rises, group_count) {
     :worse
   } else {
     :not_clear

@@ -1,10 +1,11 @@
 // Counts the parts that have each cluster of flaws, and has the cluster judged.
+import ./bar { MinSample }
 import ./clusters { Cluster, Sighting, are_sorted_out, has_all_of_kind }
 import ./grid { Kind }
 import ./rates { Group, Outcome, Tally }
 import ./standing_out { did_worse_somewhere, in_pair, is_to_blame }
 import ./survey { Part, Survey }
-import ./verdict { Flare, MinSample, Verdict, Withheld }
+import ./verdict { Flare, Verdict, Withheld }
 
 pub data Finding {
   cluster: Cluster,

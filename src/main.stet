@@ -3,6 +3,7 @@ import cli
 import io
 import system
 import ./areas { Area }
+import ./bar { MinSample }
 import ./c_module { CModule, RawMap }
 import ./drawing
 import ./findings
@@ -13,7 +14,6 @@ import ./repair_report
 import ./report
 import ./sheet
 import ./survey { Survey }
-import ./verdict { MinSample }
 import ./verify
 
 // Traces recurring flaws on molded parts to a mold cavity or a material batch.

@@ -1,4 +1,4 @@
-// Draws surveys, and judges them slowly and plainly. It shares nothing with
+// Draws surveys, and judges them slowly and plainly. It shares nothing with bar.stet and
 // verdict.stet but the test of chance, which has a model of its own.
 import random
 import ./chance { Contrast }

@@ -2,9 +2,10 @@
 part progress_rules, proofs/progress
 
 import ./alone
+import ./bar { MinSample }
 import ./comparison { Comparison, Sample, compare }
 import ./rates { Group, Outcome, Rate, Tally }
-import ./verdict { MinSample, Verdict }
+import ./verdict { Verdict }
 
 pub table Result | title: Str {
   mixed          | "mixed"
@@ -261,8 +262,8 @@ fn rose_on_few_parts(compared: Comparison, min_sample: MinSample) -> Bool {
   Comparison { before, after, .. } = compared
   if min(before.inspected, after.inspected) >= min_sample or after.affected < 2 { return false }
   (was, now) = (Int(before.affected) * after.inspected, Int(after.affected) * before.inspected)
-  now >= verdict.min_ratio * was
-    or 100 * (now - was) >= verdict.min_points * before.inspected * after.inspected
+  now >= bar.min_ratio * was
+    or 100 * (now - was) >= bar.min_points * before.inspected * after.inspected
 }
 
 // Whether a cavity that had the flaw made too few parts afterward, as when it's been blocked off.

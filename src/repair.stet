@@ -1,9 +1,9 @@
 // Checks a repair, on a survey whose first parts were made before it and the rest after.
+import ./bar { MinSample }
 import ./clusters { Cluster }
 import ./findings
 import ./progress { Progress }
 import ./survey { Survey }
-import ./verdict { MinSample }
 
 pub data Check { cluster: Cluster, progress: Progress }
 

@@ -1,4 +1,5 @@
 // Puts the check of a repair into words.
+import ./bar { MinSample }
 import ./comparison { Comparison }
 import ./findings { Finding }
 import ./progress { Standing, Subject }
@@ -6,7 +7,6 @@ import ./rates { Group, Rate }
 import ./repair { Check }
 import ./report
 import ./survey { Part, Survey }
-import ./verdict { MinSample }
 
 // There's a check for each of the findings that recur.
 pub fn summary(

@@ -1,10 +1,11 @@
 // Puts the findings into words.
 import printf
+import ./bar { MinSample }
 import ./clusters { Cluster }
 import ./findings { Finding }
 import ./rates { Factor, Group, Rate, Tally }
 import ./survey { Part, Survey }
-import ./verdict { Flare, MinSample, Verdict }
+import ./verdict { Flare, Verdict }
 
 pub fn summary(survey: Survey, findings: [Finding], min_sample: MinSample) -> Text {
   parts = census(survey.parts, survey.cavities.list.size, survey.batches.list.size)

@@ -1,5 +1,6 @@
 // What it means for a cavity or a batch to stand out, in the words of NOTES.md. This is for claims
-// alone. It shares only the test of chance with verdict.stet, so keep its numbers its own.
+// alone. It shares only the test of chance with bar.stet and verdict.stet, so keep its numbers its
+// own.
 part proofs/standing_out
 
 import ./chance { Contrast }

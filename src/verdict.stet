@@ -1,13 +1,8 @@
 // Decides whether a flaw follows a cavity, a batch or every part.
+import ./bar { MinSample }
 import ./chance { Contrast }
-import ./fractions { Fraction }
 import ./rates { Factor, Group, Rate, Tally }
-import ./standing_out {
-  in_pair, is_flare, is_high, is_leader, is_to_blame, others_rate, own_rate, rates_of, scale_of,
-  total_weight,
-}
-
-pub type MinSample = Int where it >= 1, "has to be at least 1"
+import ./standing_out { in_pair, is_flare, is_leader, is_to_blame, rates_of }
 
 // Only `follows` blames anything.
 pub type Verdict =
@@ -47,11 +42,6 @@ pub spec fn Verdict.blames(self, group: Group) -> Bool {
 pub spec fn Judgment.names(self, group: Group) -> Bool {
   @verdict.blames(group) or @too_few.has(group) or any each in @withheld { each.batch == group }
 }
-
-// A group has to have at least this many times the others' rate, or be this many percentage points
-// above it. In a large survey, even a trivial difference would be more than chance.
-pub const min_ratio = 2
-pub const min_points = 25
 
 // `like_for_like` compares a cavity with the others in each batch that they shared, or a batch with
 // the others in each cavity. So a cavity isn't blamed for having run a bad batch.
@@ -133,7 +123,7 @@ pub fn judge(tally: Tally, min_sample: MinSample) -> Judgment {
     }
 
     rate = tally.rate(each.group)
-    if not is_suspect(rate, each.like_for_like, each.group_count) { continue }
+    if not bar.recurs_and_stands_out(rate, each.like_for_like, each.group_count) { continue }
     if not is_enough(rate, each.like_for_like, min_sample) {
       too_few.push(each.group)
     } else if each.group.factor is :batch
@@ -172,7 +162,7 @@ fn without_suspects(
   claim if result is :every_part { standing_out.is_even(tally) and flares.is_empty() }
 
   recurring = evidence.filter(each => tally.rate(each.group).affected >= 2)
-  entangled = recurring.filter(each => stands_out([each.overall], each.group_count))
+  entangled = recurring.filter(each => bar.stands_out([each.overall], each.group_count))
   if not entangled.is_empty() { return :entangled(entangled.map(each => each.group)) }
 
   for factor in Factor.all {
@@ -276,7 +266,8 @@ fn withhold(tally: Tally, batch: Size, min_sample: MinSample) -> Withheld? {
   }
 
   if leaders.is_empty() { return none }
-  if is_suspect(rest, contrasts, tally.batches.size) and is_enough(rest, contrasts, min_sample) {
+  if bar.recurs_and_stands_out(rest, contrasts, tally.batches.size)
+      and is_enough(rest, contrasts, min_sample) {
     return none
   }
 
@@ -289,7 +280,7 @@ fn leads(tally: Tally, cavity: Size, batch: Size) -> Bool {
 
   contrast = within_batch(tally, cavity, batch)
   (tally.cavities.size >= 2 and contrast.others.affected == 0)
-    or stands_out([contrast], tally.cavities.size)
+    or bar.stands_out([contrast], tally.cavities.size)
 }
 
 // Returns the flares by cavity, and then by batch.
@@ -306,7 +297,8 @@ fn find_flares(tally: Tally) -> List<Flare> {
           and not _rest.has((flare.cavity, flare.batch)))
     }
 
-    if rate.affected >= 2 and stands_out([within_batch(tally, cavity, batch)], tally.pairs.size) {
+    if rate.affected >= 2
+        and bar.stands_out([within_batch(tally, cavity, batch)], tally.pairs.size) {
       flares.push(Flare { cavity, batch })
     }
   }
@@ -321,53 +313,11 @@ pub fn within_batch(tally: Tally, cavity: Size, batch: Size) -> Contrast {
   Contrast { group: rate, others: tally.batches[batch].without(rate) }
 }
 
-pub fn is_suspect(rate: Rate, like_for_like: [Contrast], group_count: Size) -> Bool {
-  rate.affected >= 2 and stands_out(like_for_like, group_count)
-}
-
 // Parts that had nothing to be compared with are no evidence, so they don't make up the sample.
 fn is_enough(rate: Rate, contrasts: [Contrast], min_sample: MinSample) -> Bool {
   rate.inspected >= min_sample
     and contrasts.sum(each => each.group.inspected) >= min_sample
     and contrasts.sum(each => each.others.inspected) >= min_sample
-}
-
-// Whether the group's rate is well above the others', by more than chance would give to any of
-// `group_count` groups.
-fn stands_out(contrasts: [Contrast], group_count: Size) -> Bool {
-  claim result == is_high(contrasts, group_count)
-
-  contrasts.any(each => each.group.affected > 0)
-    and (is_above(contrasts, min_ratio, 0) or is_above(contrasts, 1, min_points))
-    and chance.of_excess(contrasts) * F64(group_count) <= chance.false_alarm_rate
-}
-
-// Whether the group's rate is at least `ratio` times the others', plus `points` in a hundred. Both
-// rates are means with Mantel and Haenszel's weights, which are `pairs` over a contrast's parts.
-fn is_above(contrasts: [Contrast], ratio: Int, points: Int) -> Bool {
-  spec scale = scale_of(contrasts)
-  claim result
-    == (100 * (own_rate(contrasts, scale) - ratio * others_rate(contrasts, scale))
-      >= points * total_weight(contrasts, scale))
-
-  var margins = List<Fraction>()
-  for done, each in contrasts {
-    invariant margins.map(margin => margin.denominator)
-      == contrasts[..done].map(it => it.group.inspected + it.others.inspected)
-    invariant fractions.scaled_sum(margins, scale)
-      == 100 * (own_rate(contrasts[..done], scale) - ratio * others_rate(contrasts[..done], scale))
-        - points * total_weight(contrasts[..done], scale)
-
-    inside = each.group.affected * each.others.inspected
-    outside = each.others.affected * each.group.inspected
-    pairs = each.group.inspected * each.others.inspected
-    margins.push(Fraction {
-      numerator: 100 * (inside - ratio * outside) - points * pairs,
-      denominator: each.group.inspected + each.others.inspected,
-    })
-  }
-
-  fractions.reach_zero(margins)
 }
 
 // Whether the group stands out in any way: high or low, overall or like for like.
@@ -380,7 +330,7 @@ fn is_high_or_low(contrasts: [Contrast], group_count: Size) -> Bool {
   claim result == standing_out.is_high_or_low(contrasts, group_count)
 
   reversed = contrasts.map(each => Contrast { group: each.others, others: each.group })
-  stands_out(contrasts, group_count) or stands_out(reversed, group_count)
+  bar.stands_out(contrasts, group_count) or bar.stands_out(reversed, group_count)
 }
 
 // Whether the minimum sample lies outside the largest group. If it doesn't, a flaw on every part
