@@ -1,12 +1,12 @@
 // Draws a flaw's combined maps: for all the parts, and for its cavities and batches.
 import unicode
 import ./clusters { Sighting }
+import ./compare/before_after { Check }
+import ./compare/compare_report
+import ./compare/flaw_change { Line, FlawChange, Subject }
 import ./findings { Finding }
 import ./heat { Heat }
-import ./progress { Line, Progress, Subject }
 import ./rates { Factor, Group, Rate }
-import ./repair { Check }
-import ./repair_report
 import ./report
 import ./survey { Part, Survey }
 
@@ -46,22 +46,22 @@ pub fn draw(survey: Survey, finding: Finding, draws_all: Bool) -> Text {
 }
 
 // Draws before beside after, for all the parts and for each line that's better or worse.
-pub fn draw_repair(survey: Survey, before_size: Size, check: Check) -> Text {
-  Check { cluster, progress } = check
+pub fn draw_comparison(survey: Survey, before_size: Size, check: Check) -> Text {
+  Check { cluster, change } = check
   window = Window.around(cluster.sightings, survey)
   before = cluster.sightings.filter(sighting => sighting.part < before_size)
   after = cluster.sightings.filter(sighting => sighting.part >= before_size)
   var text = window.heading()
   text.add(side_by_side([
-    panel("all parts before", progress.before.rate, before, survey, window),
-    panel("all parts after", progress.after.rate, after, survey, window),
+    panel("all parts before", change.before.rate, before, survey, window),
+    panel("all parts after", change.after.rate, after, survey, window),
   ]))
 
-  before_by_line = by_line(before, survey, progress)
-  after_by_line = by_line(after, survey, progress)
-  for Line { subject, comparison } in progress.lines {
+  before_by_line = by_line(before, survey, change)
+  after_by_line = by_line(after, survey, change)
+  for Line { subject, comparison } in change.lines {
     if comparison.change is :too_few | :not_clear { continue }
-    name = repair_report.subject_name(survey, subject)
+    name = compare_report.subject_name(survey, subject)
     text.add(side_by_side([
       panel("{name} before", comparison.before, before_by_line[subject], survey, window),
       panel("{name} after", comparison.after, after_by_line[subject], survey, window),
@@ -76,12 +76,12 @@ pub fn draw_repair(survey: Survey, before_size: Size, check: Check) -> Text {
 fn by_line(
   sightings: [Sighting],
   survey: Survey,
-  progress: Progress,
+  change: FlawChange,
 ) -> Map<Subject, List<Sighting>> {
-  var found = Map.of(progress.lines, line => (line.subject, List<Sighting>()))
+  var found = Map.of(change.lines, line => (line.subject, List<Sighting>()))
   for sighting in sightings {
     Part { cavity, batch, .. } = survey.parts[sighting.part]
-    if progress.set_apart.has(batch) {
+    if change.set_apart.has(batch) {
       found[:batch(batch)].push(sighting)
       if edit found.get(:pair(cavity, batch)) is some(own) { own.push(sighting) }
     } else {

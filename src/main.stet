@@ -5,12 +5,12 @@ import system
 import ./areas { Area }
 import ./bar { MinSample }
 import ./c_module { CModule, RawMap }
+import ./compare/before_after
+import ./compare/compare_report
 import ./drawing
 import ./findings
 import ./grid { Inspection, Pose }
 import ./packed
-import ./repair
-import ./repair_report
 import ./report
 import ./sheet
 import ./survey { Survey }
@@ -153,7 +153,7 @@ fn show(files: Files, is_upright: Bool) {
   })
 }
 
-fn compare_readers(files: Files) {
+fn verify_readers(files: Files) {
   var maps = 0, cells = 0
   each_packed(files, (bytes, place) => {
     // The C reader is sent a copy, so it gets no more than one map could need.
@@ -251,7 +251,7 @@ fn print_report(files: Files, options: ReportOptions) {
 
 fn print_comparison(before: cli.FileOrDash, after: cli.FileOrDash, options: CompareOptions) {
   // The repair comes just after the first file's parts, and nothing is judged until both are read.
-  claim before repair.check(survey, split, _, sample) {
+  claim before before_after.check(survey, split, _, sample) {
     sample == options.min_sample
       and survey.ignored == options.ignore
       and add_maps never failed
@@ -269,12 +269,12 @@ fn print_comparison(before: cli.FileOrDash, after: cli.FileOrDash, options: Comp
   found = findings.find(survey, min_sample)
   checks = found
     .filter(each => each.is_recurring())
-    .map(each => repair.check(survey, before_size, each.cluster, min_sample))
+    .map(each => before_after.check(survey, before_size, each.cluster, min_sample))
   io.with_stdout(add => {
-    add(repair_report.summary(survey, before_size, found, checks, min_sample))
+    add(compare_report.summary(survey, before_size, found, checks, min_sample))
     for at, check in checks {
-      add(maps_heading(at, repair_report.headline(survey, check)))
-      add(drawing.draw_repair(survey, before_size, check))
+      add(maps_heading(at, compare_report.headline(survey, check)))
+      add(drawing.draw_comparison(survey, before_size, check))
     }
   })
 }
@@ -291,7 +291,7 @@ fn run(command: Command) {
     :compare(before, after, options) => print_comparison(before, after, options)
     :pack(file, options) => pack(file, options.out.path())
     :show(files, options) => show(files, options.upright)
-    :verify(files) => compare_readers(files)
+    :verify(files) => verify_readers(files)
   }
 }
 

@@ -1,5 +1,5 @@
-import ./plain_verdict
-import ./samples { counts_of }
+import ../plain_verdict
+import ../samples { counts_of }
 
 // Reads affected/inspected for each cavity.
 fn sample_of(row: Str) -> Sample {

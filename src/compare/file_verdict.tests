@@ -1,9 +1,9 @@
 import random
-import ./plain_verdict
-import ./samples { Counts, batch, cavity, counts_of, outcomes_from }
+import ../plain_verdict
+import ../samples { Counts, batch, cavity, counts_of, outcomes_from }
 
 fn verdict_on(counts: Counts, min_sample: MinSample = 30) -> Verdict {
-  judge(Tally.of(outcomes_from(counts), counts[0].size, counts.size), min_sample)
+  judge_file(Tally.of(outcomes_from(counts), counts[0].size, counts.size), min_sample)
 }
 
 // The chance is 0.23%, which is under 1% among two cavities but not among five.

@@ -1,18 +1,18 @@
 import random
-import ./comparison { Change }
-import ./plain_progress
-import ./plain_verdict
-import ./samples { Counts, counts_of, outcomes_from }
+import ../plain_verdict
+import ../samples { Counts, counts_of, outcomes_from }
+import ./plain_flaw_change
+import ./rate_change { Change }
 
-fn progress_from(before: Counts, after: Counts, min_sample: MinSample) -> Progress {
-  judge(outcomes_from(before), outcomes_from(after), before[0].size, before.size, min_sample)
+fn change_from(before: Counts, after: Counts, min_sample: MinSample) -> FlawChange {
+  decide(outcomes_from(before), outcomes_from(after), before[0].size, before.size, min_sample)
 }
 
-fn progress_of(before: Str, after: Str) -> Progress {
-  progress_from(counts_of(before), counts_of(after), 30)
+fn change_of(before: Str, after: Str) -> FlawChange {
+  change_from(counts_of(before), counts_of(after), 30)
 }
 
-fn result_of(before: Str, after: Str) -> Result { progress_of(before, after).result }
+fn result_of(before: Str, after: Str) -> Result { change_of(before, after).result }
 
 test result_of {
   "20/40 0/40", "0/40 0/40"   => :better
@@ -55,18 +55,18 @@ test "a cavity's flaws before and its sample after include set-apart parts" {
 
 test "only blamed batches are set apart, and their lines go as first seen" {
   (clean, bad) = ("0/80 0/80", "40/40 40/40")
-  both = progress_of("{clean}, {clean}, {bad}", "{bad}, {clean}, {clean}")
+  both = change_of("{clean}, {clean}, {bad}", "{bad}, {clean}, {clean}")
   expect both.lines[2..].map(line => (line.subject, line.comparison.change))
     == [(:batch(0), :worse), (:batch(2), :better), (:pair(0, 0), :worse), (:pair(1, 0), :worse)]
   for row in ["9/9 9/9", "40/40 0/0"] {
-    found = progress_of("{clean}, {row}", "{clean}, {clean}")
+    found = change_of("{clean}, {row}", "{clean}, {clean}")
     expect found.before.verdict.groups().has(Group { factor: :batch, number: 1 })
     expect found.set_apart.is_empty()
   }
 }
 
 // Returns the cavity and the batch of each pair whose line has this change.
-fn pairs_with(change: Change, found: Progress) -> List<(Size, Size)> {
+fn pairs_with(change: Change, found: FlawChange) -> List<(Size, Size)> {
   found.lines.filter_map(line => match line.subject {
     :pair(cavity, batch) if line.comparison.change == change => (cavity, batch)
     else => none
@@ -75,7 +75,7 @@ fn pairs_with(change: Change, found: Progress) -> List<(Size, Size)> {
 
 test "a cavity that gets worse within a batch that's set apart is worse" {
   (clean, bad) = ("0/40 ".repeat(5), "40/40 ".repeat(5))
-  found = progress_of("{clean} 0/40, {bad} 0/40", "{clean} 0/40, {clean} 40/40")
+  found = change_of("{clean} 0/40, {bad} 0/40", "{clean} 0/40, {clean} 40/40")
   expect found.set_apart.keys() == [1]
   expect found.after.verdict == :follows([Group { factor: :cavity, number: 5 }])
   expect pairs_with(:worse, found) == [(5, 1)] and found.result == :mixed
@@ -107,7 +107,7 @@ test "on too few parts, it takes two flaws and twice the rate, 25 points more or
 }
 
 fn doubtful_pairs_in(before: Str, after: Str) -> List<(Size, Size)> {
-  pairs_with(:too_few, progress_of(before, after))
+  pairs_with(:too_few, change_of(before, after))
 }
 
 test "doubtful cavities go by cavity and then batch, and only if the flaw would be better" {
@@ -128,14 +128,14 @@ test "doubtful cavities go by cavity and then batch, and only if the flaw would 
 test "a cavity's chance within a batch is divided among the pairs that either file has" {
   before = "0/40 0/40 0/40, 9/30 9/30 0/30, 0/1 0/1 0/0, 0/0 0/0 0/0"
   after = "0/40 0/40 0/40, 0/30 0/30 9/30, 0/0 0/1 0/1"
-  expect pairs_with(:worse, progress_of(before, "{after}, 0/1 0/0 0/0")) == [(2, 1)]
-  expect pairs_with(:worse, progress_of(before, "{after}, 0/1 0/1 0/0")) == []
+  expect pairs_with(:worse, change_of(before, "{after}, 0/1 0/0 0/0")) == [(2, 1)]
+  expect pairs_with(:worse, change_of(before, "{after}, 0/1 0/1 0/0")) == []
 }
 
 test "cavities that are worse within batches go by cavity, and then by batch" {
   (clean, bad) = ("0/80 ".repeat(4), "20/40 ".repeat(4))
   moved = "20/40 40/40 20/40 40/40"
-  found = progress_of("{bad}, {clean}, {bad}, {clean}", "{moved}, {clean}, {moved}, {clean}")
+  found = change_of("{bad}, {clean}, {bad}, {clean}", "{moved}, {clean}, {moved}, {clean}")
   expect pairs_with(:worse, found) == [(1, 0), (1, 2), (3, 0), (3, 2)]
 }
 
@@ -149,18 +149,18 @@ fn draw_after(before: Counts, edit rng: random.Rng) -> Counts {
   }))
 }
 
-test "each flaw's progress agrees with the plain one" (seed: u64) {
+test "each flaw's change agrees with the plain one" (seed: u64) {
   var rng = random.new(seed)
   for _ in 0..10 {
     before = plain_verdict.draw_file(edit rng)
     after = draw_after(before, edit rng)
     min_sample = 1 + rng.below(40)
-    expect progress_from(before, after, min_sample)
-      == plain_progress.judge(before, after, min_sample)
+    expect change_from(before, after, min_sample)
+      == plain_flaw_change.decide(before, after, min_sample)
   }
 }
 
-test "progress agrees with the plain one when the same pairs get new rates" (seed: u64) {
+test "a change agrees with the plain one when the same pairs get new rates" (seed: u64) {
   var rng = random.new(seed)
   for _ in 0..10 {
     before = plain_verdict.draw_file(edit rng)
@@ -169,8 +169,8 @@ test "progress agrees with the plain one when the same pairs get new rates" (see
     }))
 
     min_sample = 1 + rng.below(20)
-    expect progress_from(before, after, min_sample)
-      == plain_progress.judge(before, after, min_sample)
+    expect change_from(before, after, min_sample)
+      == plain_flaw_change.decide(before, after, min_sample)
   }
 }
 
@@ -186,7 +186,7 @@ test "a flaw isn't better if a cavity goes from none to all in any batch" (seed:
     })
   }))
 
-  found = progress_from(files[0], files[1], 1 + rng.below(30))
+  found = change_from(files[0], files[1], 1 + rng.below(30))
   expect found.result is :mixed | :worse
 
   // With under six cavities, the flawed ones lead the batch, so it's withheld and not set apart.
@@ -200,7 +200,7 @@ test "a flaw isn't better if a cavity goes to all in a mended batch, on any samp
   others = 3 + rng.below(4)
   clean = "0/40 ".repeat(others)
   (was, now) = ([0, 1, 12, 29, 30, 50][rng.below(6)], [2, 3, 12, 29, 30, 50][rng.below(6)])
-  found = progress_of(
+  found = change_of(
     "{clean} 0/40, {"20/40 ".repeat(others)} 0/{was}",
     "{clean} 0/40, {clean} {now}/{now}",
   )
@@ -225,5 +225,5 @@ test "changing how much each cavity runs is never better or worse" (seed: u64) {
     Rate { affected: fours * quarters[cavity], inspected: fours * 4 }
   }))
 
-  expect progress_from([files[0]], [files[1]], 1 + rng.below(40)).result is :undecided | :not_clear
+  expect change_from([files[0]], [files[1]], 1 + rng.below(40)).result is :undecided | :not_clear
 }

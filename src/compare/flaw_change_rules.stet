@@ -1,6 +1,6 @@
 // What a flaw's lines and result have to be, in the words of NOTES.md. This is for claims alone, so
 // keep its numbers its own.
-part of progress
+part of flaw_change
 
 // The rate is out of all these parts, clean or not.
 spec fn is_rate_of(rate: Rate, parts: [Outcome]) -> Bool {
@@ -38,14 +38,14 @@ spec fn Line.counts_every_part(
     and is_rate_in(@comparison.after, after, @subject, set_apart)
 }
 
-pub spec fn Progress.counts_every_part(self, before: [Outcome], after: [Outcome]) -> Bool {
+pub spec fn FlawChange.counts_every_part(self, before: [Outcome], after: [Outcome]) -> Bool {
   is_rate_of(@before.rate, before)
     and is_rate_of(@after.rate, after)
     and every line in @lines { line.counts_every_part(before, after, @set_apart) }
 }
 
 // Each cavity has a line, whose change follows from the rates on it.
-pub spec fn Progress.compares_each_cavity(self, cavity_count: Size, min_sample: Int) -> Bool {
+pub spec fn FlawChange.compares_each_cavity(self, cavity_count: Size, min_sample: Int) -> Bool {
   cavity_count <= @lines.size and every number, line in @lines[..cavity_count] {
     compared = line.comparison
     line.subject == :cavity(number)
@@ -82,7 +82,7 @@ spec fn is_doubtful(was: Rate, now: Rate, min_sample: Int) -> Bool {
 // A cavity has a `worse` line within a set-apart batch just if it's worse there, with the chance
 // divided among the pairs that have parts in either file. Any other pair that has a line is
 // doubtful, and holds back the result.
-pub spec fn Progress.has_the_right_pairs(
+pub spec fn FlawChange.has_the_right_pairs(
   self,
   before: [Outcome],
   after: [Outcome],
@@ -130,7 +130,7 @@ spec fn is_none_doubtful(
 
 // A flaw isn't better while a line is worse, even one within a batch, or a cavity is doubtful
 // within a set-apart batch, or a cavity that had it twice lacks the sample after.
-pub spec fn Progress.is_no_false_repair(
+pub spec fn FlawChange.is_no_false_repair(
   self,
   before: [Outcome],
   after: [Outcome],
@@ -158,7 +158,7 @@ spec fn blames_no_small_sample(verdict: Verdict, parts: [Outcome], min_sample: I
 }
 
 // Just the batches that either verdict blames are set apart.
-spec fn Progress.sets_apart_the_blamed(self) -> Bool {
+spec fn FlawChange.sets_apart_the_blamed(self) -> Bool {
   every number: Size {
     batch = Group { factor: :batch, number }
     @set_apart.has(number) == (@before.verdict.blames(batch) or @after.verdict.blames(batch))

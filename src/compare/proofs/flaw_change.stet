@@ -1,5 +1,5 @@
 // Why what holds of the two files' tallies also holds of their parts.
-part of progress
+part of flaw_change
 
 spec fn is_tally_of(tally: Tally, parts: [Outcome]) -> Bool {
   is_rate_of(tally.overall, parts)

@@ -1,8 +1,8 @@
-// Decides whether some parts have a flaw less often after a repair than before it.
-import ./bar { MinSample }
-import ./chance { Contrast }
-import ./rates { Rate }
-import ./standing_out { is_high }
+// Decides whether the rate on one line of a comparison fell or rose.
+import ../bar { MinSample }
+import ../chance { Contrast }
+import ../rates { Rate }
+import ../standing_out { is_high }
 
 pub table Change | title: Str {
   too_few        | "too few parts"

@@ -1,11 +1,11 @@
 // Judges one of a survey's files as if there were no other.
-import ./bar { MinSample }
-import ./rates { Group, Tally }
-import ./verdict { Verdict }
+import ../bar { MinSample }
+import ../rates { Group, Tally }
+import ../verdict { Verdict }
 
 // The tally and the verdict go by the whole survey's numbers. The judging doesn't, since a cavity
 // or batch that's only in another file mustn't divide the chance, or count as a second one.
-pub fn judge(tally: Tally, min_sample: MinSample) -> Verdict {
+pub fn judge_file(tally: Tally, min_sample: MinSample) -> Verdict {
   // Nothing is blamed on too few of this file's parts, or for a flaw that it didn't have twice.
   claim if result is :follows(groups) {
     every group in groups {

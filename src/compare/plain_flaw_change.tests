@@ -1,11 +1,11 @@
 // Compares two files slowly and plainly, by NOTES.md's words. It shares nothing with
-// progress.stet but the test of chance.
-import ./chance { Contrast }
-import ./comparison { Change, Comparison }
-import ./plain_verdict { stands_out, total }
-import ./progress { Line, Progress, Result, Standing }
-import ./rates { Group, Rate }
-import ./samples { Counts }
+// flaw_change.stet but the test of chance.
+import ../chance { Contrast }
+import ../plain_verdict { stands_out, total }
+import ../rates { Group, Rate }
+import ../samples { Counts }
+import ./flaw_change { Line, FlawChange, Result, Standing }
+import ./rate_change { Change, Comparison }
 
 // Returns each of these cavities' rates, in these batches.
 fn rates_in(counts: Counts, cavities: [Size], batches: [Size]) -> List<Rate> {
@@ -40,7 +40,7 @@ fn is_doubtful(before: Rate, after: Rate, min_sample: Int) -> Bool {
   now >= 2 * was or now >= was + whole / 4
 }
 
-pub fn judge(before: Counts, after: Counts, min_sample: Int) -> Progress {
+pub fn decide(before: Counts, after: Counts, min_sample: Int) -> FlawChange {
   cavities: List<Size> = List.filled_by(before[0].size, number => number)
   batches: List<Size> = List.filled_by(before.size, number => number)
   files = [before, after].map(counts => Standing {
@@ -115,7 +115,7 @@ pub fn judge(before: Counts, after: Counts, min_sample: Int) -> Progress {
 
   if not doubtful_pairs.is_empty() { result = :in_doubt }
 
-  Progress {
+  FlawChange {
     before: files[0],
     after: files[1],
     set_apart: Set.of(set_apart),

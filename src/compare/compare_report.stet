@@ -1,12 +1,12 @@
 // Puts the check of a repair into words.
-import ./bar { MinSample }
-import ./comparison { Comparison }
-import ./findings { Finding }
-import ./progress { Standing, Subject }
-import ./rates { Group, Rate }
-import ./repair { Check }
-import ./report
-import ./survey { Part, Survey }
+import ../bar { MinSample }
+import ../findings { Finding }
+import ../rates { Group, Rate }
+import ../report
+import ../survey { Part, Survey }
+import ./before_after { Check }
+import ./flaw_change { Standing, Subject }
+import ./rate_change { Comparison }
 
 // There's a check for each of the findings that recur.
 pub fn summary(
@@ -29,15 +29,15 @@ fn census(parts: [Part]) -> Text {
 }
 
 pub fn headline(survey: Survey, check: Check) -> Text {
-  "{report.title(survey, check.cluster)}: {check.progress.result.title}"
+  "{report.title(survey, check.cluster)}: {check.change.result.title}"
 }
 
 fn describe(survey: Survey, check: Check) -> Text {
   var text = "{headline(survey, check)}\n"
-  text.add("   before: {standing_text(survey, check.progress.before)}\n")
-  text.add("   after: {standing_text(survey, check.progress.after)}\n")
-  text.add("   all cavities: {check.progress.all_cavities.change.title}\n")
-  for line in check.progress.lines {
+  text.add("   before: {standing_text(survey, check.change.before)}\n")
+  text.add("   after: {standing_text(survey, check.change.after)}\n")
+  text.add("   all cavities: {check.change.all_cavities.change.title}\n")
+  for line in check.change.lines {
     text.add("   {subject_name(survey, line.subject)}: {comparison_text(line.comparison)}\n")
   }
 

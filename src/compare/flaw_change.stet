@@ -1,11 +1,12 @@
-// Decides whether one flaw is better or worse after a repair.
-part progress_rules, proofs/progress
+// Decides whether one flaw is better or worse after a repair, from a line for each cavity and for
+// each batch that's set apart.
+part flaw_change_rules, proofs/flaw_change
 
-import ./alone
-import ./bar { MinSample }
-import ./comparison { Comparison, Sample, compare }
-import ./rates { Group, Outcome, Rate, Tally }
-import ./verdict { Verdict }
+import ../bar { MinSample }
+import ../rates { Group, Outcome, Rate, Tally }
+import ../verdict { Verdict }
+import ./file_verdict
+import ./rate_change { Comparison, Sample, compare }
 
 pub table Result | title: Str {
   mixed          | "mixed"
@@ -25,7 +26,7 @@ pub type Subject = cavity(Size) | batch(Size) | pair(cavity: Size, batch: Size)
 
 pub data Line { subject: Subject, comparison: Comparison }
 
-pub data Progress {
+pub data FlawChange {
   before: Standing,
   after: Standing,
   set_apart: Set<Size>,  // Either verdict blames these batches, so no cavity answers for them.
@@ -35,13 +36,13 @@ pub data Progress {
 }
 
 // The counts are those of the two files together.
-pub fn judge(
+pub fn decide(
   before: [Outcome],
   after: [Outcome],
   cavity_count: Size,
   batch_count: Size,
   min_sample: MinSample,
-) -> Progress {
+) -> FlawChange {
   claim result.counts_every_part(before, after)
   claim result.compares_each_cavity(cavity_count, min_sample)
   claim result.has_the_right_pairs(before, after, min_sample)
@@ -72,7 +73,7 @@ pub fn judge(
     is_cavity_doubtful: not doubtful.is_empty(),
   )
 
-  Progress {
+  FlawChange {
     before: Standing { rate: was.overall, verdict: verdict_before },
     after: Standing { rate: now.overall, verdict: verdict_after },
     set_apart,
@@ -118,7 +119,7 @@ fn assess_file(
     }
   }
 
-  (tally, alone.judge(tally, min_sample))
+  (tally, file_verdict.judge_file(tally, min_sample))
 }
 
 fn blamed_batches(verdict: Verdict) -> List<Size> {
