@@ -1,9 +1,9 @@
 // Draws a flaw's combined maps: for all the parts, and for its cavities and batches.
 import unicode
 import ./clusters { Sighting }
-import ./compare/before_after { Check }
+import ./compare/before_after { ComparedFlaw }
 import ./compare/compare_report
-import ./compare/flaw_change { Line, FlawChange, Subject }
+import ./compare/flaw_change { Line, Subject }
 import ./findings { Finding }
 import ./heat { Heat }
 import ./rates { Factor, Group, Rate }
@@ -46,21 +46,20 @@ pub fn draw(survey: Survey, finding: Finding, draws_all: Bool) -> Text {
 }
 
 // Draws before beside after, for all the parts and for each line that's better or worse.
-pub fn draw_comparison(survey: Survey, before_size: Size, check: Check) -> Text {
-  Check { cluster, change } = check
+pub fn draw_comparison(survey: Survey, flaw: ComparedFlaw) -> Text {
+  ComparedFlaw { cluster, before, after, change } = flaw
   window = Window.around(cluster.sightings, survey)
-  before = cluster.sightings.filter(sighting => sighting.part < before_size)
-  after = cluster.sightings.filter(sighting => sighting.part >= before_size)
   var text = window.heading()
   text.add(side_by_side([
     panel("all parts before", change.before.rate, before, survey, window),
     panel("all parts after", change.after.rate, after, survey, window),
   ]))
 
-  before_by_line = by_line(before, survey, change)
-  after_by_line = by_line(after, survey, change)
-  for Line { subject, comparison } in change.lines {
-    if comparison.change is :too_few | :not_clear { continue }
+  lines = change.lines.filter(line => line.comparison.change is :better | :worse)
+  if lines.is_empty() { return text }
+  before_by_line = by_line(before, survey, lines, change.set_apart)
+  after_by_line = by_line(after, survey, lines, change.set_apart)
+  for Line { subject, comparison } in lines {
     name = compare_report.subject_name(survey, subject)
     text.add(side_by_side([
       panel("{name} before", comparison.before, before_by_line[subject], survey, window),
@@ -71,21 +70,25 @@ pub fn draw_comparison(survey: Survey, before_size: Size, check: Check) -> Text 
   text
 }
 
-// A part counts in its cavity's line, unless its batch is set apart. Then it counts in the batch's,
-// and in its pair's if that has one.
+// A part counts in its cavity's line, unless its batch is set apart. Then it counts in the batch's
+// line and in the pair's.
 fn by_line(
   sightings: [Sighting],
   survey: Survey,
-  change: FlawChange,
+  lines: [Line],
+  set_apart: Set<Size>,
 ) -> Map<Subject, List<Sighting>> {
-  var found = Map.of(change.lines, line => (line.subject, List<Sighting>()))
+  var found = Map.of(lines, line => (line.subject, List<Sighting>()))
   for sighting in sightings {
     Part { cavity, batch, .. } = survey.parts[sighting.part]
-    if change.set_apart.has(batch) {
-      found[:batch(batch)].push(sighting)
-      if edit found.get(:pair(cavity, batch)) is some(own) { own.push(sighting) }
+    subjects: [Subject] = if set_apart.has(batch) {
+      [:batch(batch), :pair(cavity, batch)]
     } else {
-      found[:cavity(cavity)].push(sighting)
+      [:cavity(cavity)]
+    }
+
+    for subject in subjects {
+      if edit found.get(subject) is some(own) { own.push(sighting) }
     }
   }
 

@@ -251,7 +251,7 @@ fn print_report(files: Files, options: ReportOptions) {
 
 fn print_comparison(before: cli.FileOrDash, after: cli.FileOrDash, options: CompareOptions) {
   // The repair comes just after the first file's parts, and nothing is judged until both are read.
-  claim before before_after.check(survey, split, _, sample) {
+  claim before before_after.compare(survey, split, _, sample) {
     sample == options.min_sample
       and survey.ignored == options.ignore
       and add_maps never failed
@@ -267,14 +267,12 @@ fn print_comparison(before: cli.FileOrDash, after: cli.FileOrDash, options: Comp
 
   min_sample = options.min_sample
   found = findings.find(survey, min_sample)
-  checks = found
-    .filter(each => each.is_recurring())
-    .map(each => before_after.check(survey, before_size, each.cluster, min_sample))
+  compared = before_after.compare(survey, before_size, found, min_sample)
   io.with_stdout(add => {
-    add(compare_report.summary(survey, before_size, found, checks, min_sample))
-    for at, check in checks {
-      add(maps_heading(at, compare_report.headline(survey, check)))
-      add(drawing.draw_comparison(survey, before_size, check))
+    add(compare_report.summary(survey, compared, found, min_sample))
+    for at, flaw in compared.flaws {
+      add(maps_heading(at, compare_report.headline(survey, flaw)))
+      add(drawing.draw_comparison(survey, flaw))
     }
   })
 }

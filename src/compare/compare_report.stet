@@ -1,25 +1,23 @@
-// Puts the check of a repair into words.
+// Puts a comparison into words.
 import ../bar { MinSample }
 import ../findings { Finding }
 import ../rates { Group, Rate }
 import ../report
 import ../survey { Part, Survey }
-import ./before_after { Check }
+import ./before_after { BeforeAfter, ComparedFlaw }
 import ./flaw_change { Standing, Subject }
 import ./rate_change { Comparison }
 
-// There's a check for each of the findings that recur.
 pub fn summary(
   survey: Survey,
-  before_size: Size,
+  compared: BeforeAfter,
   findings: [Finding],
-  checks: [Check],
   min_sample: MinSample,
 ) -> Text {
-  var text = "Before: {census(survey.parts[..before_size])}.\n"
-  text.add("After: {census(survey.parts[before_size..])}.\n")
+  var text = "Before: {census(compared.before)}.\n"
+  text.add("After: {census(compared.after)}.\n")
   text.add("{report.settings(survey, min_sample)}\n")
-  text + report.list_flaws(checks.map(check => describe(survey, check)), findings)
+  text + report.list_flaws(compared.flaws.map(flaw => describe(survey, flaw)), findings)
 }
 
 fn census(parts: [Part]) -> Text {
@@ -28,16 +26,16 @@ fn census(parts: [Part]) -> Text {
   report.census(parts, cavities.size, batches.size)
 }
 
-pub fn headline(survey: Survey, check: Check) -> Text {
-  "{report.title(survey, check.cluster)}: {check.change.result.title}"
+pub fn headline(survey: Survey, flaw: ComparedFlaw) -> Text {
+  "{report.title(survey, flaw.cluster)}: {flaw.change.result.title}"
 }
 
-fn describe(survey: Survey, check: Check) -> Text {
-  var text = "{headline(survey, check)}\n"
-  text.add("   before: {standing_text(survey, check.change.before)}\n")
-  text.add("   after: {standing_text(survey, check.change.after)}\n")
-  text.add("   all cavities: {check.change.all_cavities.change.title}\n")
-  for line in check.change.lines {
+fn describe(survey: Survey, flaw: ComparedFlaw) -> Text {
+  var text = "{headline(survey, flaw)}\n"
+  text.add("   before: {standing_text(survey, flaw.change.before)}\n")
+  text.add("   after: {standing_text(survey, flaw.change.after)}\n")
+  text.add("   all cavities: {flaw.change.all_cavities.change.title}\n")
+  for line in flaw.change.lines {
     text.add("   {subject_name(survey, line.subject)}: {comparison_text(line.comparison)}\n")
   }
 
