@@ -168,7 +168,7 @@ fn choose_groups(
   groups.sort_by(group => (names[group.number].size, names[group.number][..]))
   if draws_all or groups.size <= max_maps { return (groups, []) }
 
-  named = Set.of(finding.verdict.groups().filter(group => group.factor == factor))
+  named = Set.of(finding.judgment.verdict.groups().filter(group => group.factor == factor))
   if named.size >= groups.size - 1 { return (groups, []) }
   groups.sort_by(group => {
     rate = finding.tally.rate(group)

@@ -5,16 +5,9 @@ import ./grid { Kind }
 import ./rates { Group, Outcome, Tally }
 import ./standing_out { did_worse_somewhere, in_pair, is_to_blame }
 import ./survey { Part, Survey }
-import ./verdict { Flare, Verdict, Withheld }
+import ./verdict { Judgment, Verdict }
 
-pub data Finding {
-  cluster: Cluster,
-  tally: Tally,
-  verdict: Verdict,
-  withheld: List<Withheld>,
-  too_few: List<Group>,
-  flares: List<Flare>,
-}
+pub data Finding { cluster: Cluster, tally: Tally, judgment: Judgment }
 
 pub fn Finding.is_recurring(self) -> Bool { @tally.overall.affected >= 2 }
 
@@ -73,7 +66,7 @@ spec fn shows_elsewhere(outcomes: [Outcome], cavity: Size, batch: Size) -> Bool 
 
 // Whichever cavity is left out, a part of a blamed batch has the flaw, unless there's no other.
 spec fn blames_no_batch_for_one_cavity(finding: Finding, survey: Survey) -> Bool {
-  :follows(groups) = finding.verdict else return true
+  :follows(groups) = finding.judgment.verdict else return true
   every group in groups {
     every cavity in 0..survey.cavities.list.size {
       if group.factor is :batch and survey.cavities.list.size >= 2 {
@@ -94,25 +87,28 @@ pub fn find(survey: Survey, min_sample: MinSample) -> List<Finding> {
   // Just what the rules blame is blamed.
   claim every finding in result {
     every group: Group {
-      finding.verdict.blames(group) == is_to_blame(finding.tally, group, min_sample)
+      finding.judgment.verdict.blames(group) == is_to_blame(finding.tally, group, min_sample)
     }
   }
 
   // Whatever those rules are, these are the wrong verdicts that must never be given.
   claim every finding in result {
     every group: Group {
-      if finding.verdict.blames(group) { did_worse_somewhere(finding.tally, group) }
+      if finding.judgment.verdict.blames(group) { did_worse_somewhere(finding.tally, group) }
     }
   }
 
-  claim every finding in result { blames_no_small_sample(finding.verdict, survey, min_sample) }
+  claim every finding in result {
+    blames_no_small_sample(finding.judgment.verdict, survey, min_sample)
+  }
+
   claim every finding in result { blames_no_batch_for_one_cavity(finding, survey) }
   claim every finding in result {
-    if finding.verdict is :every_part { standing_out.is_even(finding.tally) }
+    if finding.judgment.verdict is :every_part { standing_out.is_even(finding.tally) }
   }
 
   claim every finding in result {
-    if finding.verdict is :every_part { standing_out.has_no_flare(finding.tally) }
+    if finding.judgment.verdict is :every_part { standing_out.has_no_flare(finding.tally) }
   }
 
   // A finding has just the flaws of its kind and place, and no flaw is left out of the findings.
@@ -139,19 +135,19 @@ fn assess(survey: Survey, take cluster: Cluster, min_sample: MinSample) -> Findi
   claim counts_every_part(result.tally, survey)
   claim result.tally.counts_affected(outcomes_of(survey, result.cluster.sightings))
   claim every group: Group {
-    result.verdict.blames(group) == is_to_blame(result.tally, group, min_sample)
+    result.judgment.verdict.blames(group) == is_to_blame(result.tally, group, min_sample)
   }
 
   claim every group: Group {
-    if result.verdict.blames(group) { did_worse_somewhere(result.tally, group) }
+    if result.judgment.verdict.blames(group) { did_worse_somewhere(result.tally, group) }
   } by {
     standing_out.blamed_did_worse(result.tally, group, min_sample)
   }
 
-  claim blames_no_small_sample(result.verdict, survey, min_sample)
+  claim blames_no_small_sample(result.judgment.verdict, survey, min_sample)
   claim blames_no_batch_for_one_cavity(result, survey)
-  claim if result.verdict is :every_part { standing_out.is_even(result.tally) }
-  claim if result.verdict is :every_part { standing_out.has_no_flare(result.tally) }
+  claim if result.judgment.verdict is :every_part { standing_out.is_even(result.tally) }
+  claim if result.judgment.verdict is :every_part { standing_out.has_no_flare(result.tally) }
 
   tally = count(survey, cluster.sightings)
 
@@ -171,15 +167,7 @@ fn assess(survey: Survey, take cluster: Cluster, min_sample: MinSample) -> Findi
     surplus_is_elsewhere(tally, outcomes, cavity, batch)
   }
 
-  judgment = verdict.judge(tally, min_sample)
-  Finding {
-    cluster,
-    tally,
-    verdict: judgment.verdict,
-    withheld: judgment.withheld,
-    too_few: judgment.too_few,
-    flares: judgment.flares,
-  }
+  Finding { cluster, tally, judgment: verdict.judge(tally, min_sample) }
 }
 
 proof fn surplus_is_elsewhere(tally: Tally, outcomes: [Outcome], cavity: Size, batch: Size) {

@@ -8,7 +8,7 @@ import ./surveys { in_turn, survey_of }
 fn conclusions(survey: Survey) -> Set<Text> {
   Set.of(find(survey, 3).map(each => {
     Cluster { kind, spot, sightings } = each.cluster
-    "{kind} {spot?.size else 0} {sightings} {each.tally.cavities} {each.verdict}"
+    "{kind} {spot?.size else 0} {sightings} {each.tally.cavities} {each.judgment.verdict}"
   }))
 }
 
@@ -35,16 +35,16 @@ test "two spots of one kind are judged apart" {
     survey_of(in_turn(120, n => grid_of(if n % 4 == 2 { "KK... ....K" } else { "KK... ....." })))
   findings = find(survey, 30)
   expect findings.map(each => each.cluster.spot?.sorted() else []) == [[0, 1], [9]]
-  expect findings.map(each => each.verdict) == [:every_part, :follows([cavity(2)])]
+  expect findings.map(each => each.judgment.verdict) == [:every_part, :follows([cavity(2)])]
   expect findings[0].cluster.sightings.size == 120  // Each pair of marks is one flaw.
   expect findings[1].tally.overall == Rate { affected: 30, inspected: 120 }
-  expect find(survey, 31)[1].verdict == :too_few([cavity(2)])
+  expect find(survey, 31)[1].judgment.verdict == :too_few([cavity(2)])
 }
 
 test "two large flaws that each follow a cavity don't add up to every part" {
   survey =
     survey_of(in_turn(120, n => grid_of(if n % 2 == 0 { "KK... KK..." } else { "...KK ...KK" })))
-  expect find(survey, 30).map(each => each.verdict.groups().map(group => group.number))
+  expect find(survey, 30).map(each => each.judgment.verdict.groups().map(group => group.number))
     == [[0, 2], [1, 3]]
 }
 
@@ -59,7 +59,7 @@ test "two flaws that keep apart have their own spots and causes, whatever their 
   }))
 
   findings = find(survey, 12)
-  expect findings.map(each => each.verdict) == [:every_part, :follows([cavity(2)])]
+  expect findings.map(each => each.judgment.verdict) == [:every_part, :follows([cavity(2)])]
   expect findings.map(each => each.cluster.spot?.sorted() else [])
     == [common, in_one_cavity].map(marks => marks.map(mark => Size(mark.y * width + mark.x)))
 }
@@ -71,7 +71,7 @@ test "a flaw that's never in the same place can still follow a batch" {
   }))
 
   [finding] = find(survey, 30) else panic("there's one finding")
-  expect finding.cluster.spot is none and finding.verdict == :follows([batch(1)])
+  expect finding.cluster.spot is none and finding.judgment.verdict == :follows([batch(1)])
 }
 
 test "a part with two flaws at a spot is one affected part" {

@@ -5,7 +5,7 @@ import ./clusters { Cluster }
 import ./findings { Finding }
 import ./rates { Factor, Group, Rate, Tally }
 import ./survey { Part, Survey }
-import ./verdict { Flare, Verdict }
+import ./verdict { Flare, Judgment, Verdict }
 
 pub fn summary(survey: Survey, findings: [Finding], min_sample: MinSample) -> Text {
   parts = census(survey.parts, survey.cavities.list.size, survey.batches.list.size)
@@ -48,7 +48,8 @@ pub fn list_flaws(recurring: [Text], findings: [Finding]) -> Text {
 }
 
 fn describe(survey: Survey, finding: Finding) -> Text {
-  Finding { cluster, tally, verdict, withheld, too_few, flares } = finding
+  Finding { cluster, tally, judgment } = finding
+  Judgment { verdict, withheld, too_few, flares } = judgment
   flaws = cluster.sightings.size.with_noun("flaw", "flaws")
   var text = "{headline(survey, finding)}\n"
   text.add("   {flaws} on {parts_text(tally.overall)}\n")
@@ -89,7 +90,7 @@ fn flare_text(survey: Survey, tally: Tally, flare: Flare) -> Text {
 }
 
 pub fn headline(survey: Survey, finding: Finding) -> Text {
-  "{title(survey, finding.cluster)}: {conclusion(survey, finding.verdict)}"
+  "{title(survey, finding.cluster)}: {conclusion(survey, finding.judgment.verdict)}"
 }
 
 pub fn title(survey: Survey, cluster: Cluster) -> Text {

@@ -27,7 +27,9 @@ pub fn placed(parts: [Made], ignored: Str = "") -> Placed {
   found = findings.find(survey_of(parts, ignored), 30)
   Placed {
     spots: found.filter_map(each => each.cluster.spot?.sorted()),
-    verdicts: found.filter(each => each.cluster.spot is not none).map(each => each.verdict),
+    verdicts: found
+      .filter(each => each.cluster.spot is not none)
+      .map(each => each.judgment.verdict),
     spotless: found.count(each => each.cluster.spot is none),
   }
 }
