@@ -1,7 +1,5 @@
 // Areas of the upright part, as `--ignore` names them.
-
-// Some columns or some rows, with both ends included. They count from 0, as marks do.
-pub data Span { first: Size, last: Size } where first <= last
+import ./span { Span }
 
 // `typed` is for messages, since a number that's too large for a Size isn't kept exactly.
 pub data Area { columns: Span, rows: Span, typed: Text }
@@ -34,11 +32,13 @@ fn magnitude(digits: Str) -> (Size, Str) {
   (significant.size, significant)
 }
 
-spec fn Span.has(self, position: Int) -> Bool { position >= @first and position <= @last }
+spec fn is_in(span: Span, position: Int) -> Bool {
+  position >= span.first and position <= span.last
+}
 
 // The cell is in one of the areas. This is for claims alone, so keep it apart from `cover`.
 pub spec fn is_ignored(areas: [Area], x: Int, y: Int) -> Bool {
-  any area in areas { area.columns.has(x) and area.rows.has(y) }
+  any area in areas { is_in(area.columns, x) and is_in(area.rows, y) }
 }
 
 // Whether any of the areas has the cell.

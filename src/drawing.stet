@@ -5,9 +5,11 @@ import ./compare/before_after { ComparedFlaw }
 import ./compare/compare_report
 import ./compare/flaw_change { Line, Subject }
 import ./findings { Finding }
+import ./grid { Side }
 import ./heat { Heat }
 import ./rates { Factor, Group, Rate }
 import ./report
+import ./span { Span }
 import ./survey { Part, Survey }
 
 pub const legend = """
@@ -26,9 +28,8 @@ const max_maps = 8
 const max_uncropped_side = 32
 const margin = 2
 
-// The columns or the rows that are drawn.
-data Range { first: Int, last: Int }
-data Window { columns: Range, rows: Range }
+// The columns and the rows that are drawn.
+data Window { columns: Span, rows: Span }
 
 // The lines of one map, with its caption.
 type Panel = List<Text>
@@ -99,22 +100,17 @@ fn Window.around(sightings: [Sighting], survey: Survey) -> Window {
   shape = survey.grid_shape()
   marks = sightings.flat_map(sighting => sighting.flaw_in(survey).marks)
   Window {
-    columns: range(marks.map(mark => Int(mark.x)), shape.width),
-    rows: range(marks.map(mark => Int(mark.y)), shape.height),
+    columns: drawn_span(marks.map(mark => Size(mark.x)), shape.width),
+    rows: drawn_span(marks.map(mark => Size(mark.y)), shape.height),
   }
 }
 
-fn Window.heading(self) -> Text {
-  columns = report.span("column", [@columns.first, @columns.last])
-  rows = report.span("row", [@rows.first, @rows.last])
-  "Showing {columns}, {rows}.\n"
-}
+fn Window.heading(self) -> Text { "Showing {report.place(@columns, @rows)}.\n" }
 
-fn range(marked: [Int], side: Int) -> Range {
-  if side <= max_uncropped_side { return Range { first: 0, last: side - 1 } }
-  first = marked.min() else panic("a finding has marks")
-  last = marked.max() else panic("a finding has marks")
-  Range { first: max(first - margin, 0), last: min(last + margin, side - 1) }
+fn drawn_span(marked: [Size], side: Side) -> Span {
+  if side <= max_uncropped_side { return Span { first: 0, last: side - 1 } }
+  Span { first, last } = Span.around(marked)
+  Span { first: max(first - margin, 0), last: min(last + margin, side - 1) }
 }
 
 fn panels(

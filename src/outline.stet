@@ -4,6 +4,7 @@ import ./flaws
 import ./grid { Mark }
 import ./heat { Heat }
 import ./shape { Shape }
+import ./span { Span }
 
 // A flaw may be tapped this many cells from its place.
 const tap_reach = 2
@@ -46,8 +47,9 @@ fn as_marks(shape: Shape, cells: [Size]) -> List<Mark> {
 
 // Returns how many columns and rows the marks span.
 fn extent(marks: [Mark]) -> (Int, Int) {
-  (columns, rows) = (marks.map(mark => mark.x).sorted(), marks.map(mark => mark.y).sorted())
-  (columns[marks.size - 1] - columns[0] + 1, rows[marks.size - 1] - rows[0] + 1)
+  columns = Span.around(marks.map(mark => Size(mark.x)))
+  rows = Span.around(marks.map(mark => Size(mark.y)))
+  (columns.size(), rows.size())
 }
 
 // Whether, away from any one place, the cells with `enough` marks outnumber those with fewer, by a

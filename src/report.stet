@@ -4,6 +4,7 @@ import ./bar { MinSample }
 import ./clusters { Cluster }
 import ./findings { Finding }
 import ./rates { Factor, Group, Rate, Tally }
+import ./span { Span }
 import ./survey { Part, Survey }
 import ./verdict { Flare, Judgment, Verdict }
 
@@ -16,12 +17,7 @@ pub fn summary(survey: Survey, findings: [Finding], min_sample: MinSample) -> Te
 // The minimum sample, and then a line for each ignored area.
 pub fn settings(survey: Survey, min_sample: MinSample) -> Text {
   var text = "Minimum sample: {min_sample}.\n"
-  for area in survey.ignored {
-    columns = span("column", [area.columns.first, area.columns.last])
-    rows = span("row", [area.rows.first, area.rows.last])
-    text.add("Ignoring {columns}, {rows}.\n")
-  }
-
+  for area in survey.ignored { text.add("Ignoring {place(area.columns, area.rows)}.\n") }
   text
 }
 
@@ -96,15 +92,18 @@ pub fn headline(survey: Survey, finding: Finding) -> Text {
 pub fn title(survey: Survey, cluster: Cluster) -> Text {
   spot = cluster.spot else return "{cluster.kind.title} in no one spot"
   shape = survey.grid_shape()
-  columns = span("column", spot.map(cell => shape.column_of(cell)))
-  rows = span("row", spot.map(cell => shape.row_of(cell)))
-  "{cluster.kind.title} at {columns}, {rows}"
+  columns = Span.around(spot.map(cell => shape.column_of(cell)))
+  rows = Span.around(spot.map(cell => shape.row_of(cell)))
+  "{cluster.kind.title} at {place(columns, rows)}"
+}
+
+pub fn place(columns: Span, rows: Span) -> Text {
+  "{span_text("column", columns)}, {span_text("row", rows)}"
 }
 
 // People count columns and rows from 1.
-pub fn span(noun: Str, positions: [Int]) -> Text {
-  first = positions.min() else panic("there's at least one position")
-  last = positions.max() else panic("there's at least one position")
+fn span_text(noun: Str, span: Span) -> Text {
+  Span { first, last } = span
   if first == last { "{noun} {first + 1}" } else { "{noun}s {first + 1}-{last + 1}" }
 }
 
