@@ -14,7 +14,7 @@ pub const min_points = 25
 
 // `rate` is that of all the group's parts, even those that had no others to be compared with.
 pub fn recurs_and_stands_out(rate: Rate, contrasts: [Contrast], group_count: Size) -> Bool {
-  rate.affected >= 2 and stands_out(contrasts, group_count)
+  rate.recurs() and stands_out(contrasts, group_count)
 }
 
 // Whether the group's rate is well above the others', by more than chance would give to any of

@@ -9,7 +9,7 @@ import ./verdict { Judgment, Verdict }
 
 pub data Finding { cluster: Cluster, tally: Tally, judgment: Judgment }
 
-pub fn Finding.is_recurring(self) -> Bool { @tally.overall.affected >= 2 }
+pub fn Finding.is_recurring(self) -> Bool { @tally.overall.recurs() }
 
 spec fn parts_in(survey: Survey, group: Group) -> Int {
   match group.factor {

@@ -11,6 +11,11 @@ pub data Outcome { cavity: Size, batch: Size, is_affected: Bool }
 
 pub data Rate { affected: Size = 0, inspected: Size = 0 } where affected <= inspected
 
+// A flaw recurs if it's on this many parts. On fewer, nothing is concluded from it.
+pub const min_recurring = 2
+
+pub fn Rate.recurs(self) -> Bool { @affected >= min_recurring }
+
 pub fn Outcome.group(self, factor: Factor) -> Group {
   match factor {
     :cavity => Group { factor, number: @cavity }

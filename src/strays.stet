@@ -3,12 +3,13 @@ import ./chance
 import ./grid { Mark }
 import ./heat { Heat }
 import ./outline
+import ./rates { min_recurring }
 
 // It takes this many large flaws on the same cells to show that they stay in one place. Fewer often
 // overlap by chance.
 const min_pile = 5
 
-// `heat` is the combined map of `flaws`. The floor is never less than 2, and is found as if the
+// `heat` is the combined map of `flaws`. One mark never reaches the floor, which is found as if the
 // grid didn't have the `ignored` cells.
 pub fn floor(heat: Heat, flaws: [[Mark]], ignored: Set<Size>) -> Int {
   cells = List.filled_by(heat.counts.size, cell => Size(cell)).filter(cell => not ignored.has(cell))
@@ -26,7 +27,7 @@ pub fn floor(heat: Heat, flaws: [[Mark]], ignored: Set<Size>) -> Int {
 fn floor_among(cells: [Size], heat: Heat, flaws: [[Mark]]) -> Int {
   large = flaws.filter(marks => is_large(marks.size, cells))
   cleanest = cells.map(cell => heat.counts[cell]).min() else panic("a grid has a cell")
-  var trial = max(2, max(typical_count(cells, heat, large), cleanest) + 1)
+  var trial = max(min_recurring, max(typical_count(cells, heat, large), cleanest) + 1)
   loop {
     background = cells.filter(cell => heat.counts[cell] < trial)
     strays = heat.without(staying_in_place(large, cells, heat, trial))

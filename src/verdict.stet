@@ -161,7 +161,7 @@ fn without_suspects(
   claim result is not :follows(_)
   claim if result is :every_part { standing_out.is_even(tally) and flares.is_empty() }
 
-  recurring = evidence.filter(each => tally.rate(each.group).affected >= 2)
+  recurring = evidence.filter(each => tally.rate(each.group).recurs())
   entangled = recurring.filter(each => bar.stands_out([each.overall], each.group_count))
   if not entangled.is_empty() { return :entangled(entangled.map(each => each.group)) }
 
@@ -297,8 +297,7 @@ fn find_flares(tally: Tally) -> List<Flare> {
           and not _rest.has((flare.cavity, flare.batch)))
     }
 
-    if rate.affected >= 2
-        and bar.stands_out([within_batch(tally, cavity, batch)], tally.pairs.size) {
+    if rate.recurs() and bar.stands_out([within_batch(tally, cavity, batch)], tally.pairs.size) {
       flares.push(Flare { cavity, batch })
     }
   }

@@ -52,7 +52,7 @@ pub fn subject_name(survey: Survey, subject: Subject) -> Text {
 
 fn standing_text(survey: Survey, standing: Standing) -> Text {
   rate = report.parts_text(standing.rate)
-  if standing.rate.affected < 2 { return rate }
+  if not standing.rate.recurs() { return rate }
   "{rate}, {report.conclusion(survey, standing.verdict)}"
 }
 

@@ -3,7 +3,7 @@
 part flaw_change_rules, proofs/flaw_change
 
 import ../bar { MinSample }
-import ../rates { Group, Outcome, Rate, Tally }
+import ../rates { Group, Outcome, Rate, Tally, min_recurring }
 import ../verdict { Verdict }
 import ./file_verdict
 import ./rate_change { Comparison, Sample, compare }
@@ -95,7 +95,7 @@ fn conclude(
   }
 
   is_any_open = comparisons.any(each => {
-    each.change is :too_few and each.before.affected + each.after.affected >= 2
+    each.change is :too_few and each.before.affected + each.after.affected >= min_recurring
   })
 
   if is_any_open or is_cavity_unchecked { return :undecided }
@@ -261,7 +261,7 @@ fn rose_on_few_parts(compared: Comparison, min_sample: MinSample) -> Bool {
   claim result == is_doubtful(compared.before, compared.after, min_sample)
 
   Comparison { before, after, .. } = compared
-  if min(before.inspected, after.inspected) >= min_sample or after.affected < 2 { return false }
+  if min(before.inspected, after.inspected) >= min_sample or not after.recurs() { return false }
   (was, now) = (Int(before.affected) * after.inspected, Int(after.affected) * before.inspected)
   now >= bar.min_ratio * was
     or 100 * (now - was) >= bar.min_points * before.inspected * after.inspected
@@ -276,7 +276,7 @@ fn has_unchecked_cavity(before: Tally, after: Tally, min_sample: MinSample) -> B
   }
 
   for cavity, rate in before.cavities {
-    if rate.affected >= 2 and after.cavities[cavity].inspected < min_sample { return true }
+    if rate.recurs() and after.cavities[cavity].inspected < min_sample { return true }
   }
 
   false
