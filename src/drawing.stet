@@ -34,10 +34,16 @@ data Window { columns: Span, rows: Span }
 // The lines of one map, with its caption.
 type Panel = List<Text>
 
+// Heads the maps of the flaw at this position. The legend comes once, before the first flaw's.
+pub fn heading(at: Size, headline: Str) -> Text {
+  opening = if at == 0 { "\n{legend}" } else { "" }
+  "{opening}\n== {at + 1}. {headline}\n"
+}
+
 pub fn draw(survey: Survey, finding: Finding, draws_all: Bool) -> Text {
   sightings = finding.cluster.sightings
   window = Window.around(sightings, survey)
-  var text = window.heading()
+  var text = window.describe()
   text.add(side_by_side([panel("all parts", finding.tally.overall, sightings, survey, window)]))
   for factor in Factor.all {
     text.add(side_by_side(panels(survey, finding, factor, window, draws_all)))
@@ -50,7 +56,7 @@ pub fn draw(survey: Survey, finding: Finding, draws_all: Bool) -> Text {
 pub fn draw_comparison(survey: Survey, flaw: ComparedFlaw) -> Text {
   ComparedFlaw { cluster, before, after, change } = flaw
   window = Window.around(cluster.sightings, survey)
-  var text = window.heading()
+  var text = window.describe()
   text.add(side_by_side([
     panel("all parts before", change.before.rate, before, survey, window),
     panel("all parts after", change.after.rate, after, survey, window),
@@ -105,7 +111,7 @@ fn Window.around(sightings: [Sighting], survey: Survey) -> Window {
   }
 }
 
-fn Window.heading(self) -> Text { "Showing {report.place(@columns, @rows)}.\n" }
+fn Window.describe(self) -> Text { "Showing {report.place(@columns, @rows)}.\n" }
 
 fn drawn_span(marked: [Size], side: Side) -> Span {
   if side <= max_uncropped_side { return Span { first: 0, last: side - 1 } }

@@ -243,7 +243,7 @@ fn print_report(files: Files, options: ReportOptions) {
   io.with_stdout(add => {
     add(report.summary(survey, found, options.min_sample))
     for at, finding in found.filter(each => each.is_recurring()) {
-      add(maps_heading(at, report.headline(survey, finding)))
+      add(drawing.heading(at, report.headline(survey, finding)))
       add(drawing.draw(survey, finding, options.all))
     }
   })
@@ -271,16 +271,10 @@ fn print_comparison(before: cli.FileOrDash, after: cli.FileOrDash, options: Comp
   io.with_stdout(add => {
     add(compare_report.summary(survey, compared, found, min_sample))
     for at, flaw in compared.flaws {
-      add(maps_heading(at, compare_report.headline(survey, flaw)))
+      add(drawing.heading(at, compare_report.headline(survey, flaw)))
       add(drawing.draw_comparison(survey, flaw))
     }
   })
-}
-
-// The legend comes once, before the first flaw's maps.
-fn maps_heading(at: Size, headline: Str) -> Text {
-  legend = if at == 0 { "\n{drawing.legend}" } else { "" }
-  "{legend}\n== {at + 1}. {headline}\n"
 }
 
 fn run(command: Command) {
