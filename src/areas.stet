@@ -1,4 +1,5 @@
 // Areas of the upright part, as `--ignore` names them.
+import ./shape { Shape }
 import ./span { Span }
 
 // `typed` is for messages, since a number that's too large for a Size isn't kept exactly.
@@ -48,4 +49,22 @@ pub fn cover(areas: [Area], x: Int, y: Int) -> Bool {
   areas.any(area => {
     area.columns.first <= x <= area.columns.last and area.rows.first <= y <= area.rows.last
   })
+}
+
+pub data Misfit { reason: Text }
+
+// The areas have to be on the grid, and leave some of it.
+pub fn check(areas: [Area], shape: Shape) {
+  grid = "the upright grid, which is {shape.text()}"
+  for area in areas {
+    if area.columns.last >= shape.width or area.rows.last >= shape.height {
+      fail Misfit { reason: "--ignore {area} reaches beyond {grid}" }
+    }
+  }
+
+  for cell in 0..shape.cell_count() {
+    if not cover(areas, shape.column_of(cell), shape.row_of(cell)) { return }
+  }
+
+  fail Misfit { reason: "--ignore leaves no cell of {grid}" }
 }

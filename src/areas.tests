@@ -1,3 +1,5 @@
+import ./samples { areas_of }
+
 // Returns the first and last column, and the first and last row, or nothing if the text is refused.
 fn ends_of(text: Str) -> List<Size> {
   area = Area.read(text) else return []
@@ -41,4 +43,12 @@ test "areas cover the cells of any one of them, ends included" {
 
   expect rows == [".xx..", "..x..", "....x"]
   expect not cover([], 0, 0)
+}
+
+test "areas fit a grid if they stay on it and leave a cell" {
+  shape = Shape { width: 3, height: 2 }
+  expect check(areas_of(each("", "3,2", "1-3,1 1-2,2", "2-3,1-2 1,2")), shape) succeeds
+  expect check(areas_of(each("4,1", "1,1 1,2-3", "1-3,1-2", "1-3,1 1-3,2")), shape) fails Misfit {
+    ..,
+  }
 }

@@ -112,7 +112,7 @@ fn Place.bad(self, reason: Str) -> BadInput {
 }
 
 // Passes `read` the bytes that each map starts, and skips as many as it says that the map took up.
-fn each_packed(files: Files, read: fn([u8], Place) -> Size fails BadInput | io.Error) {
+fn each_packed(files: [cli.FileOrDash], read: fn([u8], Place) -> Size fails BadInput | io.Error) {
   for file in files {
     var input = io.reader_or_stdin(file.path()), number = 1
     while input.fill(packed.max_map_size) > 0 {
@@ -126,7 +126,10 @@ fn each_packed(files: Files, read: fn([u8], Place) -> Size fails BadInput | io.E
   }
 }
 
-fn each_inspection(files: Files, visit: fn(Inspection, Place) fails BadInput | io.Error) {
+fn each_inspection(
+  files: [cli.FileOrDash],
+  visit: fn(Inspection, Place) fails BadInput | io.Error,
+) {
   each_packed(files, (bytes, place) => {
     reading = packed.read(bytes) catch damage { fail place.bad(damage.message) }
     visit(reading.inspection, place)
@@ -170,23 +173,47 @@ fn verify_readers(files: Files) {
   io.with_stdout(add => add("Both readers agree on {compared}.\n"))
 }
 
-fn read_survey(files: Files, ignored: List<Area>) -> Survey {
+// The parts of all the files, and how many of them came from the first.
+data Input { survey: Survey, first_file_size: Size }
+
+// Whatever the command, nothing is judged but a survey that was read whole, and whose areas fit.
+claim before findings.find(survey, _) {
+  last read_survey returned input and identical(input.survey, survey)
+}
+
+fn read_survey(files: Files, ignored: List<Area>) -> Input {
   // Just the maps that the reader accepts are counted, and one that's refused ends the survey.
   claim before Survey.add(_, inspection) {
     last packed.read returned reading and reading.inspection == inspection
   }
 
   claim if succeeds { packed.read never failed and Survey.add never failed }
+  claim if succeeds { add_maps never failed and areas.check returned _ }
   claim if succeeds {
-    result.parts.size == packed.read.calls.size and result.ignored == ignored
+    result.survey.parts.size == packed.read.calls.size and result.survey.ignored == ignored
   }
 
+  claim if succeeds {
+    last start_survey returned first and result.first_file_size == first.parts.size
+  }
+
+  var survey = start_survey(files[0], ignored)
+  first_file_size = survey.parts.size
+  add_maps(edit survey, files[1..])
+  areas.check(ignored, survey.grid_shape()) catch misfit {
+    fail BadInput { message: misfit.reason }
+  }
+
+  Input { survey, first_file_size }
+}
+
+fn start_survey(file: cli.FileOrDash, ignored: List<Area>) -> Survey {
   var survey = Survey.new(ignored)
-  add_maps(edit survey, files)
+  add_maps(edit survey, [file])
   survey
 }
 
-fn add_maps(edit survey: Survey, files: Files) {
+fn add_maps(edit survey: Survey, files: [cli.FileOrDash]) {
   // A survey that's extended keeps the same rules as one that's read whole.
   claim before Survey.add(_, inspection) {
     last packed.read returned reading and reading.inspection == inspection
@@ -211,34 +238,12 @@ fn add_maps(edit survey: Survey, files: Files) {
   })
 }
 
-// The areas have to be on the survey's grid, and leave some of it.
-fn check_areas(survey: Survey) {
-  shape = survey.grid_shape()
-  for area in survey.ignored {
-    if area.columns.last >= shape.width or area.rows.last >= shape.height {
-      fail BadInput {
-        message: "--ignore {area} reaches beyond the upright grid, which is {shape.text()}",
-      }
-    }
-  }
-
-  if survey.ignored_cells().size == shape.cell_count() {
-    fail BadInput {
-      message: "--ignore leaves no cell of the upright grid, which is {shape.text()}",
-    }
-  }
-}
-
 fn print_report(files: Files, options: ReportOptions) {
   claim before findings.find(survey, min_sample) {
-    min_sample == options.min_sample
-      and survey.ignored == options.ignore
-      and last read_survey returned whole
-      and identical(whole, survey)
+    min_sample == options.min_sample and survey.ignored == options.ignore
   }
 
-  survey = read_survey(files, options.ignore)
-  check_areas(survey)
+  survey = read_survey(files, options.ignore).survey
   found = findings.find(survey, options.min_sample)
   io.with_stdout(add => {
     add(report.summary(survey, found, options.min_sample))
@@ -254,20 +259,16 @@ fn print_comparison(before: cli.FileOrDash, after: cli.FileOrDash, options: Comp
   claim before before_after.compare(survey, split, _, sample) {
     sample == options.min_sample
       and survey.ignored == options.ignore
-      and add_maps never failed
-      and last read_survey returned first
-      and split == first.parts.size
+      and last read_survey returned input
+      and identical(input.survey, survey)
+      and split == input.first_file_size
   }
 
   // One survey has both files, so that they agree on the flaws and their spots.
-  var survey = read_survey([before], options.ignore)
-  before_size = survey.parts.size
-  add_maps(edit survey, [after])
-  check_areas(survey)
-
+  Input { survey, first_file_size } = read_survey([before, after], options.ignore)
   min_sample = options.min_sample
   found = findings.find(survey, min_sample)
-  compared = before_after.compare(survey, before_size, found, min_sample)
+  compared = before_after.compare(survey, first_file_size, found, min_sample)
   io.with_stdout(add => {
     add(compare_report.summary(survey, compared, found, min_sample))
     for at, flaw in compared.flaws {
