@@ -3,7 +3,7 @@ import printf
 import ./bar { MinSample }
 import ./clusters { Cluster }
 import ./findings { Finding }
-import ./rates { Factor, Group, Rate, Tally }
+import ./rates { Group, Rate, Tally }
 import ./span { Span }
 import ./survey { Part, Survey }
 import ./verdict { Flare, Judgment, Verdict }
