@@ -39,7 +39,7 @@
 - If nothing is blamed, the flaw is undecided for the first of these that there are: those that stand out on too few parts, apart from withheld batches; the withheld batches and their leading cavities; those that stand out overall but not in the comparison above, as when a cavity had a batch to itself.
 - "Every part" means that no cavity or batch stands out as high or low, either overall or in the comparison above, even by a single flaw. The flaw has to show in each cavity that has the minimum sample, and in two or more cavities and two or more batches that made most of the parts. Otherwise there's "no clear pattern". Both of those verdicts need the minimum sample outside the largest cavity, and outside the largest batch. Without that, the flaw is undecided.
 - After a finding's rates, each withheld batch has an "isn't blamed" line that names its leading cavities. Then, under a "follows" verdict, so has each cavity or batch that "too few parts to compare" would otherwise have named, with its overall rate.
-- A cavity *flares* in a batch if it has the flaw on two or more parts there, and stands out high from the other cavities on that batch's parts alone. There's no minimum sample, and the chance is divided among all the survey's pairs of cavity and batch that have parts. A flare blames nothing, and only turns "every part" into "no clear pattern". Under any verdict it adds a line after the "isn't blamed" lines, unless the verdict or one of those names its cavity. Flares go by cavity and then by batch.
+- A cavity *flares* in a batch if it has the flaw on two or more parts there, and stands out high from the other cavities on that batch's parts alone. There's no minimum sample, and the chance is divided among all the survey's pairs of cavity and batch that have parts. A flare blames nothing, and only turns "every part" into "no clear pattern". Under any verdict it adds a line after the "isn't blamed" lines, unless the verdict or one of those names its cavity. Flares go by cavity and then by batch, each as first seen.
 - Cavities are named before batches, each in the order first seen.
 - A side of more than 32 cells is drawn only as far as 2 cells beyond the flaw's marks.
 
